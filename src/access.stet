@@ -17,15 +17,25 @@ pub Role is Row
 
 pub type Admin = Staff<Text>
 
+// The migrations add this account.
 const admin_id: Str = "1"
 
-// The admin's token is a setting.
+data TokenOwner is Row { id: Int, role: Role }
+
+// The admin's token is a setting. Every other is stored, as its hash.
 pub fn sign_in(request: http.SignInRequest, admin_token: keys.Key) -> auth.SignIn<Text> {
   proof = auth.verify_key("ADMIN_TOKEN", request.bearer(), admin_token) catch e {
     return auth.key_unavailable(e)
   }
 
-  auth.by_proof_lookup(proof, _ => :found(copy admin_id, Int(Role.admin)))
+  if proof is not none {
+    return auth.by_proof_lookup(proof, _ => :found(copy admin_id, Int(Role.admin)))
+  }
+
+  auth.by_hash(request.bearer(), hash => {
+    owner = Accounts.whole().find_by_token<TokenOwner>("token_hash", hash) else return :unknown
+    :found("{owner.id}", Int(owner.role))
+  })
 }
 
 // ## Tables
@@ -39,4 +49,14 @@ Companies is tables.Shared {
   fixed = ["code"]
 }
 
+pub fn companies() -> sql.Rows<Companies> { Companies.rows().read_only() }
 pub fn editable_companies(_: Admin) -> Writable<Companies> { Companies.rows() }
+
+pub type Accounts {}
+
+Accounts is tables.Shared {
+  name = "account"
+  fixed = ["role", "company"]
+}
+
+pub fn accounts(_: Admin) -> Writable<Accounts> { Accounts.rows() }

@@ -11,5 +11,18 @@ pub Migrations is db.Schema {
     db.app_id("8c61aa5751ae4f0a"),
     idempotency_sql.create_table,
     db.step("create_company", "create table company (code text primary key, name text not null)"),
+    db.step(
+      "create_account",
+      """
+        create table account (
+          id bigserial primary key,
+          name text not null,
+          role text not null,
+          company text references company,
+          token_hash bytea unique,
+          check ((role = 'accountant') = (company is not null)));
+        insert into account (name, role) values ('admin', 'admin')
+        """,
+    ),
   ]
 }

@@ -1,0 +1,38 @@
+// What the server's tests share. Each runs main beside an empty database, on a simulated network
+// and a clock that starts on 2027-03-01.
+import json
+import keys { FakeKeys }
+import server/db { Schema }
+import server/scenarios { TestClient, as_user }
+import server/test_db
+import ./database
+import ./main
+
+const admin_token: Str = "the admin's token for tests"
+
+// The test database accepts any client, so its password is empty.
+pub fn test_keys() -> FakeKeys {
+  FakeKeys.with_keys([("DATABASE_URL", "".bytes), ("ADMIN_TOKEN", admin_token.bytes)])
+}
+
+pub fn with_server(scene: fn()) { test_db.run(main.main, database.Migrations.steps, scene) }
+
+fn with_token(name: Str, token: Str) -> TestClient {
+  as_user(name).with_header("authorization", "Bearer {token}")
+}
+
+pub fn admin() -> TestClient { with_token("admin", admin_token) }
+
+fn add_account(name: Str, body: Str) -> TestClient {
+  id = admin().post("/accounts", body).int_at("id")
+  with_token(name, admin().post("/accounts/{id}/token", "").text_at("token"))
+}
+
+// Adds a company, and returns its accountant.
+pub fn add_company(code: Str) -> TestClient {
+  expect admin().put("/companies/{code}", `{"name":"A subsidiary"}`).status() == 204
+  body = json.object().put("name", "Ann").put("role", "accountant").put("company", code).finish()
+  add_account(code, body)
+}
+
+pub fn add_tax_team() -> TestClient { add_account("tax", `{"name":"Tom","role":"tax"}`) }
