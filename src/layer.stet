@@ -1,0 +1,137 @@
+// A layer is a batch of identical units that came into a company's stock together. Only this module
+// can change what a layer is worth.
+import time { Date }
+
+pub type Money = Decimal(2)
+pub type Quantity = Int where 1 <= it <= 1_000_000_000_000
+
+// When goods came into stock. An entry that brings in several layers numbers them by `part`.
+pub data Age { date: Date, entry: Int, part: Int }
+pub Age is Ordered
+
+// What a return has to know: the shipment, and how old the goods were when the seller had them.
+pub data Origin { shipment: Int, age: Age }
+
+// It's negative if the goods were sold below book value. It has no origin once they've been
+// assembled into something else, since they can't be returned after that.
+pub data Markup { seller: Text, amount: Money, origin: Origin? = none }
+
+// Amounts are for the whole layer, and not for each unit. The latest markup is last.
+pub type Value {
+  pub readonly original_cost: Money,
+  pub readonly added_cost: Money,
+  pub readonly markups: List<Markup>,
+  pub readonly book_value: Money,
+}
+  claim @book_value == @original_cost + @added_cost + @markups.sum(markup => markup.amount)
+
+pub data Layer { age: Age, quantity: Quantity, value: Value }
+
+// The things that have to be accounted for as goods move.
+pub type Measure = original_cost | added_cost | book_value | markup_by(Text)
+
+pub spec fn booked_by(markups: [Markup], company: Str) -> Int {
+  markups.sum(markup => if markup.seller == company { markup.amount.units } else { 0 })
+}
+
+pub spec fn Value.cents(self, measure: Measure) -> Int {
+  match measure {
+    :original_cost => @original_cost.units
+    :added_cost => @added_cost.units
+    :book_value => @book_value.units
+    :markup_by(company) => booked_by(@markups, company)
+  }
+}
+
+// The value of goods that have just been bought from outside the group.
+pub fn Value.new(original_cost: Money, added_cost: Money) -> Value {
+  Value { original_cost, added_cost, markups: [], book_value: original_cost + added_cost }
+}
+
+// Whether `share` is within a cent of `part` out of `whole` of `amount`.
+pub spec fn is_fair(share: Money, amount: Money, part: Int, whole: Int) -> Bool {
+  -whole <= share.units * whole - amount.units * part <= whole
+}
+
+// Whether it's within half a cent.
+pub spec fn is_nearest(share: Money, amount: Money, part: Int, whole: Int) -> Bool {
+  -whole <= 2 * (share.units * whole - amount.units * part) <= whole
+}
+
+// Returns `part` out of `whole` of `amount`, to the nearest cent.
+pub fn share(amount: Money, part: Int, whole: Int) -> Money {
+  require 0 <= part <= whole, whole > 0
+  claim is_nearest(result, amount, part, whole)
+
+  amount.mul_div(part, whole, :half_up) else panic("a share is no larger than the amount")
+}
+
+// Returns the value of `part` out of `whole` units, and the value of the others.
+//
+// It rounds the running total, and not each amount by itself. Otherwise a cost could round down
+// while a loss rounds up, and leave goods with a book value below zero.
+pub fn Value.split(self, part: Int, whole: Int) -> (Value, Value) {
+  require 0 <= part <= whole, whole > 0
+
+  // No cent is lost, made up, or moved to another heading or company.
+  claim every measure: Measure {
+    result.0.cents(measure) + result.1.cents(measure) == @cents(measure)
+  }
+
+  // Each amount is shared out in proportion to the units.
+  claim is_fair(result.0.original_cost, @original_cost, part, whole)
+  claim is_fair(result.0.added_cost, @added_cost, part, whole)
+  claim is_fair(result.0.book_value, @book_value, part, whole)
+  claim result.0.markups.size == result.1.markups.size == @markups.size
+  claim every at, markup in @markups {
+    is_fair(result.0.markups[at].amount, markup.amount, part, whole)
+      and are_parts_of(result.0.markups[at], result.1.markups[at], markup)
+  }
+
+  // Rounding never makes goods worth less than nothing.
+  claim if @book_value >= 0 { result.0.book_value >= 0 and result.1.book_value >= 0 }
+
+  original_cost = share(@original_cost, part, whole)
+  var total = @original_cost + @added_cost
+  var book_value = share(total, part, whole)
+  added_cost = book_value - original_cost
+
+  var taken = List<Markup>(), left = List<Markup>()
+  for at, markup in @markups {
+    invariant total == @original_cost + @added_cost + @markups[..at].sum(each => each.amount)
+    invariant book_value == original_cost + added_cost + taken.sum(each => each.amount)
+    invariant total - book_value
+      == @original_cost + @added_cost - original_cost - added_cost + left.sum(each => each.amount)
+    invariant is_nearest(book_value, total, part, whole)
+    invariant taken.size == left.size == at
+    invariant every done in 0..at {
+      is_fair(taken[done].amount, @markups[done].amount, part, whole)
+        and are_parts_of(taken[done], left[done], @markups[done])
+    }
+
+    invariant every company: Text {
+      booked_by(taken, company) + booked_by(left, company) == booked_by(@markups[..at], company)
+    }
+
+    total += markup.amount
+    amount = share(total, part, whole) - book_value
+    book_value += amount
+    taken.push(Markup { ..markup, amount })
+    left.push(Markup { ..markup, amount: markup.amount - amount })
+  }
+
+  rest = Value {
+    original_cost: @original_cost - original_cost,
+    added_cost: @added_cost - added_cost,
+    markups: left,
+    book_value: @book_value - book_value,
+  }
+
+  (Value { original_cost, added_cost, markups: taken, book_value }, rest)
+}
+
+spec fn are_parts_of(a: Markup, b: Markup, markup: Markup) -> Bool {
+  a.amount + b.amount == markup.amount
+    and a.seller == b.seller == markup.seller
+    and a.origin == b.origin == markup.origin
+}
