@@ -6,11 +6,11 @@ pub type Money = Decimal(2)
 pub type Quantity = Int where 1 <= it <= 1_000_000_000_000
 
 // When goods came into stock. An entry that brings in several layers numbers them by `part`.
-pub data Age { date: Date, entry: Int, part: Int }
-pub Age is Ordered
+pub data Arrival { date: Date, entry: Int, part: Int }
+pub Arrival is Ordered
 
 // What a return has to know: the shipment, and how old the goods were when the seller had them.
-pub data Origin { shipment: Int, age: Age }
+pub data Origin { shipment: Int, age: Arrival }
 
 // It's negative if the goods were sold below book value. It has no origin once they've been
 // assembled into something else, since they can't be returned after that.
@@ -25,7 +25,9 @@ pub type Value {
 }
   claim @book_value == @original_cost + @added_cost + @markups.sum(markup => markup.amount)
 
-pub data Layer { age: Age, quantity: Quantity, value: Value }
+// No two layers in stock have the same `arrival`. A layer's `age` is its place in the queue, which
+// is its arrival too, unless its goods were returned and got their old place back.
+pub data Layer { arrival: Arrival, age: Arrival, quantity: Quantity, value: Value }
 
 // The things that have to be accounted for as goods move.
 pub type Measure = original_cost | added_cost | book_value | markup_by(Text)
@@ -42,6 +44,12 @@ pub spec fn Value.cents(self, measure: Measure) -> Int {
     :markup_by(company) => booked_by(@markups, company)
   }
 }
+
+pub spec fn cents_in(layers: [Layer], measure: Measure) -> Int {
+  layers.sum(layer => layer.value.cents(measure))
+}
+
+pub spec fn units_in(layers: [Layer]) -> Int { layers.sum(layer => layer.quantity) }
 
 // The value of goods that have just been bought from outside the group.
 pub fn Value.new(original_cost: Money, added_cost: Money) -> Value {

@@ -1,0 +1,99 @@
+// A shelf is what one company holds of one item. Goods leave it oldest first.
+import ./layer { Layer, Measure, Quantity, cents_in, units_in }
+
+pub type Shelf { pub readonly layers: List<Layer> }
+  claim is_oldest_first(@layers)
+
+spec fn is_oldest_first(layers: [Layer]) -> Bool {
+  every later in 0..layers.size {
+    every earlier in 0..later { layers[earlier].age <= layers[later].age }
+  }
+}
+
+pub fn Shelf.new() -> Shelf { Shelf { layers: [] } }
+
+pub fn Shelf.put(edit self, take new: Layer) {
+  claim units_in(@layers) == units_in(old @layers) + new.quantity
+  claim every measure: Measure {
+    cents_in(@layers, measure) == cents_in(old @layers, measure) + new.value.cents(measure)
+  }
+
+  // Most layers are the newest, so the search starts at the end.
+  var at = @layers.size
+  while at > 0 and goes_before(new, @layers[at - 1]) { at -= 1 }
+  @layers.insert(at, new)
+}
+
+fn goes_before(a: Layer, b: Layer) -> Bool {
+  a.age < b.age or (a.age == b.age and a.arrival < b.arrival)
+}
+
+// `rest` is what stays on the shelf of the last layer taken, if only part of it was needed.
+pub data Draw { taken: List<Layer>, rest: Layer? }
+pub data Shortage { available: Int }
+
+pub fn Shelf.draw(edit self, quantity: Quantity) -> Draw {
+  // It's refused only if there's too little, and then nothing changes.
+  claim fails == (units_in(old @layers) < quantity)
+  claim if fails { @layers == old @layers }
+
+  // What was on the shelf has either been taken or is still there.
+  claim if succeeds { units_in(result.taken) == quantity }
+  claim if succeeds { units_in(@layers) == units_in(old @layers) - quantity }
+  claim every measure: Measure {
+    if succeeds {
+      cents_in(result.taken, measure) + cents_in(@layers, measure) == cents_in(old @layers, measure)
+    }
+  }
+
+  // Nothing is taken while something older stays.
+  claim if succeeds {
+    every gone in result.taken {
+      every stays in @layers { gone.age <= stays.age }
+    }
+  }
+
+  available = @layers.sum(layer => layer.quantity)
+  if available < quantity { fail Shortage { available } }
+
+  var taken = List<Layer>(), kept = List<Layer>(), rest: Layer? = none
+  var needed: Int = quantity
+  for at, layer in @layers {
+    invariant needed >= 0 and units_in(taken) + needed == quantity
+    invariant units_in(taken) + units_in(kept) == units_in(@layers[..at])
+    invariant every measure: Measure {
+      cents_in(taken, measure) + cents_in(kept, measure) == cents_in(@layers[..at], measure)
+    }
+
+    invariant needed == 0 or kept.is_empty()
+    invariant is_oldest_first(kept)
+    invariant every later in at..@layers.size {
+      every stays in kept { stays.age <= @layers[later].age }
+    }
+
+    invariant every later in at..@layers.size {
+      every gone in taken { gone.age <= @layers[later].age }
+    }
+
+    invariant every gone in taken {
+      every stays in kept { gone.age <= stays.age }
+    }
+
+    if needed == 0 {
+      kept.push(layer)
+    } else if layer.quantity <= needed {
+      taken.push(layer)
+      needed -= layer.quantity
+    } else {
+      (part, others) = layer.value.split(needed, layer.quantity)
+      stays = Layer { ..layer, quantity: layer.quantity - needed, value: others }
+      taken.push(Layer { ..layer, quantity: needed, value: part })
+      kept.push(stays)
+      rest = stays
+      needed = 0
+    }
+  }
+
+  @layers = kept
+  Draw { taken, rest }
+}
