@@ -143,3 +143,29 @@ spec fn are_parts_of(a: Markup, b: Markup, markup: Markup) -> Bool {
     and a.seller == b.seller == markup.seller
     and a.origin == b.origin == markup.origin
 }
+
+// Returns the value of all of the layers together, with one markup for each company.
+pub fn combine(layers: [Layer]) -> Value {
+  claim every measure: Measure { result.cents(measure) == cents_in(layers, measure) }
+
+  var total = Value(0, 0)
+  for layer in layers { total.absorb(layer.value) }
+  total
+}
+
+fn Value.absorb(edit self, other: Value) {
+  claim every measure: Measure {
+    @cents(measure) == old @cents(measure) + other.cents(measure)
+  }
+
+  for markup in other.markups {
+    match @markups.find_where(each => each.seller == markup.seller) {
+      some(at) => @markups[at].amount += markup.amount
+      none => @markups.push(Markup { seller: markup.seller, amount: markup.amount })
+    }
+  }
+
+  @original_cost += other.original_cost
+  @added_cost += other.added_cost
+  @book_value += other.book_value
+}
