@@ -15,6 +15,19 @@ fn Journal.buy(edit self, company: Str, item: Code, quantity: Quantity, cost: Am
   _ = @post(company, :purchase(Purchase { item, quantity, cost }))
 }
 
+// Returns the shipment's id.
+fn Journal.ship(
+  edit self,
+  from: Str,
+  to: Code,
+  item: Code,
+  quantity: Quantity,
+  price: Amount,
+) -> Int {
+  _ = @post(from, :internal_sale(Shipment { to, item, quantity, price }))
+  @last_id
+}
+
 fn Journal.sell(edit self, company: Str, item: Code, quantity: Quantity) -> Text {
   describe(@post(company, :outside_sale(Goods { item, quantity })).goods_out)
 }
@@ -50,4 +63,35 @@ test "a company can't use another's stock, or another item" {
   expect journal.sell("FR", "BOLT", 1) fails NotEnough { available: 0, .. }
   expect journal.sell("DE", "NUT", 1) fails NotEnough { available: 0, .. }
   expect journal.sell("DE", "BOLT", 3) fails NotEnough { entry: 4, needed: 3, available: 2, .. }
+}
+
+test "each company's markup is carried down a chain, until an outsider buys the goods" {
+  var journal = Journal {}
+  journal.buy("DE", "PUMP", 10, 1000)
+  _ = journal.ship("DE", "FR", "PUMP", 10, 1500)
+  onward = Shipment { to: "US", item: "PUMP", quantity: 4, price: 800, added_cost: 20 }
+  expect journal.post("FR", :internal_sale(onward)).markup_booked == 200
+
+  expect journal.sell("US", "PUMP", 1) == "205.00 = 100.00 + 5.00 + DE 50.00 + FR 50.00"
+  expect journal.held("US", "PUMP") == ["3 for 615.00 = 300.00 + 15.00 + DE 150.00 + FR 150.00"]
+  expect journal.held("FR", "PUMP") == ["6 for 900.00 = 600.00 + 0.00 + DE 300.00"]
+}
+
+test "a shipment's price is shared by its units, and a loss is a negative markup" {
+  var journal = Journal {}
+  for cost in [10, 30, 50] { journal.buy("DE", "PUMP", 1, Money(cost)) }
+  _ = journal.ship("DE", "FR", "PUMP", 3, 100)
+  expect journal.held("FR", "PUMP") == [
+    "1 for 33.33 = 10.00 + 0.00 + DE 23.33",
+    "1 for 33.34 = 30.00 + 0.00 + DE 3.34",
+    "1 for 33.33 = 50.00 + 0.00 + DE -16.67",
+  ]
+}
+
+test "shipped goods queue behind the buyer's own, however old they were" {
+  var journal = Journal {}
+  journal.buy("DE", "PUMP", 1, 10)
+  journal.buy("FR", "PUMP", 1, 12)
+  _ = journal.ship("DE", "FR", "PUMP", 1, 15)
+  expect journal.sell("FR", "PUMP", 1) == "12.00 = 12.00 + 0.00"
 }

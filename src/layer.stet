@@ -56,6 +56,24 @@ pub fn Value.new(original_cost: Money, added_cost: Money) -> Value {
   Value { original_cost, added_cost, markups: [], book_value: original_cost + added_cost }
 }
 
+// Returns the value in the buyer's books, once `seller` has sold these goods for `price`.
+pub fn Value.resold(self, seller: Str, origin: Origin, price: Money, added_cost: Money) -> Value {
+  claim result.book_value == price + added_cost
+  claim result.original_cost == @original_cost and result.added_cost == @added_cost + added_cost
+  claim every company: Text {
+    booked_by(result.markups, company)
+      == booked_by(@markups, company)
+        + if company == seller { (price - @book_value).units } else { 0 }
+  }
+
+  Value {
+    original_cost: @original_cost,
+    added_cost: @added_cost + added_cost,
+    markups: @markups + [Markup { seller, amount: price - @book_value, origin }],
+    book_value: price + added_cost,
+  }
+}
+
 // Whether `share` is within a cent of `part` out of `whole` of `amount`.
 pub spec fn is_fair(share: Money, amount: Money, part: Int, whole: Int) -> Bool {
   -whole <= share.units * whole - amount.units * part <= whole
@@ -70,6 +88,7 @@ pub spec fn is_nearest(share: Money, amount: Money, part: Int, whole: Int) -> Bo
 pub fn share(amount: Money, part: Int, whole: Int) -> Money {
   require 0 <= part <= whole, whole > 0
   claim is_nearest(result, amount, part, whole)
+  claim if part == whole { result == amount }
 
   amount.mul_div(part, whole, :half_up) else panic("a share is no larger than the amount")
 }

@@ -9,7 +9,20 @@ pub type Amount = Money where 0 <= it <= 9_999_999_999_999.99
 pub data Goods { item: Code, quantity: Quantity }
 pub data Purchase { item: Code, quantity: Quantity, cost: Amount, added_cost: Amount = 0 }
 
-pub type Movement = purchase(Purchase) | outside_sale(Goods) | write_off(Goods)
+// `added_cost` is what outsiders are paid to get the goods there, such as freight and duty.
+pub data Shipment {
+  to: Code,
+  item: Code,
+  quantity: Quantity,
+  price: Amount,
+  added_cost: Amount = 0,
+}
+
+pub type Movement =
+  | purchase(Purchase)
+  | internal_sale(Shipment)
+  | outside_sale(Goods)
+  | write_off(Goods)
 
 // Entries take effect in order of date, and then of id.
 pub data Entry { id: Int, date: Date, company: Text, movement: Movement }
