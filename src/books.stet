@@ -1,6 +1,6 @@
 // What each kind of entry does to the group's stock.
 import ./layer { Arrival, Layer, Measure, Money, Origin, Quantity, Value, cents_in, units_in }
-import ./movement { Entry, Goods, Purchase, Shipment, Stock }
+import ./movement { Assembly, Entry, Goods, Purchase, Shipment, Stock }
 import ./shelf { Shelf }
 
 // The shelves that some entries need, and not always all of the group's.
@@ -36,6 +36,7 @@ pub fn Books.post(edit self, entry: Entry) -> Effect {
   match entry.movement {
     :purchase(purchase) => @buy(entry, purchase)
     :internal_sale(shipment) => @ship(entry, shipment)
+    :assembly(assembly) => @assemble(entry, assembly)
     :outside_sale(goods) | :write_off(goods) => @dispose_of(entry, goods)
   }
 }
@@ -54,6 +55,10 @@ spec fn change(entry: Entry, effect: Effect, measure: Measure) -> Int {
       :added_cost => shipment.added_cost.units
       :book_value => effect.markup_booked.units + shipment.added_cost.units
       :markup_by(company) => if company == entry.company { effect.markup_booked.units } else { 0 }
+    }
+    :assembly(assembly) => match measure {
+      :added_cost | :book_value => assembly.added_cost.units
+      :original_cost | :markup_by(_) => 0
     }
     :outside_sale(_) | :write_off(_) => -effect.goods_out.cents(measure)
   }
@@ -123,6 +128,24 @@ spec fn is_resale(
       :book_value => markup + added_cost.units
       :markup_by(company) => if company == seller { markup } else { 0 }
     }
+}
+
+// The product is one layer, which has all of its parts' costs and markups.
+fn Books.assemble(edit self, entry: Entry, assembly: Assembly) -> Effect {
+  var used = List<Layer>()
+  for part in assembly.parts {
+    invariant every measure: Measure {
+      @cents(measure) + cents_in(used, measure) == old @cents(measure)
+    }
+
+    used.append(@draw(entry, part.item, part.quantity))
+  }
+
+  goods_out = layer.combine(used)
+  var value = goods_out
+  value.add_cost(assembly.added_cost)
+  @put(entry.company, assembly.item, [new_layer(entry, 0, assembly.quantity, value)])
+  Effect { goods_out }
 }
 
 fn Books.dispose_of(edit self, entry: Entry, goods: Goods) -> Effect {

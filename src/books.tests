@@ -95,3 +95,24 @@ test "shipped goods queue behind the buyer's own, however old they were" {
   _ = journal.ship("DE", "FR", "PUMP", 1, 15)
   expect journal.sell("FR", "PUMP", 1) == "12.00 = 12.00 + 0.00"
 }
+
+test "an assembly keeps the markup in its parts, in each company's name" {
+  var journal = Journal {}
+  journal.buy("DE", "MOTOR", 4, 400)
+  journal.buy("FR", "CASE", 2, 20)
+  for price in [120, 150] { _ = journal.ship("DE", "US", "MOTOR", 1, Money(price)) }
+  _ = journal.ship("FR", "US", "CASE", 2, 26)
+
+  parts: List<Goods> = [Goods { item: "MOTOR", quantity: 2 }, Goods { item: "CASE", quantity: 2 }]
+  _ = journal.post("US", :assembly(Assembly { item: "PUMP", quantity: 2, parts, added_cost: 30 }))
+  expect journal.held("US", "MOTOR").is_empty() and journal.held("US", "CASE").is_empty()
+  expect journal.held("US", "PUMP") == ["2 for 326.00 = 220.00 + 30.00 + DE 70.00 + FR 6.00"]
+  expect journal.sell("US", "PUMP", 1) == "163.00 = 110.00 + 15.00 + DE 35.00 + FR 3.00"
+}
+
+test "an assembly can't use what it makes" {
+  var journal = Journal {}
+  journal.buy("DE", "PUMP", 1, 100)
+  rework = Assembly { item: "PUMP", quantity: 2, parts: [Goods { item: "PUMP", quantity: 2 }] }
+  expect journal.post("DE", :assembly(rework)) fails NotEnough { available: 1, .. }
+}

@@ -56,6 +56,11 @@ pub fn Value.new(original_cost: Money, added_cost: Money) -> Value {
   Value { original_cost, added_cost, markups: [], book_value: original_cost + added_cost }
 }
 
+pub fn Value.add_cost(edit self, amount: Money) {
+  @added_cost += amount
+  @book_value += amount
+}
+
 // Returns the value in the buyer's books, once `seller` has sold these goods for `price`.
 pub fn Value.resold(self, seller: Str, origin: Origin, price: Money, added_cost: Money) -> Value {
   claim result.book_value == price + added_cost

@@ -18,9 +18,14 @@ pub data Shipment {
   added_cost: Amount = 0,
 }
 
+// Uses up `parts` to make `quantity` of `item`. `added_cost` is labor and overhead.
+pub data Assembly { item: Code, quantity: Quantity, parts: Parts, added_cost: Amount = 0 }
+pub type Parts = List<Goods> where not it.is_empty(), "can't be empty"
+
 pub type Movement =
   | purchase(Purchase)
   | internal_sale(Shipment)
+  | assembly(Assembly)
   | outside_sale(Goods)
   | write_off(Goods)
 
