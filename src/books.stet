@@ -1,18 +1,19 @@
 // What each kind of entry does to the group's stock.
 import ./layer { Arrival, Layer, Measure, Money, Origin, Quantity, Value, cents_in, units_in }
-import ./movement { Assembly, Entry, Goods, Purchase, Shipment, Stock }
-import ./shelf { Shelf }
+import ./movement { Assembly, Entry, Goods, Purchase, Return, Shipment, Stock }
+import ./shelf { Shelf, Source }
 
 // The shelves that some entries need, and not always all of the group's.
 pub type Books { shelves: Map<Stock, Shelf> }
 
 // What an entry did.
 pub data Effect {
-  goods_out: Value,          // The goods that it took from its company's stock.
-  markup_booked: Money = 0,  // By the seller in an internal sale.
+  goods_out: Value,            // The goods that it took from its company's stock.
+  markup_booked: Money = 0,    // By the seller in an internal sale.
+  markup_reversed: Money = 0,  // For the seller, in an internal return.
 }
 
-pub data NotEnough { entry: Int, item: Text, needed: Int, available: Int }
+pub data NotEnough { entry: Int, item: Text, source: Source, needed: Int, available: Int }
 
 pub fn Books.new() -> Books { Books { shelves: Map() } }
 
@@ -29,6 +30,16 @@ pub fn Books.post(edit self, entry: Entry) -> Effect {
     }
   }
 
+  // Only an outside sale or a write-off lets cost out of the group's stock, or touches the markup
+  // of a company that isn't the seller.
+  claim if succeeds and entry.movement is not :outside_sale(_) | :write_off(_) {
+    @cents(:original_cost) >= old @cents(:original_cost)
+      and @cents(:added_cost) >= old @cents(:added_cost)
+      and every company: Text {
+        is_seller(company, entry) or @cents(:markup_by(company)) == old @cents(:markup_by(company))
+      }
+  }
+
   claim if succeeds and entry.movement is :internal_sale(shipment) {
     result.markup_booked == shipment.price - result.goods_out.book_value
   }
@@ -36,9 +47,15 @@ pub fn Books.post(edit self, entry: Entry) -> Effect {
   match entry.movement {
     :purchase(purchase) => @buy(entry, purchase)
     :internal_sale(shipment) => @ship(entry, shipment)
+    :internal_return(sent_back) => @take_back(entry, sent_back)
     :assembly(assembly) => @assemble(entry, assembly)
     :outside_sale(goods) | :write_off(goods) => @dispose_of(entry, goods)
   }
+}
+
+spec fn is_seller(company: Str, entry: Entry) -> Bool {
+  (entry.movement is :internal_sale(_) and company == entry.company)
+    or (entry.movement is :internal_return(sent_back) and company == sent_back.to)
 }
 
 // The rules: all that an entry may do to the group's totals.
@@ -55,6 +72,11 @@ spec fn change(entry: Entry, effect: Effect, measure: Measure) -> Int {
       :added_cost => shipment.added_cost.units
       :book_value => effect.markup_booked.units + shipment.added_cost.units
       :markup_by(company) => if company == entry.company { effect.markup_booked.units } else { 0 }
+    }
+    :internal_return(sent_back) => match measure {
+      :original_cost | :added_cost => 0
+      :book_value => -effect.markup_reversed.units
+      :markup_by(company) => if company == sent_back.to { -effect.markup_reversed.units } else { 0 }
     }
     :assembly(assembly) => match measure {
       :added_cost | :book_value => assembly.added_cost.units
@@ -130,6 +152,68 @@ spec fn is_resale(
     }
 }
 
+fn Books.take_back(edit self, entry: Entry, sent_back: Return) -> Effect {
+  source = Source.shipment(sent_back.shipment, sent_back.to)
+  goods = @draw(entry, sent_back.item, sent_back.quantity, source)
+  (restored, markup_reversed) = restore(goods, entry, sent_back)
+  @put(sent_back.to, sent_back.item, restored)
+  Effect { goods_out: layer.combine(goods), markup_reversed }
+}
+
+// Returns the goods as the seller gets them back, and the markup that has come off them.
+fn restore(goods: [Layer], entry: Entry, sent_back: Return) -> (List<Layer>, Money) {
+  proved require every held in goods { held.value.came_by(sent_back.shipment, sent_back.to) }
+  claim result.0.size == goods.size
+  claim every at, held in goods { is_restored(result.0[at], held, sent_back.shipment) }
+  claim every measure: Measure {
+    is_reversal(result.0, goods, measure, sent_back.to, result.1)
+  }
+
+  var restored = List<Layer>(), reversed: Money = 0
+  for part, held in goods {
+    invariant restored.size == part
+    invariant every at in 0..part { is_restored(restored[at], goods[at], sent_back.shipment) }
+    invariant every measure: Measure {
+      is_reversal(restored, goods[..part], measure, sent_back.to, reversed)
+    }
+
+    var value = held.value
+    markup = value.reverse_markup()
+    origin = markup.origin else never
+    restored.push(Layer { ..new_layer(entry, part, held.quantity, value), age: origin.age })
+    reversed += markup.amount
+  }
+
+  (restored, reversed)
+}
+
+// The goods have lost that shipment's markup and nothing else, and have their old age back.
+spec fn is_restored(restored: Layer, held: Layer, shipment: Int) -> Bool {
+  latest = held.value.markups.last() else return false
+  origin = latest.origin else return false
+  origin.shipment == shipment
+    and restored.value.markups + [latest] == held.value.markups
+    and restored.value.original_cost == held.value.original_cost
+    and restored.value.added_cost == held.value.added_cost
+    and restored.quantity == held.quantity
+    and restored.age == origin.age
+}
+
+spec fn is_reversal(
+  restored: [Layer],
+  held: [Layer],
+  measure: Measure,
+  seller: Str,
+  reversed: Money,
+) -> Bool {
+  cents_in(restored, measure)
+    == cents_in(held, measure) - match measure {
+      :original_cost | :added_cost => 0
+      :book_value => reversed.units
+      :markup_by(company) => if company == seller { reversed.units } else { 0 }
+    }
+}
+
 // The product is one layer, which has all of its parts' costs and markups.
 fn Books.assemble(edit self, entry: Entry, assembly: Assembly) -> Effect {
   var used = List<Layer>()
@@ -168,7 +252,17 @@ fn Books.put(edit self, company: Str, item: Str, layers: [Layer]) {
 }
 
 // Takes goods from the stock of the entry's company.
-fn Books.draw(edit self, entry: Entry, item: Str, quantity: Quantity) -> List<Layer> {
+fn Books.draw(
+  edit self,
+  entry: Entry,
+  item: Str,
+  quantity: Quantity,
+  source: Source = :any_layer,
+) -> List<Layer> {
+  claim if succeeds {
+    every gone in result { source.includes(gone) }
+  }
+
   claim if succeeds { units_in(result) == quantity }
   claim every measure: Measure {
     if succeeds {
@@ -177,8 +271,8 @@ fn Books.draw(edit self, entry: Entry, item: Str, quantity: Quantity) -> List<La
   }
 
   edit shelf = @shelves.get_or_insert(Stock { company: entry.company, item }, Shelf())
-  draw = shelf.draw(quantity) catch e {
-    fail NotEnough { entry: entry.id, item, needed: quantity, available: e.available }
+  draw = shelf.draw(quantity, source) catch e {
+    fail NotEnough { entry: entry.id, item, source, needed: quantity, available: e.available }
   }
 
   draw.taken

@@ -28,6 +28,11 @@ fn Journal.ship(
   @last_id
 }
 
+// Returns the markup that was reversed.
+fn Journal.send_back(edit self, from: Str, to: Code, shipment: Int, quantity: Quantity) -> Money {
+  @post(from, :internal_return(Return { shipment, to, item: "PUMP", quantity })).markup_reversed
+}
+
 fn Journal.sell(edit self, company: Str, item: Code, quantity: Quantity) -> Text {
   describe(@post(company, :outside_sale(Goods { item, quantity })).goods_out)
 }
@@ -115,4 +120,69 @@ test "an assembly can't use what it makes" {
   journal.buy("DE", "PUMP", 1, 100)
   rework = Assembly { item: "PUMP", quantity: 2, parts: [Goods { item: "PUMP", quantity: 2 }] }
   expect journal.post("DE", :assembly(rework)) fails NotEnough { available: 1, .. }
+}
+
+test "a return reverses its own shipment's markup, and not the oldest" {
+  var journal = Journal {}
+  journal.buy("DE", "PUMP", 4, 400)
+  _ = journal.ship("DE", "FR", "PUMP", 2, 220)
+  dearer = journal.ship("DE", "FR", "PUMP", 2, 300)
+  expect journal.send_back("FR", "DE", dearer, 1) == 50
+  expect journal.held("DE", "PUMP") == ["1 for 100.00 = 100.00 + 0.00"]
+  expect journal.held("FR", "PUMP")
+    == ["2 for 220.00 = 200.00 + 0.00 + DE 20.00", "1 for 150.00 = 100.00 + 0.00 + DE 50.00"]
+}
+
+test "returns can go back up a chain, a step at a time, and the freight stays" {
+  var journal = Journal {}
+  journal.buy("DE", "PUMP", 1, 100)
+  first = journal.ship("DE", "FR", "PUMP", 1, 150)
+  onward = Shipment { to: "US", item: "PUMP", quantity: 1, price: 180, added_cost: 5 }
+  _ = journal.post("FR", :internal_sale(onward))
+  second = journal.last_id
+
+  expect journal.send_back("US", "DE", first, 1) fails NotEnough { available: 0, .. }
+  expect journal.send_back("US", "DE", second, 1) fails NotEnough { available: 0, .. }
+  expect journal.send_back("US", "FR", second, 1) == 30
+  expect journal.send_back("FR", "DE", first, 1) == 50
+  expect journal.held("DE", "PUMP") == ["1 for 105.00 = 100.00 + 5.00"]
+}
+
+test "returned goods get their old place in the queue" {
+  var journal = Journal {}
+  journal.buy("DE", "PUMP", 1, 100)
+  shipment = journal.ship("DE", "FR", "PUMP", 1, 150)
+  journal.buy("DE", "PUMP", 1, 120)
+  _ = journal.send_back("FR", "DE", shipment, 1)
+  expect journal.sell("DE", "PUMP", 1) == "100.00 = 100.00 + 0.00"
+}
+
+test "goods that have been sold or assembled can't be returned" {
+  var journal = Journal {}
+  journal.buy("DE", "PUMP", 3, 300)
+  shipment = journal.ship("DE", "FR", "PUMP", 3, 450)
+  _ = journal.sell("FR", "PUMP", 1)
+  rework = Assembly { item: "PUMP", quantity: 1, parts: [Goods { item: "PUMP", quantity: 1 }] }
+  _ = journal.post("FR", :assembly(rework))
+  expect journal.send_back("FR", "DE", shipment, 2) fails NotEnough { available: 1, .. }
+}
+
+type Few = Int where 1 <= it <= 7
+
+test "returning a shipment in pieces reverses all of its markup, to the cent" (
+  costs: [Amount; 2],
+  price: Amount,
+  pieces: [Few; 3],
+) {
+  var journal = Journal {}
+  quantity = pieces.sum()
+  journal.buy("DE", "PUMP", 1, costs[0])
+  journal.buy("DE", "PUMP", quantity - 1, costs[1])
+  shipment = journal.ship("DE", "FR", "PUMP", quantity, price)
+
+  var reversed: Money = 0
+  for piece in pieces { reversed += journal.send_back("FR", "DE", shipment, piece) }
+  cost = costs[0] + costs[1]
+  expect reversed == price - cost
+  expect journal.sell("DE", "PUMP", quantity) == "{cost} = {cost} + 0.00"
 }

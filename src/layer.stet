@@ -79,6 +79,24 @@ pub fn Value.resold(self, seller: Str, origin: Origin, price: Money, added_cost:
   }
 }
 
+// Whether the latest markup on these goods is the one that `seller` booked on that shipment.
+pub fn Value.came_by(self, shipment: Int, seller: Str) -> Bool {
+  @markups.last() is some(latest)
+    and latest.seller == seller
+    and latest.origin?.shipment == shipment
+}
+
+// Takes off the latest markup, and returns it.
+pub fn Value.reverse_markup(edit self) -> Markup {
+  require not @markups.is_empty()
+  claim old @markups == @markups + [result]
+  claim @original_cost == old @original_cost and @added_cost == old @added_cost
+
+  latest = @markups.remove(@markups.size - 1)
+  @book_value -= latest.amount
+  latest
+}
+
 // Whether `share` is within a cent of `part` out of `whole` of `amount`.
 pub spec fn is_fair(share: Money, amount: Money, part: Int, whole: Int) -> Bool {
   -whole <= share.units * whole - amount.units * part <= whole

@@ -22,9 +22,14 @@ pub data Shipment {
 pub data Assembly { item: Code, quantity: Quantity, parts: Parts, added_cost: Amount = 0 }
 pub type Parts = List<Goods> where not it.is_empty(), "can't be empty"
 
+// `shipment` is the id of the internal sale. `to` and `item` have to agree with it, which catches a
+// mistyped id.
+pub data Return { shipment: Int, to: Code, item: Code, quantity: Quantity }
+
 pub type Movement =
   | purchase(Purchase)
   | internal_sale(Shipment)
+  | internal_return(Return)
   | assembly(Assembly)
   | outside_sale(Goods)
   | write_off(Goods)

@@ -28,13 +28,27 @@ fn goes_before(a: Layer, b: Layer) -> Bool {
   a.age < b.age or (a.age == b.age and a.arrival < b.arrival)
 }
 
+// Which layers a draw may take from. A return is limited to the goods of one shipment.
+pub type Source = any_layer | shipment(id: Int, seller: Text)
+
+pub fn Source.includes(self, layer: Layer) -> Bool {
+  match self {
+    :any_layer => true
+    :shipment(id, seller) => layer.value.came_by(id, seller)
+  }
+}
+
+spec fn units_from(source: Source, layers: [Layer]) -> Int {
+  layers.sum(layer => if source.includes(layer) { layer.quantity } else { 0 })
+}
+
 // `rest` is what stays on the shelf of the last layer taken, if only part of it was needed.
 pub data Draw { taken: List<Layer>, rest: Layer? }
 pub data Shortage { available: Int }
 
-pub fn Shelf.draw(edit self, quantity: Quantity) -> Draw {
+pub fn Shelf.draw(edit self, quantity: Quantity, source: Source = :any_layer) -> Draw {
   // It's refused only if there's too little, and then nothing changes.
-  claim fails == (units_in(old @layers) < quantity)
+  claim fails == (units_from(source, old @layers) < quantity)
   claim if fails { @layers == old @layers }
 
   // What was on the shelf has either been taken or is still there.
@@ -46,14 +60,20 @@ pub fn Shelf.draw(edit self, quantity: Quantity) -> Draw {
     }
   }
 
-  // Nothing is taken while something older stays.
+  // Only goods from the source are taken, and none of those while an older one stays.
+  claim if succeeds {
+    every gone in result.taken { source.includes(gone) }
+  }
+
   claim if succeeds {
     every gone in result.taken {
-      every stays in @layers { gone.age <= stays.age }
+      every stays in @layers {
+        if source.includes(stays) { gone.age <= stays.age }
+      }
     }
   }
 
-  available = @layers.sum(layer => layer.quantity)
+  available = @layers.sum(layer => if source.includes(layer) { layer.quantity } else { 0 })
   if available < quantity { fail Shortage { available } }
 
   var taken = List<Layer>(), kept = List<Layer>(), rest: Layer? = none
@@ -65,7 +85,9 @@ pub fn Shelf.draw(edit self, quantity: Quantity) -> Draw {
       cents_in(taken, measure) + cents_in(kept, measure) == cents_in(@layers[..at], measure)
     }
 
-    invariant needed == 0 or kept.is_empty()
+    invariant needed == 0 or units_in(taken) == units_from(source, @layers[..at])
+    invariant needed == 0 or every stays in kept { not source.includes(stays) }
+    invariant every gone in taken { source.includes(gone) }
     invariant is_oldest_first(kept)
     invariant every later in at..@layers.size {
       every stays in kept { stays.age <= @layers[later].age }
@@ -76,10 +98,12 @@ pub fn Shelf.draw(edit self, quantity: Quantity) -> Draw {
     }
 
     invariant every gone in taken {
-      every stays in kept { gone.age <= stays.age }
+      every stays in kept {
+        if source.includes(stays) { gone.age <= stays.age }
+      }
     }
 
-    if needed == 0 {
+    if needed == 0 or not source.includes(layer) {
       kept.push(layer)
     } else if layer.quantity <= needed {
       taken.push(layer)
