@@ -1,12 +1,16 @@
 // Who is calling, and which rows they may reach. A statement takes each table from one of these
 // functions, so a handler can't forget the rule.
 
+import error
 import json { Json }
 import keys
 import sql { Row }
 import server/auth
-import server/http { Staff }
+import server/db { Tx }
+import server/http { SignedIn, Staff }
+import server/row
 import server/tables
+import server/verbs
 
 // ## Callers
 
@@ -16,6 +20,26 @@ pub Role is Json
 pub Role is Row
 
 pub type Admin = Staff<Text>
+
+pub check Accountant { pub readonly account: Int, pub readonly company: Text }
+
+pub Accountant is verbs.Caller<Text> {
+  checks = ["accountant"]
+
+  fn admit(take by: SignedIn<Text>, _given: (), edit tx: Tx) -> Accountant {
+    account = account_of(edit tx, by)
+    company = account.company else fail error.forbidden("only an accountant may do that")
+    Accountant { account: account.id, company }
+  }
+}
+
+// A constraint makes sure that accountants have a company, and that nobody else does.
+data Account is Row { id: Int, company: Text? }
+
+fn account_of(edit tx: Tx, caller: SignedIn<Text>) -> Account {
+  id = caller.id.to_int() else panic("sign_in gave a number")
+  row.required(tx.find<Account>(Accounts.rows(), id))
+}
 
 // The migrations add this account.
 const admin_id: Str = "1"
@@ -60,3 +84,27 @@ Accounts is tables.Shared {
 }
 
 pub fn accounts(_: Admin) -> Writable<Accounts> { Accounts.rows() }
+
+pub type Entries {}
+
+Entries is tables.Shared {
+  name = "entry"
+  fixed = ["company"]
+}
+
+pub fn own_entries(accountant: Accountant) -> Writable<Entries> {
+  Entries.rows().restrict_to("company = {accountant.company}")
+}
+
+pub type Layers {}
+Layers is tables.Shared { name = "layer" }
+
+pub type JournalState {}
+JournalState is tables.Shared { name = "journal_state" }
+
+// ## Every company's rows
+// Posting an entry needs these, whoever recorded it. package.stet says which modules may call them.
+
+pub fn journal_state() -> Writable<JournalState> { JournalState.rows() }
+pub fn entries_for_posting() -> sql.Rows<Entries> { Entries.rows().read_only() }
+pub fn layers_for_posting() -> Writable<Layers> { Layers.rows() }

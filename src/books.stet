@@ -4,7 +4,10 @@ import ./movement { Assembly, Entry, Goods, Purchase, Return, Shipment, Stock }
 import ./shelf { Shelf, Source }
 
 // The shelves that some entries need, and not always all of the group's.
-pub type Books { shelves: Map<Stock, Shelf> }
+pub type Books { shelves: Map<Stock, Shelf>, changes: List<Change> }
+
+// A layer that's partly used is removed, and then added again with what's left.
+pub type Change = added(Stock, Layer) | removed(Arrival)
 
 // What an entry did.
 pub data Effect {
@@ -15,7 +18,15 @@ pub data Effect {
 
 pub data NotEnough { entry: Int, item: Text, source: Source, needed: Int, available: Int }
 
-pub fn Books.new() -> Books { Books { shelves: Map() } }
+pub fn Books.new() -> Books { Books { shelves: Map(), changes: [] } }
+
+// Puts back a layer that was saved.
+pub fn Books.load(edit self, stock: Stock, take saved: Layer) {
+  @shelves.get_or_insert(stock, Shelf()).put(saved)
+}
+
+// Returns what has to be saved since the last call, in order.
+pub fn Books.take_changes(edit self) -> List<Change> { replace(edit @changes, []) }
 
 // The total over all of the companies and items.
 spec fn Books.cents(self, measure: Measure) -> Int {
@@ -246,8 +257,10 @@ fn Books.put(edit self, company: Str, item: Str, layers: [Layer]) {
     @cents(measure) == old @cents(measure) + cents_in(layers, measure)
   }
 
+  stock = Stock { company, item }
   for new in layers {
-    @shelves.get_or_insert(Stock { company, item }, Shelf()).put(new)
+    @shelves.get_or_insert(stock, Shelf()).put(new)
+    @changes.push(:added(stock, new))
   }
 }
 
@@ -270,10 +283,13 @@ fn Books.draw(
     }
   }
 
-  edit shelf = @shelves.get_or_insert(Stock { company: entry.company, item }, Shelf())
+  stock = Stock { company: entry.company, item }
+  edit shelf = @shelves.get_or_insert(stock, Shelf())
   draw = shelf.draw(quantity, source) catch e {
     fail NotEnough { entry: entry.id, item, source, needed: quantity, available: e.available }
   }
 
+  for gone in draw.taken { @changes.push(:removed(gone.arrival)) }
+  if draw.rest is some(rest) { @changes.push(:added(stock, rest)) }
   draw.taken
 }

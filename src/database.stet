@@ -24,5 +24,57 @@ pub Migrations is db.Schema {
         insert into account (name, role) values ('admin', 'admin')
         """,
     ),
+    db.step(
+      "create_journal",
+      """
+        create table journal_state (is_only_row boolean primary key check (is_only_row));
+        insert into journal_state values (true);
+
+        create table entry (
+          id bigserial primary key,
+          company text not null references company,
+          counterparty text references company check (counterparty <> company),
+          date date not null,
+          reference text not null,
+          movement jsonb not null);
+        create index entry_by_date on entry (date, id)
+        """,
+    ),
+    db.step(
+      "create_layer",
+      """
+        create function markup_total(markups jsonb) returns numeric language sql immutable as $$
+          select coalesce(sum((markup ->> 'amount')::numeric), 0)
+          from jsonb_array_elements(markups -> 'list') markup
+        $$;
+
+        create table layer (
+          company text not null references company,
+          item text not null,
+          arrival_date date not null,
+          arrival_entry bigint not null,
+          arrival_part bigint not null,
+          age_date date not null,
+          age_entry bigint not null,
+          age_part bigint not null,
+          quantity bigint not null check (quantity > 0),
+          original_cost numeric(19, 2) not null,
+          added_cost numeric(19, 2) not null,
+          markups jsonb not null,
+          book_value numeric(19, 2) not null,
+          from_date date not null,
+          from_entry bigint not null,
+          until_date date,
+          until_entry bigint,
+          primary key (from_entry, arrival_entry, arrival_part),
+          constraint layer_adds_up
+            check (book_value = original_cost + added_cost + markup_total(markups)),
+          constraint layer_ends_after_it_begins
+            check ((until_date is null) = (until_entry is null) and until_date >= from_date));
+        create index layer_queue
+          on layer (company, item, age_date, age_entry, age_part, arrival_date, arrival_entry, arrival_part)
+          where until_entry is null
+        """,
+    ),
   ]
 }

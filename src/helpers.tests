@@ -3,9 +3,10 @@
 import json
 import keys { FakeKeys }
 import server/db { Schema }
-import server/scenarios { TestClient, as_user }
+import server/scenarios { Reply, TestClient, as_user }
 import server/test_db
 import ./database
+import ./layer { Money }
 import ./main
 
 const admin_token: Str = "the admin's token for tests"
@@ -36,3 +37,46 @@ pub fn add_company(code: Str) -> TestClient {
 }
 
 pub fn add_tax_team() -> TestClient { add_account("tax", `{"name":"Tom","role":"tax"}`) }
+
+// A conflict's code, or else the status.
+pub fn outcome(reply: Reply) -> Text {
+  if reply.status() == 409 { reply.text_at("code") } else { "{reply.status()}" }
+}
+
+// ## Entries
+// These are all for the item PUMP, on a day of 2027 such as "01-31".
+
+pub fn pumps(kind: Str, day: Str, quantity: Int) -> json.Writer {
+  json.object()
+    .put("type", kind)
+    .put("date", "2027-{day}")
+    .put("item", "PUMP")
+    .put("quantity", quantity)
+}
+
+pub fn purchase(day: Str, quantity: Int, cost: Money) -> Text {
+  pumps("purchase", day, quantity).put("cost", cost).finish()
+}
+
+pub fn shipment(day: Str, to: Str, quantity: Int, price: Money) -> Text {
+  pumps("internal_sale", day, quantity).put("to", to).put("price", price).finish()
+}
+
+pub fn buy(by: TestClient, day: Str, quantity: Int, cost: Money) -> Reply {
+  by.post("/entries", purchase(day, quantity, cost))
+}
+
+pub fn ship(by: TestClient, day: Str, to: Str, quantity: Int, price: Money) -> Reply {
+  by.post("/entries", shipment(day, to, quantity, price))
+}
+
+pub fn send_back(by: TestClient, day: Str, to: Str, id: Int, quantity: Int) -> Reply {
+  by.post(
+    "/entries",
+    pumps("internal_return", day, quantity).put("to", to).put("shipment", id).finish(),
+  )
+}
+
+pub fn sell(by: TestClient, day: Str, quantity: Int) -> Reply {
+  by.post("/entries", pumps("outside_sale", day, quantity).finish())
+}

@@ -51,9 +51,13 @@ pub spec fn cents_in(layers: [Layer], measure: Measure) -> Int {
 
 pub spec fn units_in(layers: [Layer]) -> Int { layers.sum(layer => layer.quantity) }
 
-// The value of goods that have just been bought from outside the group.
-pub fn Value.new(original_cost: Money, added_cost: Money) -> Value {
-  Value { original_cost, added_cost, markups: [], book_value: original_cost + added_cost }
+pub fn Value.new(
+  original_cost: Money,
+  added_cost: Money,
+  take markups: List<Markup> = [],
+) -> Value {
+  book_value = original_cost + added_cost + markups.sum(markup => markup.amount)
+  Value { original_cost, added_cost, markups, book_value }
 }
 
 pub fn Value.add_cost(edit self, amount: Money) {

@@ -1,10 +1,14 @@
 // What an accountant records. Each amount is for the whole quantity, and not for each unit.
+import json { Json }
 import time { Date }
 import ./code { Code }
 import ./layer { Money, Quantity }
 
 // Fifteen digits is the most that every JSON reader keeps exactly.
 pub type Amount = Money where 0 <= it <= 9_999_999_999_999.99
+
+// Postgres has no year 0.
+pub type Day = Date where it.year >= 1, "can't be in the year 0"
 
 pub data Goods { item: Code, quantity: Quantity }
 pub data Purchase { item: Code, quantity: Quantity, cost: Amount, added_cost: Amount = 0 }
@@ -33,6 +37,31 @@ pub type Movement =
   | assembly(Assembly)
   | outside_sale(Goods)
   | write_off(Goods)
+
+pub Movement is Json {
+  tag = :member("type")
+  is_saved = true
+}
+
+// The company that the goods go to.
+pub fn Movement.counterparty(self) -> Text? {
+  match self {
+    :internal_sale(shipment) => shipment.to
+    :internal_return(sent_back) => sent_back.to
+    :purchase(_) | :assembly(_) | :outside_sale(_) | :write_off(_) => none
+  }
+}
+
+// What it takes from the stock of the company that records it.
+pub fn Movement.goods_out(self) -> List<Goods> {
+  match self {
+    :purchase(_) => []
+    :internal_sale(shipment) => [Goods { item: shipment.item, quantity: shipment.quantity }]
+    :internal_return(sent_back) => [Goods { item: sent_back.item, quantity: sent_back.quantity }]
+    :assembly(assembly) => assembly.parts
+    :outside_sale(goods) | :write_off(goods) => [goods]
+  }
+}
 
 // Entries take effect in order of date, and then of id.
 pub data Entry { id: Int, date: Date, company: Text, movement: Movement }

@@ -1,0 +1,95 @@
+import keys
+import tasks
+import server/scenarios { anonymous, kill, start }
+import ./helpers {
+  add_company, add_tax_team, admin, buy, outcome, sell, send_back, ship, with_server,
+}
+
+with scenarios
+with Keys, keys.KeyChecks = helpers.test_keys()
+
+test "goods can be used once they're in stock, even after a restart, and only once" {
+  with_server(() => {
+    (de, fr) = (add_company("DE"), add_company("FR"))
+    expect outcome(sell(de, "01-04", 1)) == "not_enough_stock"
+    expect outcome(buy(de, "01-04", 5, 500)) == "201"
+    shipment = ship(de, "01-05", "FR", 3, 450).int_at("id")
+    kill()
+    start([])
+
+    expect sell(de, "01-06", 3).text_at("error") == "needs 3, with 2 in stock on that date"
+    expect outcome(sell(fr, "01-06", 1)) == "201"
+    expect outcome(send_back(fr, "01-07", "DE", shipment, 3)) == "not_returnable"
+    expect outcome(send_back(fr, "01-07", "DE", shipment, 2)) == "201"
+    expect outcome(sell(de, "01-08", 4)) == "201"
+  })
+}
+
+test "an assembly that lacks a part names it, and uses none of the others" {
+  with_server(() => {
+    de = add_company("DE")
+    _ = buy(de, "01-04", 2, 200)
+    refused = de.post(
+      "/entries",
+      `{"type":"assembly","date":"2027-01-05","item":"RIG","quantity":1,"parts":[{"item":"PUMP","quantity":2},{"item":"HOSE","quantity":1}]}`,
+    )
+    expect outcome(refused) == "not_enough_stock" and refused.text_at("field") == "parts[1]"
+    expect outcome(sell(de, "01-05", 2)) == "201"
+  })
+}
+
+test "only an accountant records entries" {
+  with_server(() => {
+    expect buy(anonymous(), "01-04", 1, 1).status() == 401
+    expect buy(add_tax_team(), "01-04", 1, 1).status() == 403
+    expect buy(admin(), "01-04", 1, 1).status() == 403
+  })
+}
+
+test "an entry that makes no sense is refused" {
+  with_server(() => {
+    de = add_company("DE")
+    _ = buy(de, "01-04", 5, 500)
+    expect ship(de, "01-04", "DE", 1, 1).status() == 400
+    expect ship(de, "01-04", "XX", 1, 1).status() == 400
+    for body in [
+      `{"type":"purchase","date":"2027-01-04","item":"PUMP","quantity":0,"cost":1}`,
+      `{"type":"purchase","date":"2027-01-04","item":"PUMP","quantity":1,"cost":-1}`,
+      `{"type":"purchase","date":"2027-01-04","item":"PUMP","quantity":1,"cost":1.005}`,
+      `{"type":"purchase","date":"2027-01-04","item":"PUMP","quantity":1,"cost":10000000000000}`,
+      `{"type":"purchase","date":"2027-01-04","item":"PUMP","quantity":1,"cost":1,"freight":1}`,
+      `{"type":"purchase","date":"2027-01-04","item":"pump","quantity":1,"cost":1}`,
+      `{"type":"purchase","date":"0000-01-04","item":"PUMP","quantity":1,"cost":1}`,
+      `{"type":"write_off","date":"2027-01-04","item":"PUMP","quantity":1,"reference":"\u0000"}`,
+      `{"type":"assembly","date":"2027-01-04","item":"RIG","quantity":1,"parts":[]}`,
+      `{"type":"gift","date":"2027-01-04","item":"PUMP","quantity":1}`,
+    ] {
+      expect de.post("/entries", body).status() == 400
+    }
+  })
+}
+
+test "when several entries want the same goods at once, only one gets them" {
+  with_server(() => {
+    (de, fr) = (add_company("DE"), add_company("FR"))
+    _ = buy(de, "01-04", 3, 300)
+    shipment = ship(de, "01-04", "FR", 3, 450).int_at("id")
+    statuses = tasks.map_index(3, at => match at {
+      0 => sell(fr, "01-05", 2).status()
+      1 => ship(fr, "01-05", "DE", 2, 400).status()
+      else => send_back(fr, "01-05", "DE", shipment, 2).status()
+    })
+
+    expect statuses.sorted() == [201, 409, 409]
+  })
+}
+
+test "a retry doesn't record an entry twice, even if a reply is lost" {
+  with_server(() => {
+    de = add_company("DE")
+    retrying = de.with_header("idempotency-key", "invoice-17")
+    _ = simulate(only: [:lost_reply], () => buy(retrying, "01-04", 1, 100))
+    expect outcome(buy(retrying, "01-04", 1, 100)) == "201"
+    expect sell(de, "01-05", 2).text_at("error") == "needs 2, with 1 in stock on that date"
+  })
+}

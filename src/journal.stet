@@ -1,0 +1,59 @@
+// The journal is the entries that accountants have recorded. This keeps the layers in step with it.
+import error
+import json
+import time { Date }
+import server/db { Tx }
+import server/row
+import ./access { Accountant }
+import ./books { NotEnough }
+import ./layer_rows
+import ./movement { Entry, Movement }
+
+// Returns the new entry's id.
+pub fn record(
+  edit tx: Tx,
+  accountant: Accountant,
+  date: Date,
+  reference: Str,
+  movement: Movement,
+) -> Int {
+  lock(edit tx)
+  entries = access.entries_for_posting()
+  if tx.one<Int>("select id from {entries} where date > {date} limit 1") is not none {
+    fail error.conflict("entries have to be recorded in order of date")
+  }
+
+  id = row.required(tx.execute_one<Int>("""
+    insert into {access.own_entries(accountant)} (company, counterparty, date, reference, movement)
+    values ({accountant.company}, {movement.counterparty()}, {date}, {reference}, {json.AsText(movement)})
+    returning id
+    """))
+
+  entry = Entry { id, date, company: accountant.company, movement }
+  _ = layer_rows.post(edit tx, [entry]) catch NotEnough(short) { fail refusal(short, entry) }
+  id
+}
+
+// An entry can reach any company's stock, so all writers take turns, whichever server they're on.
+fn lock(edit tx: Tx) {
+  _ = row.required(tx.one<Bool>("select is_only_row from {access.journal_state()} for update"))
+}
+
+fn refusal(short: NotEnough, entry: Entry) -> error.Error {
+  (needed, available) = (short.needed, short.available)
+  if short.source is :shipment(id, _) {
+    return error.conflict(
+      "only {available} of that item from shipment {id} by that company are in stock on that date",
+      code: "not_returnable",
+    )
+  }
+
+  refused = error.conflict(
+    "needs {needed}, with {available} in stock on that date",
+    code: "not_enough_stock",
+  )
+  :assembly(assembly) = entry.movement else return refused
+  at = assembly.parts.find_last_where(part => part.item == short.item)
+    else panic("it drew that part")
+  error.with_field(refused, "parts[{at}]")
+}

@@ -1,0 +1,119 @@
+// Keeps the layers in the database, with their history. A row is a layer as it stood from one entry
+// until the next that drew on it, so the stock on any date can be read back.
+import json
+import sql { Row }
+import time { Date }
+import server/db { Tx }
+import ./access
+import ./books { Books, Effect }
+import ./layer { Arrival, Layer, Markup, Money, Quantity, Value }
+import ./movement { Entry, Stock }
+
+data LayerRow is Row {
+  company: Text,
+  item: Text,
+  arrival_date: Date,
+  arrival_entry: Int,
+  arrival_part: Int,
+  age_date: Date,
+  age_entry: Int,
+  age_part: Int,
+  quantity: Quantity,
+  original_cost: Money,
+  added_cost: Money,
+  markups: json.AsText<Markups>,
+  book_value: Money,
+  from_date: Date,
+  from_entry: Int,
+  until_date: Date? = none,
+  until_entry: Int? = none,
+}
+
+data Markups { list: List<Markup> }
+Markups is json.Json { is_saved = true }
+
+fn LayerRow.new(stock: Stock, layer: Layer, from: Entry) -> LayerRow {
+  LayerRow {
+    company: stock.company,
+    item: stock.item,
+    arrival_date: layer.arrival.date,
+    arrival_entry: layer.arrival.entry,
+    arrival_part: layer.arrival.part,
+    age_date: layer.age.date,
+    age_entry: layer.age.entry,
+    age_part: layer.age.part,
+    quantity: layer.quantity,
+    original_cost: layer.value.original_cost,
+    added_cost: layer.value.added_cost,
+    markups: json.AsText(Markups { list: layer.value.markups }),
+    book_value: layer.value.book_value,
+    from_date: from.date,
+    from_entry: from.id,
+  }
+}
+
+fn LayerRow.layer(self) -> Layer {
+  Layer {
+    arrival: Arrival { date: @arrival_date, entry: @arrival_entry, part: @arrival_part },
+    age: Arrival { date: @age_date, entry: @age_entry, part: @age_part },
+    quantity: @quantity,
+    value: Value(@original_cost, @added_cost, @markups.value.list),
+  }
+}
+
+// Posts `entries` in order, and returns their effects. They have to come after all of the entries
+// that have been posted to the same stocks.
+pub fn post(edit tx: Tx, entries: [Entry]) -> List<Effect> {
+  var books = Books(), current = Map<Arrival, LayerRow>()
+  for row in load_needed(edit tx, entries) {
+    layer = row.layer()
+    current[layer.arrival] = row
+    books.load(Stock { company: row.company, item: row.item }, layer)
+  }
+
+  var effects = List<Effect>(), changed = Map<(Arrival, Int), LayerRow>()
+  for entry in entries {
+    effects.push(books.post(entry))
+    for change in books.take_changes() {
+      match change {
+        :added(stock, layer) => {
+          row = LayerRow(stock, layer, from: entry)
+          current[layer.arrival] = row
+          changed[(layer.arrival, entry.id)] = row
+        }
+        :removed(arrival) => {
+          row = current.swap_remove(arrival) else panic("a layer is loaded or added before it goes")
+          changed[(arrival, row.from_entry)] = LayerRow {
+            ..row,
+            until_date: entry.date,
+            until_entry: entry.id,
+          }
+        }
+      }
+    }
+  }
+
+  _ = tx.insert_all(access.layers_for_posting(), changed.values(), on_conflict: """
+    (arrival_entry, arrival_part, from_entry)
+    do update set until_date = excluded.until_date, until_entry = excluded.until_entry
+    """)
+  effects
+}
+
+fn load_needed(edit tx: Tx, entries: [Entry]) -> List<LayerRow> {
+  var stocks = Set<Stock>()
+  for entry in entries {
+    for goods in entry.movement.goods_out() {
+      stocks.add(Stock { company: entry.company, item: goods.item })
+    }
+  }
+
+  companies = stocks.map(stock => stock.company)
+  items = stocks.map(stock => stock.item)
+  tx.all<LayerRow>("""
+    select * from {access.layers_for_posting()}
+    where until_entry is null
+      and (company, item) in (select * from unnest({companies}::text[], {items}::text[]))
+    order by age_date, age_entry, age_part
+    """)
+}
