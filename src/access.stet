@@ -5,6 +5,7 @@ import error
 import json { Json }
 import keys
 import sql { Row }
+import time { Date }
 import server/auth
 import server/db { Tx }
 import server/http { SignedIn, Staff }
@@ -20,6 +21,12 @@ pub Role is Json
 pub Role is Row
 
 pub type Admin = Staff<Text>
+
+// The admin may do all that the tax team may.
+pub type TaxTeam = verbs.HasRole<Text, tax_rank>
+
+const tax_rank = 1
+expect tax_rank == Int(Role.tax)
 
 pub check Accountant { pub readonly account: Int, pub readonly company: Text }
 
@@ -98,6 +105,15 @@ pub fn own_entries(accountant: Accountant) -> Writable<Entries> {
 
 pub type Layers {}
 Layers is tables.Shared { name = "layer" }
+
+// The layers as they stood at the end of `date`.
+fn layers_on(date: Date) -> sql.Rows<Layers> {
+  Layers.rows()
+    .read_only()
+    .where("from_date <= {date} and (until_date is null or until_date > {date})")
+}
+
+pub fn layers_held_by_anyone(_: TaxTeam, date: Date) -> sql.Rows<Layers> { layers_on(date) }
 
 pub type JournalState {}
 JournalState is tables.Shared { name = "journal_state" }

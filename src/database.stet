@@ -76,5 +76,6 @@ pub Migrations is db.Schema {
           where until_entry is null
         """,
     ),
+    db.step("index_layer_by_end", "create index layer_by_end on layer (until_date)"),
   ]
 }

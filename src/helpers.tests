@@ -43,6 +43,15 @@ pub fn outcome(reply: Reply) -> Text {
   if reply.status() == 409 { reply.text_at("code") } else { "{reply.status()}" }
 }
 
+data ReportLine is json.Json { booked_by: Text, held_by: Text, profit: Money }
+
+// The report's lines for a day of 2027, each like "DE in FR: 50.00".
+pub fn profit(tax: TestClient, day: Str) -> List<Text> {
+  lines = tax.get("/profit-in-stock?period_end=2027-{day}").json_at("lines")
+  json.decode<List<ReportLine>>(lines)
+    .map(line => "{line.booked_by} in {line.held_by}: {line.profit}")
+}
+
 // ## Entries
 // These are all for the item PUMP, on a day of 2027 such as "01-31".
 

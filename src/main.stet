@@ -13,11 +13,13 @@ import ./accounts
 import ./companies
 import ./database
 import ./entries
+import ./report
 
 fn add_routes(edit router: http.Router<Text>) {
   accounts.add_routes(edit router)
   companies.add_routes(edit router)
   entries.add_routes(edit router)
+  report.add_routes(edit router)
   router.health("/healthz", () => true)
 }
 
