@@ -40,6 +40,19 @@ pub Accountant is verbs.Caller<Text> {
   }
 }
 
+// Anyone who's signed in. An accountant is limited to their company, and the others aren't.
+pub check Reader { company: Text? }
+
+pub Reader is verbs.Caller<Text> {
+  checks = []
+
+  fn admit(take by: SignedIn<Text>, _given: (), edit tx: Tx) -> Reader {
+    Reader { company: account_of(edit tx, by).company }
+  }
+}
+
+pub fn Reader.sees_markups(self) -> Bool { @company is none }
+
 // A constraint makes sure that accountants have a company, and that nobody else does.
 data Account is Row { id: Int, company: Text? }
 
@@ -114,6 +127,16 @@ fn layers_on(date: Date) -> sql.Rows<Layers> {
 }
 
 pub fn layers_held_by_anyone(_: TaxTeam, date: Date) -> sql.Rows<Layers> { layers_on(date) }
+
+pub fn visible_layers(reader: Reader, date: Date?) -> sql.Rows<Layers> {
+  layers = match date {
+    some(day) => layers_on(day)
+    none => Layers.rows().read_only().where("until_entry is null")
+  }
+
+  company = reader.company else return layers
+  layers.where("company = {company}")
+}
 
 pub type JournalState {}
 JournalState is tables.Shared { name = "journal_state" }

@@ -52,6 +52,14 @@ pub fn profit(tax: TestClient, day: Str) -> List<Text> {
     .map(line => "{line.booked_by} in {line.held_by}: {line.profit}")
 }
 
+data HeldLayer is json.Json { quantity: Int, book_value: Money }
+
+// An accountant's layers on a day of 2027, each like "2 for 50.00".
+pub fn held(by: TestClient, day: Str) -> List<Text> {
+  layers = json.decode<List<HeldLayer>>(by.get("/stock?date=2027-{day}").json_at("items"))
+  layers.map(layer => "{layer.quantity} for {layer.book_value}")
+}
+
 // ## Entries
 // These are all for the item PUMP, on a day of 2027 such as "01-31".
 

@@ -9,7 +9,7 @@ import ./books { Books, Effect }
 import ./layer { Arrival, Layer, Markup, Money, Quantity, Value }
 import ./movement { Entry, Stock }
 
-data LayerRow is Row {
+pub data LayerRow is Row {
   company: Text,
   item: Text,
   arrival_date: Date,
@@ -29,7 +29,7 @@ data LayerRow is Row {
   until_entry: Int? = none,
 }
 
-data Markups { list: List<Markup> }
+pub data Markups { list: List<Markup> }
 Markups is json.Json { is_saved = true }
 
 fn LayerRow.new(stock: Stock, layer: Layer, from: Entry) -> LayerRow {
@@ -52,7 +52,7 @@ fn LayerRow.new(stock: Stock, layer: Layer, from: Entry) -> LayerRow {
   }
 }
 
-fn LayerRow.layer(self) -> Layer {
+pub fn LayerRow.layer(self) -> Layer {
   Layer {
     arrival: Arrival { date: @arrival_date, entry: @arrival_entry, part: @arrival_part },
     age: Arrival { date: @age_date, entry: @age_entry, part: @age_part },

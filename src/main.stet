@@ -14,12 +14,14 @@ import ./companies
 import ./database
 import ./entries
 import ./report
+import ./stock
 
 fn add_routes(edit router: http.Router<Text>) {
   accounts.add_routes(edit router)
   companies.add_routes(edit router)
   entries.add_routes(edit router)
   report.add_routes(edit router)
+  stock.add_routes(edit router)
   router.health("/healthz", () => true)
 }
 
