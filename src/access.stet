@@ -116,6 +116,17 @@ pub fn own_entries(accountant: Accountant) -> Writable<Entries> {
   Entries.rows().restrict_to("company = {accountant.company}")
 }
 
+// An accountant sees their company's entries, and those that send goods to it.
+pub fn visible_entries(reader: Reader) -> sql.Rows<Entries> {
+  company = reader.company else return Entries.rows().read_only()
+  Entries.rows().where_any(["company = {company}", "counterparty = {company}"]).read_only()
+}
+
+pub type Effects {}
+Effects is tables.Shared { name = "effect" }
+
+pub fn effects(_: TaxTeam) -> sql.Rows<Effects> { Effects.rows().read_only() }
+
 pub type Layers {}
 Layers is tables.Shared { name = "layer" }
 
@@ -147,3 +158,4 @@ JournalState is tables.Shared { name = "journal_state" }
 pub fn journal_state() -> Writable<JournalState> { JournalState.rows() }
 pub fn entries_for_posting() -> sql.Rows<Entries> { Entries.rows().read_only() }
 pub fn layers_for_posting() -> Writable<Layers> { Layers.rows() }
+pub fn effects_for_posting() -> Writable<Effects> { Effects.rows() }

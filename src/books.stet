@@ -1,4 +1,5 @@
 // What each kind of entry does to the group's stock.
+import json { Json }
 import ./layer { Arrival, Layer, Measure, Money, Origin, Quantity, Value, cents_in, units_in }
 import ./movement { Assembly, Entry, Goods, Purchase, Return, Shipment, Stock }
 import ./shelf { Shelf, Source }
@@ -15,6 +16,8 @@ pub data Effect {
   markup_booked: Money = 0,    // By the seller in an internal sale.
   markup_reversed: Money = 0,  // For the seller, in an internal return.
 }
+
+pub Effect is Json { is_saved = true }
 
 pub data NotEnough { entry: Int, item: Text, source: Source, needed: Int, available: Int }
 

@@ -77,5 +77,15 @@ pub Migrations is db.Schema {
         """,
     ),
     db.step("index_layer_by_end", "create index layer_by_end on layer (until_date)"),
+    db.step(
+      "create_effect",
+      """
+        create table effect (
+          entry bigint primary key references entry on delete cascade,
+          effect jsonb not null);
+        create index entry_by_company on entry (company, date, id);
+        create index entry_by_counterparty on entry (counterparty, date, id)
+        """,
+    ),
   ]
 }

@@ -1,16 +1,26 @@
-// The routes by which accountants record what happens to their goods.
+// The routes by which accountants record what happens to their goods, and read it back.
 import error
 import format
 import json { Json }
-import server/db { Tx }
+import time { Date }
+import server/db { Page, Tx }
 import server/http { Created }
+import server/owned
 import server/verbs { Verbs }
-import ./access { Accountant }
+import ./access { Accountant, Reader, TaxTeam }
+import ./breakdown { Breakdown }
+import ./code { Code }
 import ./companies
-import ./journal
+import ./journal { EffectRow, EntryRow }
+import ./layer { Money }
 import ./movement { Day, Movement }
 
-pub fn add_routes(edit router: http.Router<Text>) { router.change("POST /entries", record) }
+pub fn add_routes(edit router: http.Router<Text>) {
+  router.change("POST /entries", record)
+  router.query("GET /entries", list_entries)
+  router.query("GET /entries/:id", show_entry)
+  router.query("GET /entries/:id/effect", show_effect)
+}
 
 type Reference = Text where it.char_count() <= 200
 
@@ -26,4 +36,55 @@ fn record(accountant: Accountant, edit tx: Tx, new: NewEntry) -> Created<Recorde
 
   id = journal.record(edit tx, accountant, new.date, new.reference, new.movement.value)
   Created(Recorded { id })
+}
+
+data EntryView is Json {
+  id: Int,
+  company: Text,
+  date: Date,
+  reference: Text,
+  movement: format.Flat<Movement>,
+}
+
+fn view(row: EntryRow) -> EntryView {
+  movement = format.Flat(row.movement.value)
+  EntryView { id: row.id, company: row.company, date: row.date, reference: row.reference, movement }
+}
+
+fn show_entry(reader: Reader, edit tx: Tx, id: Int) -> EntryView {
+  view(error.found(tx.find<EntryRow>(access.visible_entries(reader), id)))
+}
+
+data Filter is http.Query { company: Code? = none, from: Day? = none, through: Day? = none }
+
+fn list_entries(
+  reader: Reader,
+  edit tx: Tx,
+  filter: Filter,
+  paging: owned.Wanted<100>,
+) -> Page<EntryView> {
+  var rows = access.visible_entries(reader)
+  if filter.company is some(company) { rows = rows.where("company = {company}") }
+  if filter.from is some(from) { rows = rows.where("date >= {from}") }
+  if filter.through is some(through) { rows = rows.where("date <= {through}") }
+
+  page = tx.page<EntryRow>(rows, "date, id", paging.page())
+  Page { items: page.items.map(view), next: page.next }
+}
+
+// For an outside sale or a write-off, the markups in `goods_out` are the ones that it released.
+data EffectView is Json { goods_out: GoodsOut, markup_booked: Money, markup_reversed: Money }
+data GoodsOut { book_value: Money, breakdown: Breakdown }
+
+fn show_effect(tax: TaxTeam, edit tx: Tx, id: Int) -> EffectView {
+  row = error.found(tx.one<EffectRow>("select * from {access.effects(tax)} where entry = {id}"))
+  effect = row.effect.value
+  EffectView {
+    goods_out: GoodsOut {
+      book_value: effect.goods_out.book_value,
+      breakdown: Breakdown(effect.goods_out),
+    },
+    markup_booked: effect.markup_booked,
+    markup_reversed: effect.markup_reversed,
+  }
 }

@@ -93,3 +93,38 @@ test "a retry doesn't record an entry twice, even if a reply is lost" {
     expect sell(de, "01-05", 2).text_at("error") == "needs 2, with 1 in stock on that date"
   })
 }
+
+test "an accountant reads their own entries, and those that send them goods" {
+  with_server(() => {
+    (de, fr, us, tax) = (add_company("DE"), add_company("FR"), add_company("US"), add_tax_team())
+    _ = buy(de, "01-04", 3, 300)
+    _ = ship(de, "01-05", "FR", 2, 260)
+
+    expect fr.get("/entries").json_at("items")
+      == `[{"type":"internal_sale","id":2,"company":"DE","date":"2027-01-05","reference":"","to":"FR","item":"PUMP","quantity":2,"price":260.00,"added_cost":0.00}]`
+    expect fr.get("/entries/1").status() == 404
+      and de.get("/entries/1").text_at("type") == "purchase"
+    expect us.get("/entries/2").status() == 404 and us.get("/entries").int_at("items.size") == 0
+
+    expect tax.get("/entries?company=DE").int_at("items.size") == 2
+    expect tax.get("/entries?company=FR").int_at("items.size") == 0
+    expect tax.get("/entries?from=2027-01-05&through=2027-01-05").json_at("items")
+      == fr.get("/entries").json_at("items")
+  })
+}
+
+test "the tax team sees the markup that each entry booked, reversed or released" {
+  with_server(() => {
+    (de, fr, tax) = (add_company("DE"), add_company("FR"), add_tax_team())
+    _ = buy(de, "01-04", 3, 300)
+    _ = ship(de, "01-05", "FR", 3, 390)
+    _ = send_back(fr, "01-06", "DE", 2, 1)
+    _ = sell(fr, "01-07", 2)
+
+    expect tax.get("/entries/2/effect").json_at("markup_booked") == "90.00"
+    expect tax.get("/entries/3/effect").json_at("markup_reversed") == "30.00"
+    expect tax.get("/entries/4/effect").json_at("goods_out.breakdown.markups")
+      == `[{"booked_by":"DE","amount":60.00}]`
+    expect fr.get("/entries/4/effect").status() == 403
+  })
+}

@@ -1,13 +1,24 @@
 // The journal is the entries that accountants have recorded. This keeps the layers in step with it.
 import error
 import json
+import sql { Row }
 import time { Date }
 import server/db { Tx }
 import server/row
 import ./access { Accountant }
-import ./books { NotEnough }
+import ./books { Effect, NotEnough }
 import ./layer_rows
 import ./movement { Entry, Movement }
+
+pub data EntryRow is Row {
+  id: Int,
+  company: Text,
+  date: Date,
+  reference: Text,
+  movement: json.AsText<Movement>,
+}
+
+pub data EffectRow is Row { entry: Int, effect: json.AsText<Effect> }
 
 // Returns the new entry's id.
 pub fn record(
@@ -30,8 +41,18 @@ pub fn record(
     """))
 
   entry = Entry { id, date, company: accountant.company, movement }
-  _ = layer_rows.post(edit tx, [entry]) catch NotEnough(short) { fail refusal(short, entry) }
+  post(edit tx, [entry]) catch NotEnough(short) { fail refusal(short, entry) }
   id
+}
+
+fn post(edit tx: Tx, entries: [Entry]) {
+  effects = layer_rows.post(edit tx, entries)
+  rows = List.filled_by(entries.size, at => EffectRow {
+    entry: entries[at].id,
+    effect: json.AsText(effects[at]),
+  })
+
+  _ = tx.insert_all(access.effects_for_posting(), rows)
 }
 
 // An entry can reach any company's stock, so all writers take turns, whichever server they're on.

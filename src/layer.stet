@@ -1,5 +1,6 @@
 // A layer is a batch of identical units that came into a company's stock together. Only this module
 // can change what a layer is worth.
+import json { Json }
 import time { Date }
 
 pub type Money = Decimal(2)
@@ -24,6 +25,8 @@ pub type Value {
   pub readonly book_value: Money,
 }
   claim @book_value == @original_cost + @added_cost + @markups.sum(markup => markup.amount)
+
+pub Value is Json
 
 // No two layers in stock have the same `arrival`. A layer's `age` is its place in the queue, which
 // is its arrival too, unless its goods were returned and got their old place back.
