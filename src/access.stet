@@ -122,6 +122,9 @@ pub fn visible_entries(reader: Reader) -> sql.Rows<Entries> {
   Entries.rows().where_any(["company = {company}", "counterparty = {company}"]).read_only()
 }
 
+pub type EntryStocks {}
+EntryStocks is tables.Shared { name = "entry_stock" }
+
 pub type Effects {}
 Effects is tables.Shared { name = "effect" }
 
@@ -159,3 +162,4 @@ pub fn journal_state() -> Writable<JournalState> { JournalState.rows() }
 pub fn entries_for_posting() -> sql.Rows<Entries> { Entries.rows().read_only() }
 pub fn layers_for_posting() -> Writable<Layers> { Layers.rows() }
 pub fn effects_for_posting() -> Writable<Effects> { Effects.rows() }
+pub fn entry_stocks_for_posting() -> Writable<EntryStocks> { EntryStocks.rows() }

@@ -87,5 +87,18 @@ pub Migrations is db.Schema {
         create index entry_by_counterparty on entry (counterparty, date, id)
         """,
     ),
+    db.step(
+      "create_entry_stock",
+      """
+        create table entry_stock (
+          entry bigint not null references entry on delete cascade,
+          date date not null,
+          company text not null,
+          item text not null,
+          primary key (entry, company, item));
+        create index entry_stock_in_order on entry_stock (company, item, date, entry);
+        create index layer_by_last_entry on layer (until_entry) where until_entry is not null
+        """,
+    ),
   ]
 }

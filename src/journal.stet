@@ -1,4 +1,8 @@
 // The journal is the entries that accountants have recorded. This keeps the layers in step with it.
+//
+// Companies don't record in step with each other, so an entry can be dated before others that are
+// already there. Those that depend on it are then posted again, so that the layers are always what
+// posting the whole journal in order of date would give.
 import error
 import json
 import sql { Row }
@@ -7,6 +11,7 @@ import server/db { Tx }
 import server/row
 import ./access { Accountant }
 import ./books { Effect, NotEnough }
+import ./dependents
 import ./layer_rows
 import ./movement { Entry, Movement }
 
@@ -16,6 +21,10 @@ pub data EntryRow is Row {
   date: Date,
   reference: Text,
   movement: json.AsText<Movement>,
+}
+
+fn EntryRow.entry(self) -> Entry {
+  Entry { id: @id, date: @date, company: @company, movement: @movement.value }
 }
 
 pub data EffectRow is Row { entry: Int, effect: json.AsText<Effect> }
@@ -29,11 +38,6 @@ pub fn record(
   movement: Movement,
 ) -> Int {
   lock(edit tx)
-  entries = access.entries_for_posting()
-  if tx.one<Int>("select id from {entries} where date > {date} limit 1") is not none {
-    fail error.conflict("entries have to be recorded in order of date")
-  }
-
   id = row.required(tx.execute_one<Int>("""
     insert into {access.own_entries(accountant)} (company, counterparty, date, reference, movement)
     values ({accountant.company}, {movement.counterparty()}, {date}, {reference}, {json.AsText(movement)})
@@ -41,8 +45,27 @@ pub fn record(
     """))
 
   entry = Entry { id, date, company: accountant.company, movement }
-  post(edit tx, [entry]) catch NotEnough(short) { fail refusal(short, entry) }
+  dependents.link(edit tx, entry)
+  repost(edit tx, dependents.of(edit tx, [id])) catch NotEnough(short) {
+    fail refusal(short, entry)
+  }
+
   id
+}
+
+// This limits the memory that a long run of entries takes.
+const batch_size = 250
+
+// `ids` is in order of posting.
+fn repost(edit tx: Tx, ids: [Int]) {
+  layer_rows.unpost(edit tx, ids)
+  tx.execute("delete from {access.effects_for_posting()} where entry = any({ids})")
+  for batch in ids.chunks(batch_size) {
+    rows = tx.all<EntryRow>(
+      "select * from {access.entries_for_posting()} where id = any({batch}) order by date, id"
+    )
+    post(edit tx, rows.map(each => each.entry()))
+  }
 }
 
 fn post(edit tx: Tx, entries: [Entry]) {
@@ -61,6 +84,14 @@ fn lock(edit tx: Tx) {
 }
 
 fn refusal(short: NotEnough, entry: Entry) -> error.Error {
+  // A later entry may be another company's, so its quantities aren't shown.
+  if short.entry != entry.id {
+    return error.conflict(
+      "entry {short.entry} would be left without its goods",
+      code: "breaks_later_entry",
+    )
+  }
+
   (needed, available) = (short.needed, short.available)
   if short.source is :shipment(id, _) {
     return error.conflict(

@@ -100,6 +100,15 @@ pub fn post(edit tx: Tx, entries: [Entry]) -> List<Effect> {
   effects
 }
 
+// Undoes `post`. With each entry, `ids` has to have all of the later ones on the same stocks.
+pub fn unpost(edit tx: Tx, ids: [Int]) {
+  layers = access.layers_for_posting()
+  tx.execute("delete from {layers} where from_entry = any({ids})")
+  tx.execute(
+    "update {layers} set until_date = null, until_entry = null where until_entry = any({ids})"
+  )
+}
+
 fn load_needed(edit tx: Tx, entries: [Entry]) -> List<LayerRow> {
   var stocks = Set<Stock>()
   for entry in entries {

@@ -68,3 +68,18 @@ pub data Entry { id: Int, date: Date, company: Text, movement: Movement }
 
 // What one company holds of one item.
 pub data Stock { company: Text, item: Text }
+
+// The stocks that it takes from or adds to.
+pub fn Entry.stocks(self) -> Set<Stock> {
+  var stocks =
+    Set.of(@movement.goods_out().map(goods => Stock { company: @company, item: goods.item }))
+  match @movement {
+    :purchase(purchase) => stocks.add(Stock { company: @company, item: purchase.item })
+    :internal_sale(shipment) => stocks.add(Stock { company: shipment.to, item: shipment.item })
+    :internal_return(sent_back) => stocks.add(Stock { company: sent_back.to, item: sent_back.item })
+    :assembly(assembly) => stocks.add(Stock { company: @company, item: assembly.item })
+    :outside_sale(_) | :write_off(_) => {}
+  }
+
+  stocks
+}

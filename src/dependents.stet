@@ -1,0 +1,37 @@
+// Finds the entries that have to be posted again when an earlier one changes.
+import sql { Row }
+import time { Date }
+import server/db { Tx }
+import ./access
+import ./movement { Entry }
+
+data Link is Row { entry: Int, date: Date, company: Text, item: Text }
+
+// Records which stocks the entry touches.
+pub fn link(edit tx: Tx, entry: Entry) {
+  links = entry.stocks().map(stock => {
+    Link { entry: entry.id, date: entry.date, company: stock.company, item: stock.item }
+  })
+
+  _ = tx.insert_all(access.entry_stocks_for_posting(), links)
+}
+
+// Returns these entries, the next entry on each stock that they touch, the next after those and so
+// on, in order of posting.
+pub fn of(edit tx: Tx, ids: [Int]) -> List<Int> {
+  links = access.entry_stocks_for_posting().read_only()
+  tx.all<Int>("""
+    with recursive reached (entry, date) as (
+      select entry, date from {links} where entry = any({ids})
+      union
+      select next.entry, next.date
+      from reached
+      join {links} own on own.entry = reached.entry
+      cross join lateral (
+        select later.entry, later.date from {links} later
+        where later.company = own.company and later.item = own.item
+          and (later.date, later.entry) > (own.date, own.entry)
+        order by later.date, later.entry limit 1) next)
+    select entry from reached order by date, entry
+    """)
+}
