@@ -122,6 +122,18 @@ pub fn visible_entries(reader: Reader) -> sql.Rows<Entries> {
   Entries.rows().where_any(["company = {company}", "counterparty = {company}"]).read_only()
 }
 
+pub type Revisions {}
+Revisions is tables.Shared { name = "revision" }
+
+pub fn own_revisions(accountant: Accountant) -> Writable<Revisions> {
+  Revisions.rows().restrict_to("company = {accountant.company}")
+}
+
+pub fn visible_revisions(reader: Reader) -> sql.Rows<Revisions> {
+  company = reader.company else return Revisions.rows().read_only()
+  Revisions.rows().read_only().where("company = {company}")
+}
+
 pub type EntryStocks {}
 EntryStocks is tables.Shared { name = "entry_stock" }
 

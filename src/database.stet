@@ -1,5 +1,6 @@
 // The tables. Every statement in the program is checked against them.
 import server/db
+import server/db_rules
 import server/idempotency_sql
 
 pub type Migrations {}
@@ -100,5 +101,23 @@ pub Migrations is db.Schema {
         create index layer_by_last_entry on layer (until_entry) where until_entry is not null
         """,
     ),
+    db.step(
+      "create_revision",
+      """
+        create table revision (
+          id bigserial primary key,
+          entry bigint not null,
+          company text not null references company,
+          action text not null,
+          account bigint not null references account,
+          at timestamptz not null default now(),
+          date date not null,
+          reference text not null,
+          movement jsonb not null);
+        create index revision_by_entry on revision (entry, id)
+        """,
+    ),
+    db_rules.on_update("revision_is_final", "revision", "false"),
+    db_rules.on_delete("revision_is_kept", "revision", "false"),
   ]
 }

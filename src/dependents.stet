@@ -7,8 +7,9 @@ import ./movement { Entry }
 
 data Link is Row { entry: Int, date: Date, company: Text, item: Text }
 
-// Records which stocks the entry touches.
+// Records which stocks the entry touches, in place of any that it touched before.
 pub fn link(edit tx: Tx, entry: Entry) {
+  tx.execute("delete from {access.entry_stocks_for_posting()} where entry = {entry.id}")
   links = entry.stocks().map(stock => {
     Link { entry: entry.id, date: entry.date, company: stock.company, item: stock.item }
   })

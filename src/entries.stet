@@ -11,12 +11,14 @@ import ./access { Accountant, Reader, TaxTeam }
 import ./breakdown { Breakdown }
 import ./code { Code }
 import ./companies
-import ./journal { EffectRow, EntryRow }
+import ./journal { Draft, EffectRow, EntryRow }
 import ./layer { Money }
 import ./movement { Day, Movement }
 
 pub fn add_routes(edit router: http.Router<Text>) {
   router.change("POST /entries", record)
+  router.change("PUT /entries/:id", correct)
+  router.change("DELETE /entries/:id", delete)
   router.query("GET /entries", list_entries)
   router.query("GET /entries/:id", show_entry)
   router.query("GET /entries/:id/effect", show_effect)
@@ -29,13 +31,24 @@ data NewEntry is Json { date: Day, reference: Reference = "", movement: format.F
 data Recorded is Json { id: Int }
 
 fn record(accountant: Accountant, edit tx: Tx, new: NewEntry) -> Created<Recorded> {
+  draft = checked_draft(edit tx, accountant, new)
+  Created(Recorded { id: journal.record(edit tx, accountant, draft) })
+}
+
+fn correct(accountant: Accountant, edit tx: Tx, id: Int, new: NewEntry) {
+  draft = checked_draft(edit tx, accountant, new)
+  journal.correct(edit tx, accountant, id, draft)
+}
+
+fn delete(accountant: Accountant, edit tx: Tx, id: Int) { journal.delete(edit tx, accountant, id) }
+
+fn checked_draft(edit tx: Tx, accountant: Accountant, new: NewEntry) -> Draft {
   if new.movement.value.counterparty() is some(to) {
     companies.check_exists(edit tx, "to", to)
     error.check(to != accountant.company, "a company can't send goods to itself")
   }
 
-  id = journal.record(edit tx, accountant, new.date, new.reference, new.movement.value)
-  Created(Recorded { id })
+  Draft { date: new.date, reference: new.reference, movement: new.movement.value }
 }
 
 data EntryView is Json {

@@ -12,6 +12,7 @@ import server/row
 import ./access { Accountant }
 import ./books { Effect, NotEnough }
 import ./dependents
+import ./history
 import ./layer_rows
 import ./movement { Entry, Movement }
 
@@ -29,42 +30,65 @@ fn EntryRow.entry(self) -> Entry {
 
 pub data EffectRow is Row { entry: Int, effect: json.AsText<Effect> }
 
+pub data Draft { date: Date, reference: Text, movement: Movement }
+
 // Returns the new entry's id.
-pub fn record(
-  edit tx: Tx,
-  accountant: Accountant,
-  date: Date,
-  reference: Str,
-  movement: Movement,
-) -> Int {
+pub fn record(edit tx: Tx, accountant: Accountant, draft: Draft) -> Int {
   lock(edit tx)
-  id = row.required(tx.execute_one<Int>("""
+  added = row.required(tx.execute_one<EntryRow>("""
     insert into {access.own_entries(accountant)} (company, counterparty, date, reference, movement)
-    values ({accountant.company}, {movement.counterparty()}, {date}, {reference}, {json.AsText(movement)})
-    returning id
+    values ({accountant.company}, {draft.movement.counterparty()}, {draft.date}, {draft.reference},
+      {json.AsText(draft.movement)})
+    returning *
     """))
 
-  entry = Entry { id, date, company: accountant.company, movement }
-  dependents.link(edit tx, entry)
-  repost(edit tx, dependents.of(edit tx, [id])) catch NotEnough(short) {
-    fail refusal(short, entry)
-  }
+  history.add(edit tx, accountant, :recorded, added)
+  dependents.link(edit tx, added.entry())
+  repost(edit tx, dependents.of(edit tx, [added.id]), changed: added.entry())
+  added.id
+}
 
-  id
+// The entry keeps its id, and so its place within a day and the returns that name it.
+pub fn correct(edit tx: Tx, accountant: Accountant, id: Int, draft: Draft) {
+  lock(edit tx)
+  corrected = error.found(tx.execute_one<EntryRow>("""
+    update {access.own_entries(accountant)}
+    set counterparty = {draft.movement.counterparty()}, date = {draft.date},
+      reference = {draft.reference}, movement = {json.AsText(draft.movement)}
+    where id = {id} returning *
+    """))
+
+  // It may have moved to other stocks or another date, so what followed it before is affected too.
+  history.add(edit tx, accountant, :corrected, corrected)
+  followed_it = dependents.of(edit tx, [id])
+  dependents.link(edit tx, corrected.entry())
+  repost(edit tx, dependents.of(edit tx, followed_it), changed: corrected.entry())
+}
+
+pub fn delete(edit tx: Tx, accountant: Accountant, id: Int) {
+  lock(edit tx)
+  entries = access.own_entries(accountant)
+  deleted = error.found(tx.find<EntryRow>(entries, id))
+  followed_it = dependents.of(edit tx, [id])
+  tx.delete(entries, deleted)
+  history.add(edit tx, accountant, :deleted, deleted)
+  repost(edit tx, followed_it, changed: deleted.entry())
 }
 
 // This limits the memory that a long run of entries takes.
 const batch_size = 250
 
-// `ids` is in order of posting.
-fn repost(edit tx: Tx, ids: [Int]) {
+// `ids` is in order of posting. One whose entry has been deleted is only undone.
+fn repost(edit tx: Tx, ids: [Int], changed: Entry) {
   layer_rows.unpost(edit tx, ids)
   tx.execute("delete from {access.effects_for_posting()} where entry = any({ids})")
   for batch in ids.chunks(batch_size) {
     rows = tx.all<EntryRow>(
       "select * from {access.entries_for_posting()} where id = any({batch}) order by date, id"
     )
-    post(edit tx, rows.map(each => each.entry()))
+    post(edit tx, rows.map(each => each.entry())) catch NotEnough(short) {
+      fail refusal(short, changed)
+    }
   }
 }
 

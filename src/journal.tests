@@ -3,6 +3,7 @@ import server/scenarios
 import ./helpers {
   add_company, add_tax_team, buy, held, outcome, profit, sell, send_back, ship, with_server,
 }
+import ./layer { Money }
 
 with scenarios
 with Keys, keys.KeyChecks = helpers.test_keys()
@@ -43,5 +44,84 @@ test "a late entry is refused if it takes the goods that a later one needs" {
     expect outcome(sell(de, "01-04", 1)) == "breaks_later_entry"
     expect profit(tax, "01-10") == ["DE in FR: 80.00"]
       and profit(tax, "01-31") == ["DE in FR: 30.00"]
+  })
+}
+
+test "correcting a price carries through to the goods that have moved on" {
+  with_server(() => {
+    (de, fr, tax) = (add_company("DE"), add_company("FR"), add_tax_team())
+    _ = add_company("US")
+    _ = buy(de, "01-04", 2, 200)
+    _ = ship(de, "01-04", "FR", 2, 300)
+    _ = ship(fr, "01-04", "US", 1, 180)
+    _ = send_back(fr, "01-04", "DE", 2, 1)
+
+    expect outcome(de.put("/entries/2", helpers.shipment("01-04", "FR", 2, 320))) == "204"
+    expect outcome(de.put("/entries/1", helpers.purchase("01-04", 2, 220))) == "204"
+    expect profit(tax, "01-31") == ["DE in US: 50.00", "FR in US: 20.00"]
+    expect held(de, "01-31") == ["1 for 110.00"]
+  })
+}
+
+test "moving or deleting a purchase gives its sale the next oldest goods" {
+  with_server(() => {
+    de = add_company("DE")
+    for (day, cost) in [("01-04", 10), ("01-05", 20), ("01-06", 30)] {
+      _ = buy(de, day, 1, Money(cost))
+    }
+
+    _ = sell(de, "01-10", 1)
+
+    expect outcome(de.put("/entries/1", helpers.purchase("01-20", 1, 10))) == "204"
+    expect held(de, "01-31") == ["1 for 30.00", "1 for 10.00"]
+    expect outcome(de.delete("/entries/2")) == "204"
+    expect held(de, "01-31") == ["1 for 10.00"]
+    expect outcome(de.delete("/entries/3")) == "breaks_later_entry"
+    expect outcome(de.delete("/entries/2")) == "404"
+  })
+}
+
+test "a shipment can't be taken away from under its return" {
+  with_server(() => {
+    (de, fr, tax) = (add_company("DE"), add_company("FR"), add_tax_team())
+    _ = add_company("US")
+    _ = buy(de, "01-04", 2, 200)
+    _ = ship(de, "01-05", "FR", 2, 300)
+    _ = send_back(fr, "01-06", "DE", 2, 1)
+
+    for body in [helpers.shipment("01-07", "FR", 2, 300), helpers.shipment("01-05", "US", 2, 300)] {
+      expect outcome(de.put("/entries/2", body)) == "breaks_later_entry"
+    }
+
+    expect outcome(de.delete("/entries/2")) == "breaks_later_entry"
+    expect profit(tax, "01-31") == ["DE in FR: 50.00"]
+  })
+}
+
+test "only the company that recorded an entry can change it" {
+  with_server(() => {
+    (de, fr, tax) = (add_company("DE"), add_company("FR"), add_tax_team())
+    _ = buy(de, "01-04", 2, 200)
+    _ = ship(de, "01-05", "FR", 2, 300)
+    body = helpers.purchase("01-05", 1, 1)
+    expect fr.put("/entries/2", body).status() == 404 and fr.delete("/entries/2").status() == 404
+    expect tax.put("/entries/2", body).status() == 403 and tax.delete("/entries/2").status() == 403
+  })
+}
+
+test "every version of an entry is kept, even once it's deleted" {
+  with_server(() => {
+    (de, fr, tax) = (add_company("DE"), add_company("FR"), add_tax_team())
+    _ = buy(de, "01-04", 2, 200)
+    _ = de.put("/entries/1", helpers.purchase("01-04", 2, 220))
+    _ = de.delete("/entries/1")
+
+    versions = tax.get("/entries/1/history")
+    expect [0, 1, 2].map(at => versions.text_at("items.{at}.action"))
+      == ["recorded", "corrected", "deleted"]
+    expect versions.json_at("items.0.entry.cost") == "200.00"
+      and versions.int_at("items.0.account") == 2
+    expect de.get("/entries/1/history").body == versions.body
+    expect fr.get("/entries/1/history").status() == 404
   })
 }

@@ -13,6 +13,7 @@ import ./accounts
 import ./companies
 import ./database
 import ./entries
+import ./history
 import ./report
 import ./stock
 
@@ -20,6 +21,7 @@ fn add_routes(edit router: http.Router<Text>) {
   accounts.add_routes(edit router)
   companies.add_routes(edit router)
   entries.add_routes(edit router)
+  history.add_routes(edit router)
   report.add_routes(edit router)
   stock.add_routes(edit router)
   router.health("/healthz", () => true)
