@@ -164,6 +164,12 @@ pub fn visible_layers(reader: Reader, date: Date?) -> sql.Rows<Layers> {
   layers.where("company = {company}")
 }
 
+pub type ClosedPeriods {}
+ClosedPeriods is tables.Shared { name = "closed_period" }
+
+pub fn closed_periods() -> sql.Rows<ClosedPeriods> { ClosedPeriods.rows().read_only() }
+pub fn editable_closed_periods(_: TaxTeam) -> Writable<ClosedPeriods> { ClosedPeriods.rows() }
+
 pub type JournalState {}
 JournalState is tables.Shared { name = "journal_state" }
 

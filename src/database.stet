@@ -119,5 +119,13 @@ pub Migrations is db.Schema {
     ),
     db_rules.on_update("revision_is_final", "revision", "false"),
     db_rules.on_delete("revision_is_kept", "revision", "false"),
+    db.step(
+      "create_closed_period",
+      """
+        create table closed_period (
+          period_end date primary key,
+          closed_at timestamptz not null default now())
+        """,
+    ),
   ]
 }

@@ -15,6 +15,7 @@ import ./dependents
 import ./history
 import ./layer_rows
 import ./movement { Entry, Movement }
+import ./periods
 
 pub data EntryRow is Row {
   id: Int,
@@ -35,6 +36,7 @@ pub data Draft { date: Date, reference: Text, movement: Movement }
 // Returns the new entry's id.
 pub fn record(edit tx: Tx, accountant: Accountant, draft: Draft) -> Int {
   lock(edit tx)
+  periods.check_open(edit tx, draft.date)
   added = row.required(tx.execute_one<EntryRow>("""
     insert into {access.own_entries(accountant)} (company, counterparty, date, reference, movement)
     values ({accountant.company}, {draft.movement.counterparty()}, {draft.date}, {draft.reference},
@@ -51,7 +53,9 @@ pub fn record(edit tx: Tx, accountant: Accountant, draft: Draft) -> Int {
 // The entry keeps its id, and so its place within a day and the returns that name it.
 pub fn correct(edit tx: Tx, accountant: Accountant, id: Int, draft: Draft) {
   lock(edit tx)
-  corrected = error.found(tx.execute_one<EntryRow>("""
+  _ = find_changeable(edit tx, accountant, id)
+  periods.check_open(edit tx, draft.date)
+  corrected = row.required(tx.execute_one<EntryRow>("""
     update {access.own_entries(accountant)}
     set counterparty = {draft.movement.counterparty()}, date = {draft.date},
       reference = {draft.reference}, movement = {json.AsText(draft.movement)}
@@ -67,12 +71,17 @@ pub fn correct(edit tx: Tx, accountant: Accountant, id: Int, draft: Draft) {
 
 pub fn delete(edit tx: Tx, accountant: Accountant, id: Int) {
   lock(edit tx)
-  entries = access.own_entries(accountant)
-  deleted = error.found(tx.find<EntryRow>(entries, id))
+  deleted = find_changeable(edit tx, accountant, id)
   followed_it = dependents.of(edit tx, [id])
-  tx.delete(entries, deleted)
+  tx.delete(access.own_entries(accountant), deleted)
   history.add(edit tx, accountant, :deleted, deleted)
   repost(edit tx, followed_it, changed: deleted.entry())
+}
+
+fn find_changeable(edit tx: Tx, accountant: Accountant, id: Int) -> EntryRow {
+  found = error.found(tx.find<EntryRow>(access.own_entries(accountant), id))
+  periods.check_open(edit tx, found.date)
+  found
 }
 
 // This limits the memory that a long run of entries takes.
@@ -103,7 +112,7 @@ fn post(edit tx: Tx, entries: [Entry]) {
 }
 
 // An entry can reach any company's stock, so all writers take turns, whichever server they're on.
-fn lock(edit tx: Tx) {
+pub fn lock(edit tx: Tx) {
   _ = row.required(tx.one<Bool>("select is_only_row from {access.journal_state()} for update"))
 }
 

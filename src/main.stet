@@ -14,6 +14,7 @@ import ./companies
 import ./database
 import ./entries
 import ./history
+import ./periods
 import ./report
 import ./stock
 
@@ -22,6 +23,7 @@ fn add_routes(edit router: http.Router<Text>) {
   companies.add_routes(edit router)
   entries.add_routes(edit router)
   history.add_routes(edit router)
+  periods.add_routes(edit router)
   report.add_routes(edit router)
   stock.add_routes(edit router)
   router.health("/healthz", () => true)

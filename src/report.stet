@@ -8,6 +8,7 @@ import server/verbs { Verbs }
 import ./access { TaxTeam }
 import ./layer { Money }
 import ./movement { Day }
+import ./periods
 
 pub fn add_routes(edit router: http.Router<Text>) { router.query("GET /profit-in-stock", report) }
 
@@ -17,6 +18,7 @@ data Line is Json, Row { booked_by: Text, held_by: Text, profit: Money }
 
 data Report is Json {
   period_end: Date,
+  is_closed: Bool,
   total: Money,
   booked_by: Map<Text, Money>,
   held_by: Map<Text, Money>,
@@ -34,6 +36,7 @@ fn report(tax: TaxTeam, edit tx: Tx, period: Period) -> Report {
 
   Report {
     period_end: period.period_end,
+    is_closed: periods.is_closed(edit tx, period.period_end),
     total: lines.sum(line => line.profit),
     booked_by: subtotals(lines, line => line.booked_by),
     held_by: subtotals(lines, line => line.held_by),
