@@ -127,5 +127,9 @@ pub Migrations is db.Schema {
           closed_at timestamptz not null default now())
         """,
     ),
+    db.step(
+      "add_amount_recorded",
+      "alter table journal_state add amount_recorded numeric(19, 2) not null default 0",
+    ),
   ]
 }

@@ -2,6 +2,7 @@
 // and a clock that starts on 2027-03-01.
 import json
 import keys { FakeKeys }
+import sql
 import server/db { Schema }
 import server/scenarios { Reply, TestClient, as_user }
 import server/test_db
@@ -37,6 +38,13 @@ pub fn add_company(code: Str) -> TestClient {
 }
 
 pub fn add_tax_team() -> TestClient { add_account("tax", `{"name":"Tom","role":"tax"}`) }
+
+// Writes to the scene's database, behind the server's back.
+pub fn run_sql(statement: sql.Statement) {
+  with db.Pool = db.new_pool(), db.Db = test_db.of_scene() {
+    db.transaction(tx => tx.execute(statement))
+  }
+}
 
 // A conflict's code, or else the status.
 pub fn outcome(reply: Reply) -> Text {

@@ -13,6 +13,7 @@ import ./access { Accountant }
 import ./books { Effect, NotEnough }
 import ./dependents
 import ./history
+import ./layer { Money }
 import ./layer_rows
 import ./movement { Entry, Movement }
 import ./periods
@@ -37,6 +38,7 @@ pub data Draft { date: Date, reference: Text, movement: Movement }
 pub fn record(edit tx: Tx, accountant: Accountant, draft: Draft) -> Int {
   lock(edit tx)
   periods.check_open(edit tx, draft.date)
+  add_to_amount_recorded(edit tx, draft.movement.amount())
   added = row.required(tx.execute_one<EntryRow>("""
     insert into {access.own_entries(accountant)} (company, counterparty, date, reference, movement)
     values ({accountant.company}, {draft.movement.counterparty()}, {draft.date}, {draft.reference},
@@ -53,8 +55,9 @@ pub fn record(edit tx: Tx, accountant: Accountant, draft: Draft) -> Int {
 // The entry keeps its id, and so its place within a day and the returns that name it.
 pub fn correct(edit tx: Tx, accountant: Accountant, id: Int, draft: Draft) {
   lock(edit tx)
-  _ = find_changeable(edit tx, accountant, id)
+  before = find_changeable(edit tx, accountant, id)
   periods.check_open(edit tx, draft.date)
+  add_to_amount_recorded(edit tx, draft.movement.amount() - before.movement.value.amount())
   corrected = row.required(tx.execute_one<EntryRow>("""
     update {access.own_entries(accountant)}
     set counterparty = {draft.movement.counterparty()}, date = {draft.date},
@@ -72,6 +75,7 @@ pub fn correct(edit tx: Tx, accountant: Accountant, id: Int, draft: Draft) {
 pub fn delete(edit tx: Tx, accountant: Accountant, id: Int) {
   lock(edit tx)
   deleted = find_changeable(edit tx, accountant, id)
+  add_to_amount_recorded(edit tx, -deleted.movement.value.amount())
   followed_it = dependents.of(edit tx, [id])
   tx.delete(access.own_entries(accountant), deleted)
   history.add(edit tx, accountant, :deleted, deleted)
@@ -82,6 +86,20 @@ fn find_changeable(edit tx: Tx, accountant: Accountant, id: Int) -> EntryRow {
   found = error.found(tx.find<EntryRow>(access.own_entries(accountant), id))
   periods.check_open(edit tx, found.date)
   found
+}
+
+// The costs and markups in stock, added up without their signs, never come to more than twice the
+// amounts in the journal. So under this quota, no layer or report can overflow Money.
+const max_amount_recorded: Money = 10_000_000_000_000_000
+
+fn add_to_amount_recorded(edit tx: Tx, amount: Money) {
+  total = row.required(tx.execute_one<Money>("""
+    update {access.journal_state()} set amount_recorded = amount_recorded + {amount}
+    returning amount_recorded
+    """))
+  if total > max_amount_recorded {
+    fail error.conflict("the journal's amounts would add up to too much", code: "journal_full")
+  }
 }
 
 // This limits the memory that a long run of entries takes.

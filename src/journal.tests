@@ -125,3 +125,32 @@ test "every version of an entry is kept, even once it's deleted" {
     expect fr.get("/entries/1/history").status() == 404
   })
 }
+
+test "the journal refuses amounts that it couldn't add up, until some are taken out" {
+  with_server(() => {
+    de = add_company("DE")
+    helpers.run_sql("update journal_state set amount_recorded = 1e16 - 100")
+    expect outcome(buy(de, "01-04", 1, 60)) == "201"
+    expect outcome(buy(de, "01-04", 1, 40.01)) == "journal_full"
+    expect outcome(de.put("/entries/1", helpers.purchase("01-04", 1, 100.01))) == "journal_full"
+    expect outcome(de.put("/entries/1", helpers.purchase("01-04", 1, 100))) == "204"
+    expect outcome(de.delete("/entries/1")) == "204"
+    expect outcome(buy(de, "01-04", 1, 100)) == "201"
+  })
+}
+
+test "the database refuses a layer that doesn't add up, and a change to the history" {
+  with_server(() => {
+    (de, _) = (add_company("DE"), add_company("FR"))
+    _ = buy(de, "01-04", 1, 100)
+    _ = ship(de, "01-05", "FR", 1, 150)
+    helpers.run_sql("update layer set added_cost = added_cost + 1, book_value = book_value + 1")
+
+    expect helpers.run_sql("update layer set book_value = book_value + 0.01") fails
+    expect helpers.run_sql(
+      "update layer set markups = jsonb_build_object('list', jsonb_build_array())"
+    ) fails
+    expect helpers.run_sql("update revision set reference = 'tidied'") fails
+    expect helpers.run_sql("delete from revision") fails
+  })
+}

@@ -52,6 +52,16 @@ pub fn Movement.counterparty(self) -> Text? {
   }
 }
 
+// All of the money that it names.
+pub fn Movement.amount(self) -> Money {
+  match self {
+    :purchase(purchase) => purchase.cost + purchase.added_cost
+    :internal_sale(shipment) => shipment.price + shipment.added_cost
+    :assembly(assembly) => assembly.added_cost
+    :internal_return(_) | :outside_sale(_) | :write_off(_) => 0
+  }
+}
+
 // What it takes from the stock of the company that records it.
 pub fn Movement.goods_out(self) -> List<Goods> {
   match self {
