@@ -1,0 +1,294 @@
+// Compares the server with a slow model, which follows every unit by itself and starts again from
+// the first entry each time. It's written from the spec and NOTES.md, and calls none of the code.
+//
+// Its amounts always divide evenly. Rounding is left to the claims in layer.stet.
+import json
+import keys
+import random
+import server/scenarios { Reply, TestClient }
+import ./helpers { add_company, add_tax_team, with_server }
+
+with scenarios
+with Keys, keys.KeyChecks = helpers.test_keys()
+
+const companies: List<Text> = ["DE", "FR", "US"]
+const items: List<Text> = ["HOSE", "PUMP"]
+const last_day = 6
+
+// ## The model
+
+type Kind = purchase | internal_sale | internal_return | assembly | outside_sale | write_off
+
+// Amounts are for each unit. An assembly uses one of each item.
+data Step {
+  id: Int,
+  day: Int,
+  kind: Kind,
+  company: Text,
+  to: Text,
+  item: Text,
+  quantity: Int,
+  price: Int,
+  added: Int,
+  shipment: Int,
+}
+
+type Place = (Int, Int, Int)  // A day, an entry, and a position in that entry.
+data Margin { seller: Text, amount: Int, shipment: Int?, age_before: Place }
+
+data Unit {
+  company: Text,
+  item: Text,
+  age: Place,
+  arrival: Place,
+  original: Int,
+  added: Int,
+  margins: List<Margin>,
+}
+
+fn Unit.worth(self) -> Int { @original + @added + @margins.sum(margin => margin.amount) }
+
+data Impossible {}
+
+fn take_oldest(edit units: List<Unit>, step: Step, item: Str) -> Unit {
+  units.sort_by(unit => (unit.age, unit.arrival))
+  at = units.find_where(unit => {
+    unit.company == step.company
+      and unit.item == item
+      and (step.kind is not :internal_return
+        or (unit.margins.last() is some(last)
+          and last.shipment == step.shipment
+          and last.seller == step.to))
+  })
+
+  units.remove(at else fail Impossible {})
+}
+
+fn evenly(amount: Int, among: Int) -> Int {
+  expect amount % among == 0
+  amount / among
+}
+
+fn make(step: Step, original: Int, parts: [Unit]) -> List<Unit> {
+  place = (step.day, step.id, 0)
+  margins = parts.flat_map(part => part.margins).map(margin => {
+    Margin { ..margin, amount: evenly(margin.amount, step.quantity), shipment: none }
+  })
+
+  unit = Unit {
+    company: step.company,
+    item: step.item,
+    age: place,
+    arrival: place,
+    original: original + evenly(parts.sum(part => part.original), step.quantity),
+    added: step.added + evenly(parts.sum(part => part.added), step.quantity),
+    margins,
+  }
+
+  List.filled(step.quantity, unit)
+}
+
+fn send(edit units: List<Unit>, step: Step) {
+  var layers = List<Place>()
+  for _ in 0..step.quantity {
+    var unit = take_oldest(edit units, step, step.item)
+    layers.push_unique(unit.arrival)
+    unit.company = step.to
+    unit.arrival = (step.day, step.id, layers.size)
+    if step.kind is :internal_return {
+      unit.age = (unit.margins.pop() else panic("it was shipped")).age_before
+    } else {
+      amount = step.price - unit.worth()
+      unit.margins.push(Margin {
+        seller: step.company,
+        amount,
+        shipment: step.id,
+        age_before: unit.age,
+      })
+
+      unit.added += step.added
+      unit.age = unit.arrival
+    }
+
+    units.push(unit)
+  }
+}
+
+// Returns the units at the end of `day`, in the order that they'll be used.
+fn units_on(day: Int, steps: [Step]) -> List<Unit> {
+  var units = List<Unit>()
+  for step in steps.filter(each => each.day <= day).sorted_by(each => (each.day, each.id)) {
+    match step.kind {
+      :purchase => units.append(make(step, step.price, []))
+      :internal_sale | :internal_return => send(edit units, step)
+      :assembly => {
+        var parts = List<Unit>()
+        for item in items { parts.push(take_oldest(edit units, step, item)) }
+        units.append(make(step, 0, parts))
+      }
+      :outside_sale | :write_off => for _ in 0..step.quantity {
+        _ = take_oldest(edit units, step, step.item)
+      }
+    }
+  }
+
+  units.sorted_by(unit => (unit.company[..], unit.item[..], unit.age, unit.arrival))
+}
+
+fn is_possible(steps: [Step]) -> Bool {
+  _ = units_on(last_day, steps) catch Impossible(_) { return false }
+  true
+}
+
+fn profit_in(units: [Unit]) -> List<Text> {
+  var lines = List<Text>()
+  for seller in companies {
+    for holder in companies {
+      margins = units.filter(unit => unit.company == holder).flat_map(unit => unit.margins)
+      profit = margins.filter(margin => margin.seller == seller).sum(margin => margin.amount)
+      if profit != 0 { lines.push("{seller} in {holder}: {profit}.00") }
+    }
+  }
+
+  lines
+}
+
+// ## The comparison
+
+fn Step.body(self) -> Text {
+  start = json.object()
+    .put("type", @kind.name)
+    .put("date", "2027-01-0{@day}")
+    .put("item", @item)
+    .put("quantity", @quantity)
+  (price, added) = (@price * @quantity, @added * @quantity)
+  match @kind {
+    :purchase => start.put("cost", price).put("added_cost", added).finish()
+    :internal_sale => start.put("to", @to).put("price", price).put("added_cost", added).finish()
+    :internal_return => start.put("to", @to).put("shipment", @shipment).finish()
+    :assembly => start
+      .put("parts", items.map(item => Part { item, quantity: 1 }))
+      .put("added_cost", added)
+      .finish()
+    :outside_sale | :write_off => start.finish()
+  }
+}
+
+data Part is json.Json { item: Text, quantity: Int }
+
+const kinds: List<Kind> = [
+  :purchase,
+  :purchase,
+  :purchase,
+  :internal_sale,
+  :internal_sale,
+  :internal_sale,
+  :internal_sale,
+  :internal_return,
+  :internal_return,
+  :internal_return,
+  :assembly,
+  :assembly,
+  :outside_sale,
+  :write_off,
+]
+
+fn random_step(edit rng: random.Rng, company: Text, id: Int, steps: [Step]) -> Step {
+  kind = kinds[rng.below(kinds.size)]
+  step = Step {
+    id,
+    day: 1 + rng.below(last_day),
+    kind,
+    company,
+    to: companies.filter(each => each != company)[rng.below(2)],
+    item: items[rng.below(2)],
+    quantity: 1
+      + rng.below(if kind is :purchase { 4 } else if kind is :internal_sale { 3 } else { 2 }),
+    price: rng.below(20) << 16,
+    added: rng.below(3) << 16,
+    shipment: 0,
+  }
+
+  if kind is not :internal_return { return step }
+  received = steps.filter(each => each.kind is :internal_sale and each.to == company)
+  sale = rng.choice(received) else return step
+  Step {
+    ..step,
+    day: max(step.day, sale.day),
+    to: sale.company,
+    item: sale.item,
+    shipment: sale.id,
+  }
+}
+
+fn expect_same_books(tax: TestClient, steps: [Step], day: Int) {
+  units = units_on(day, steps)
+  expect helpers.profit(tax, "01-0{day}") == profit_in(units)
+
+  var listed = List<(Text, Text, Int, Int, Int)>()
+  stock = json.parse(tax.get("/stock?date=2027-01-0{day}").body)
+  for layer in stock.at("items").items() {
+    quantity = layer.at("quantity").int()
+    amounts = [
+      layer.at("book_value"),
+      layer.at("breakdown").at("original_cost"),
+      layer.at("breakdown").at("added_cost"),
+    ]
+    each = amounts.map(amount => evenly(amount.decode<Cents>().units, quantity * 100))
+    listed.grow_by(
+      quantity,
+      (layer.at("company").text(), layer.at("item").text(), each[0], each[1], each[2]),
+    )
+  }
+
+  expect listed
+    == units.map(unit => (unit.company, unit.item, unit.worth(), unit.original, unit.added))
+}
+
+type Cents = Decimal(2)
+
+test "the server agrees with the model, whatever order entries are recorded and corrected in" {
+  set_time_limit(5m)
+  var rng = random.new(each(0..16))
+  with_server(() => {
+    (accountants, tax) = (companies.map(add_company), add_tax_team())
+    var steps = List<Step>()
+    for _ in 0..120 {
+      var next = copy steps
+      reply = if steps.is_empty() or rng.below(4) > 0 {
+        by = rng.below(3)
+        next.push(random_step(edit rng, companies[by], 1 << 40, steps))
+        added = accountants[by].post("/entries", next[steps.size].body())
+        if added.status() == 201 { next[steps.size].id = added.int_at("id") }
+        added
+      } else {
+        before = next.remove(rng.below(steps.size))
+        accountant = accountants[companies.find(before.company) else panic("it's one of them")]
+        if rng.below(3) == 0 {
+          accountant.delete("/entries/{before.id}")
+        } else {
+          other = random_step(edit rng, before.company, before.id, steps)
+          after = match rng.below(3) {
+            0 => Step { ..before, price: other.price }
+            1 => Step { ..before, day: other.day }
+            else => other
+          }
+
+          next.push(after)
+          accountant.put("/entries/{before.id}", after.body())
+        }
+      }
+
+      if is_possible(next) {
+        expect reply.status() is 201 | 204
+        steps = next
+      } else {
+        expect reply.status() == 409
+      }
+
+      expect_same_books(tax, steps, 1 + rng.below(last_day))
+    }
+
+    for day in 1..=last_day { expect_same_books(tax, steps, day) }
+  })
+}
