@@ -154,3 +154,22 @@ test "the database refuses a layer that doesn't add up, and a change to the hist
     expect helpers.run_sql("delete from revision") fails
   })
 }
+
+test "whatever fails, a late entry is posted in full or not at all" {
+  set_time_limit(5m)
+  with_server(() => {
+    (de, tax) = (add_company("DE"), add_tax_team())
+    _ = add_company("FR")
+    _ = buy(de, "01-10", 1, 100)
+    _ = ship(de, "01-11", "FR", 1, 150)
+
+    retrying = de.with_header("idempotency-key", "late")
+    reply = simulate(() => buy(retrying, "01-02", 1, 80))
+    is_recorded = de.get("/entries").int_at("items.size") == 3
+    expect is_recorded or reply.end is not :status(201)
+    expect profit(tax, "01-31") == [if is_recorded { "DE in FR: 70.00" } else { "DE in FR: 50.00" }]
+
+    expect outcome(buy(retrying, "01-02", 1, 80)) == "201"
+    expect profit(tax, "01-31") == ["DE in FR: 70.00"] and held(de, "01-31") == ["1 for 100.00"]
+  })
+}
