@@ -131,5 +131,13 @@ pub Migrations is db.Schema {
       "add_amount_recorded",
       "alter table journal_state add amount_recorded numeric(19, 2) not null default 0",
     ),
+    db.step(
+      "add_latest_shipment",
+      """
+        alter table layer add latest_shipment bigint generated always as
+          ((markups -> 'list' -> -1 -> 'origin' ->> 'shipment')::bigint) stored;
+        create index layer_by_shipment on layer (latest_shipment) where until_entry is null
+        """,
+    ),
   ]
 }

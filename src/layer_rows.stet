@@ -32,6 +32,9 @@ pub data LayerRow is Row {
 pub data Markups { list: List<Markup> }
 Markups is json.Json { is_saved = true }
 
+// This has to agree with the order of a Shelf.
+const queue_order: Sql = "age_date, age_entry, age_part, arrival_date, arrival_entry, arrival_part"
+
 fn LayerRow.new(stock: Stock, layer: Layer, from: Entry) -> LayerRow {
   LayerRow {
     company: stock.company,
@@ -65,8 +68,9 @@ pub fn LayerRow.layer(self) -> Layer {
 // that have been posted to the same stocks.
 pub fn post(edit tx: Tx, entries: [Entry]) -> List<Effect> {
   var books = Books(), current = Map<Arrival, LayerRow>()
-  for row in load_needed(edit tx, entries) {
+  for row in oldest_layers(edit tx, entries) + returnable_layers(edit tx, entries) {
     layer = row.layer()
+    if current.has(layer.arrival) { continue }
     current[layer.arrival] = row
     books.load(Stock { company: row.company, item: row.item }, layer)
   }
@@ -109,20 +113,45 @@ pub fn unpost(edit tx: Tx, ids: [Int]) {
   )
 }
 
-fn load_needed(edit tx: Tx, entries: [Entry]) -> List<LayerRow> {
-  var stocks = Set<Stock>()
+// A queue may be long, so this returns only enough of its oldest layers to cover all that `entries`
+// take from it. Whatever they add or return meanwhile, no draw can then get past those.
+fn oldest_layers(edit tx: Tx, entries: [Entry]) -> List<LayerRow> {
+  var needed = Map<Stock, Int>()
   for entry in entries {
     for goods in entry.movement.goods_out() {
-      stocks.add(Stock { company: entry.company, item: goods.item })
+      needed.get_or_insert(Stock { company: entry.company, item: goods.item }, 0) += goods.quantity
     }
   }
 
-  companies = stocks.map(stock => stock.company)
-  items = stocks.map(stock => stock.item)
+  if needed.is_empty() { return [] }
+  companies = needed.map((stock, _) => stock.company)
+  items = needed.map((stock, _) => stock.item)
+
+  // Each layer has at least one unit, so the limit only saves a scan of the rest of the queue.
+  tx.all<LayerRow>("""
+    select queue.*
+    from unnest({companies}::text[], {items}::text[], {needed.values()}::bigint[])
+      as needed (company, item, units)
+    cross join lateral (
+      select *, sum(quantity) over (order by {queue_order} rows unbounded preceding) as running
+      from {access.layers_for_posting()}
+      where until_entry is null and company = needed.company and item = needed.item
+      order by {queue_order} limit needed.units) queue
+    where queue.running - queue.quantity < needed.units
+    order by {queue_order}
+    """)
+}
+
+// A return takes its shipment's layers, wherever they are in the queue.
+fn returnable_layers(edit tx: Tx, entries: [Entry]) -> List<LayerRow> {
+  shipments = entries.filter_map(entry => {
+    if entry.movement is :internal_return(sent_back) { sent_back.shipment } else { none }
+  })
+
+  if shipments.is_empty() { return [] }
   tx.all<LayerRow>("""
     select * from {access.layers_for_posting()}
-    where until_entry is null
-      and (company, item) in (select * from unnest({companies}::text[], {items}::text[]))
-    order by age_date, age_entry, age_part
+    where until_entry is null and latest_shipment = any({shipments})
+    order by {queue_order}
     """)
 }
