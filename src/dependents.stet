@@ -21,13 +21,15 @@ pub fn link(edit tx: Tx, entry: Entry) {
 // on, in order of posting.
 pub fn of(edit tx: Tx, ids: [Int]) -> List<Int> {
   links = access.entry_stocks_for_posting().read_only()
+
+  // `offset 0` keeps Postgres from making that a hash join, which reads every link at every step.
   tx.all<Int>("""
     with recursive reached (entry, date) as (
       select entry, date from {links} where entry = any({ids})
       union
       select next.entry, next.date
       from reached
-      join {links} own on own.entry = reached.entry
+      cross join lateral (select * from {links} where entry = reached.entry offset 0) own
       cross join lateral (
         select later.entry, later.date from {links} later
         where later.company = own.company and later.item = own.item

@@ -16,9 +16,13 @@ import ./layer { Money }
 import ./movement { Day, Movement }
 
 pub fn add_routes(edit router: http.Router<Text>) {
-  router.change("POST /entries", record)
-  router.change("PUT /entries/:id", correct)
-  router.change("DELETE /entries/:id", delete)
+  // One entry may draw on a great many layers, or have a great many entries posted again.
+  router.with(http.Options { time_limit: 5m, cpu: 10s, memory: 1 << 30 }, writes => {
+    writes.change("POST /entries", record)
+    writes.change("PUT /entries/:id", correct)
+    writes.change("DELETE /entries/:id", delete)
+  })
+
   router.query("GET /entries", list_entries)
   router.query("GET /entries/:id", show_entry)
   router.query("GET /entries/:id/effect", show_effect)

@@ -132,6 +132,10 @@ fn post(edit tx: Tx, entries: [Entry]) {
 // An entry can reach any company's stock, so all writers take turns, whichever server they're on.
 pub fn lock(edit tx: Tx) {
   _ = row.required(tx.one<Bool>("select is_only_row from {access.journal_state()} for update"))
+
+  // Every statement that follows has an index to use. But a table can grow fast, and a plan that
+  // was made while it was small would go on scanning it.
+  tx.execute("select set_config('enable_seqscan', 'off', true), set_config('jit', 'off', true)")
 }
 
 fn refusal(short: NotEnough, entry: Entry) -> error.Error {

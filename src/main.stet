@@ -48,6 +48,11 @@ pub fn main() {
   var opened = db.open_from_settings(db.all_read_committed())
   opened.migrate<database.Migrations>()
 
+  // A writer that's waiting for its turn holds a connection. Behind a long repost it gives up with
+  // 503, so that reads can go on.
+  opened.lock_timeout = 5s
+  opened.idle_transaction_timeout = 30s
+
   // Up to four cores serve requests. They share what's created above, and the database's
   // connections. Each has its own copy of anything that's created inside this call.
   cores.each(config.core_count(port), _ => {
