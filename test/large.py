@@ -1,0 +1,65 @@
+#!/usr/bin/env python3
+"""Runs long queues, long chains and the largest requests through the built program.
+
+An argument sets the number of layers, to time a larger run by hand.
+"""
+import contextlib
+import sys
+import time
+from decimal import Decimal
+
+from service import ADMIN, add_company, call, entry, ok, profit, server
+
+LAYERS = int(sys.argv[1]) if sys.argv[1:] else 400
+PARTS = 1000
+
+
+@contextlib.contextmanager
+def timed(what):
+    start = time.monotonic()
+    yield
+    print(f"{time.monotonic() - start:7.2f} s  {what}", flush=True)
+
+
+def record(token, *args, **more):
+    return ok(token, "POST", "/entries", entry(*args, **more))["id"]
+
+
+with server():
+    de, fr, us = map(add_company, ["DE", "FR", "US"])
+
+    with timed(f"{LAYERS} purchases"):
+        for _ in range(LAYERS):
+            record(de, "purchase", "2027-01-10", 2, cost=20)
+    with timed("one shipment of all of those layers"):
+        record(de, "internal_sale", "2027-01-11", 2 * LAYERS, to="FR", price=30 * LAYERS)
+    with timed(f"{LAYERS} shipments from the front of that queue"):
+        for _ in range(LAYERS):
+            record(fr, "internal_sale", "2027-01-12", 1, to="US", price=16)
+    with timed("the report"):
+        assert profit("2027-01-31") == 11 * LAYERS
+    with timed("a late purchase that all of those entries follow"):
+        record(de, "purchase", "2027-01-01", 1, cost=3)
+    assert profit("2027-01-31") == 11 * LAYERS + 7
+    with timed("a page of stock, and one of entries"):
+        assert len(ok(ADMIN, "GET", "/stock?date=2027-01-31")["items"]) == 500
+        assert len(ok(us, "GET", "/entries")["items"]) == 100
+    with timed("two sales that empty the queues"):
+        record(us, "outside_sale", "2027-02-01", LAYERS)
+        record(fr, "outside_sale", "2027-02-01", LAYERS)
+    assert profit("2027-02-01") == 0
+
+    # The largest amounts and quantities, in an assembly of many parts with the longest codes. The
+    # parts use up most of the journal's quota.
+    most, units = 9_999_999_999_999.99, 10**12
+    codes = [f"{number:064}" for number in range(PARTS - 3)]
+    for code in codes:
+        record(de, "purchase", "2027-03-01", units, item=code, cost=most)
+    with timed(f"an assembly of {len(codes)} parts"):
+        parts = [{"item": code, "quantity": units} for code in codes]
+        record(de, "assembly", "2027-03-02", units, item="RIG", parts=parts, added_cost=most)
+    record(de, "internal_sale", "2027-03-03", units, item="RIG", to="FR", price=0)
+    record(fr, "outside_sale", "2027-03-04", units // 2, item="RIG")
+    assert profit("2027-03-04") == -Decimal(str(most)) * (len(codes) + 1) / 2
+    status, reply = call(de, "POST", "/entries", entry("purchase", "2027-03-05", 1, cost=most, added_cost=most))
+    assert (status, reply["code"]) == (409, "journal_full")
