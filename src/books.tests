@@ -186,3 +186,44 @@ test "returning a shipment in pieces reverses all of its markup, to the cent" (
   expect reversed == price - cost
   expect journal.sell("DE", "PUMP", quantity) == "{cost} = {cost} + 0.00"
 }
+
+type Odd = Money where 0 <= it <= 0.11
+
+type Step =
+  | buy(Few, Odd)
+  | ship(Few, Odd, Odd)
+  | send_back(Few, Few)
+  | assemble(Few, Few)
+  | sell(Few)
+
+// A few cents over a few units is where rounding matters most.
+test "no layer is ever worth less than nothing" (steps: List<(Bool, Step)>) {
+  var journal = Journal {}
+  journal.buy("DE", "PUMP", 29, 0.17)
+  _ = journal.ship("DE", "FR", "PUMP", 17, 0.03)
+  for (is_de, step) in steps {
+    (company, to) = if is_de { ("DE", "FR") } else { ("FR", "DE") }
+    movement: Movement = match step {
+      :buy(quantity, cost) => :purchase(Purchase { item: "PUMP", quantity, cost })
+      :ship(quantity, price, added_cost) =>
+        :internal_sale(Shipment { to, item: "PUMP", quantity, price, added_cost })
+      :send_back(quantity, id) =>
+        :internal_return(Return { shipment: id, to, item: "PUMP", quantity })
+      :assemble(quantity, used) => :assembly(Assembly {
+        item: "PUMP",
+        quantity,
+        parts: [Goods { item: "PUMP", quantity: used }],
+      })
+      :sell(quantity) => :outside_sale(Goods { item: "PUMP", quantity })
+    }
+
+    _ = journal.post(company, movement) catch NotEnough(_) { continue }
+    for _, shelf in journal.books.shelves {
+      for held in shelf.layers {
+        expect held.value.book_value >= 0
+          and held.value.original_cost >= 0
+          and held.value.added_cost >= 0
+      }
+    }
+  }
+}

@@ -65,8 +65,9 @@ pub fn correct(edit tx: Tx, accountant: Accountant, id: Int, draft: Draft) {
     where id = {id} returning *
     """))
 
-  // It may have moved to other stocks or another date, so what followed it before is affected too.
   history.add(edit tx, accountant, :corrected, corrected)
+
+  // It may have moved to other stocks or another date, so what followed it before is affected too.
   followed_it = dependents.of(edit tx, [id])
   dependents.link(edit tx, corrected.entry())
   repost(edit tx, dependents.of(edit tx, followed_it), changed: corrected.entry())
@@ -150,7 +151,7 @@ fn refusal(short: NotEnough, entry: Entry) -> error.Error {
   (needed, available) = (short.needed, short.available)
   if short.source is :shipment(id, _) {
     return error.conflict(
-      "only {available} of that item from shipment {id} by that company are in stock on that date",
+      "needs {needed}, with {available} in stock on that date that came from that company by shipment {id}",
       code: "not_returnable",
     )
   }

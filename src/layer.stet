@@ -123,6 +123,17 @@ pub fn share(amount: Money, part: Int, whole: Int) -> Money {
   amount.mul_div(part, whole, :half_up) else panic("a share is no larger than the amount")
 }
 
+proof fn share_grows_with_amount(a: Money, b: Money, part: Int, whole: Int) {
+  require 0 <= part <= whole, whole > 0
+  claim if a <= b {
+    0 <= share(b, part, whole).units - share(a, part, whole).units <= b.units - a.units
+  }
+
+  claim if b <= a {
+    0 <= share(a, part, whole).units - share(b, part, whole).units <= a.units - b.units
+  }
+}
+
 // Returns the value of `part` out of `whole` units, and the value of the others.
 //
 // It rounds the running total, and not each amount by itself. Otherwise a cost could round down
@@ -145,7 +156,9 @@ pub fn Value.split(self, part: Int, whole: Int) -> (Value, Value) {
       and are_parts_of(result.0.markups[at], result.1.markups[at], markup)
   }
 
-  // Rounding never makes goods worth less than nothing.
+  // Rounding never turns a profit into a loss or the reverse, or makes goods worth less than
+  // nothing.
+  claim every at, markup in @markups { is_within(result.0.markups[at].amount, markup.amount) }
   claim if @book_value >= 0 { result.0.book_value >= 0 and result.1.book_value >= 0 }
 
   original_cost = share(@original_cost, part, whole)
@@ -160,7 +173,9 @@ pub fn Value.split(self, part: Int, whole: Int) -> (Value, Value) {
     invariant total - book_value
       == @original_cost + @added_cost - original_cost - added_cost + left.sum(each => each.amount)
     invariant is_nearest(book_value, total, part, whole)
+    invariant book_value == share(total, part, whole)
     invariant taken.size == left.size == at
+    invariant every done in 0..at { is_within(taken[done].amount, @markups[done].amount) }
     invariant every done in 0..at {
       is_fair(taken[done].amount, @markups[done].amount, part, whole)
         and are_parts_of(taken[done], left[done], @markups[done])
@@ -170,7 +185,9 @@ pub fn Value.split(self, part: Int, whole: Int) -> (Value, Value) {
       booked_by(taken, company) + booked_by(left, company) == booked_by(@markups[..at], company)
     }
 
+    spec before = total
     total += markup.amount
+    proof share_grows_with_amount(before, total, part, whole)
     amount = share(total, part, whole) - book_value
     book_value += amount
     taken.push(Markup { ..markup, amount })
@@ -185,6 +202,10 @@ pub fn Value.split(self, part: Int, whole: Int) -> (Value, Value) {
   }
 
   (Value { original_cost, added_cost, markups: taken, book_value }, rest)
+}
+
+spec fn is_within(share: Money, amount: Money) -> Bool {
+  0 <= share <= amount or amount <= share <= 0
 }
 
 spec fn are_parts_of(a: Markup, b: Markup, markup: Markup) -> Bool {
