@@ -24,3 +24,29 @@
    period is closed, it doesn't change.
 7. An accountant changes only their own company's entries, and never sees another company's costs or
    markups.
+
+## Other rules
+
+- Goods belong to the buyer from the date of the internal sale, with no step for transit or
+  acceptance. They queue there by that date, and not by how old they were at the seller.
+- Entries of one day take effect in the order that they were first recorded. A correction keeps its
+  entry's place.
+- Returned goods get their old place in the seller's queue, behind any that are still there from the
+  same layer.
+- Goods can't be returned once they've been assembled. If they've been sold on within the group,
+  they have to come back by a return first.
+- An internal sale's price and added cost are spread evenly over its units, whatever each one cost.
+- An assembly makes one layer, dated that day.
+- A share is rounded to the nearest cent of a running total, and the units that stay keep the rest.
+- An outside sale has no price, since the profit to remove doesn't depend on it.
+- An entry, correction or deletion is refused if it would leave any later entry without its goods,
+  even another company's.
+- The report leaves out a line that comes to zero. It includes a company's markup in goods that
+  have come back to it by a sale.
+- An item needs no setting up. Its code means the same thing in every company. Codes of items and
+  companies are 1 to 64 capital letters, digits, hyphens and underscores.
+- Quantities are whole units, up to 10^12. An amount is from 0 to 9,999,999,999,999.99, and all of
+  the journal's amounts together can't pass 10^16. A name or a reference has up to 200 characters,
+  and a request up to 256 KiB.
+- Dates may be in the future, for entries and for closings.
+- Two entries may have the same `reference`, as the lines of one invoice do.

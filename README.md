@@ -1,4 +1,105 @@
 # Profit Still on the Shelf
 
 An HTTP service that follows goods sold between a group's own companies, and finds how much internal
-markup remains in stock that no outside customer has bought. It keeps its data in Postgres.
+markup remains in stock that no outside customer has bought. Local accountants record what happens
+to their goods. The service carries original cost and each company's markup through every step,
+oldest stock first, and tells the tax team what profit to remove at period end.
+
+## Running it
+
+It keeps its data in Postgres 14 or later, and creates its own tables. Any number of copies can
+share a database. Build it with `stet build`, and then:
+
+    export ADMIN_TOKEN=$(openssl rand -hex 16)
+    kit/bin/with-database tmp/main &
+
+That starts a development database. For your own, set `DATABASE_URL` and run the program by itself.
+It listens on `HOST` and `PORT`, which are 127.0.0.1 and 8080 by default. If it's called by a
+domain name, list that in `HOSTS`.
+
+## An example
+
+This needs curl and jq. DE buys ten pumps for 1,000 and sells them to FR for 1,500. FR sells four to
+an outsider, so 300 of DE's markup is still on FR's shelf.
+
+    api() { curl -s -H "Authorization: Bearer $1" -X "$2" "127.0.0.1:8080$3" --json "$4"; }
+    accountant() {
+      api $ADMIN_TOKEN PUT /companies/$1 '{"name":"Pumps '$1'"}'
+      id=$(api $ADMIN_TOKEN POST /accounts '{"name":"Ann","role":"accountant","company":"'$1'"}' | jq .id)
+      api $ADMIN_TOKEN POST /accounts/$id/token | jq -r .token
+    }
+    DE=$(accountant DE) FR=$(accountant FR)
+
+    api $DE POST /entries '{"type":"purchase","date":"2027-01-04","item":"PUMP","quantity":10,"cost":1000}'
+    api $DE POST /entries '{"type":"internal_sale","date":"2027-01-05","item":"PUMP","quantity":10,"to":"FR","price":1500}'
+    api $FR POST /entries '{"type":"outside_sale","date":"2027-01-20","item":"PUMP","quantity":4}'
+    api $ADMIN_TOKEN GET '/profit-in-stock?period_end=2027-01-31'
+
+The last reply is:
+
+    {"period_end":"2027-01-31","is_closed":false,"total":300.00,"booked_by":{"DE":300.00},"held_by":{"FR":300.00},
+     "lines":[{"booked_by":"DE","held_by":"FR","profit":300.00}]}
+
+## The API
+
+Send a token as `Authorization: Bearer …`. An account's role is `accountant` (of one company), `tax`
+or `admin`. The admin may do all that the tax team may.
+
+| Route | Who | What it does |
+|-|-|-|
+| `POST /entries` | Accountant | Records an entry for their company, and returns its `id` |
+| `PUT /entries/:id`, `DELETE /entries/:id` | Accountant | Corrects or deletes one of their company's entries |
+| `GET /entries?company=&from=&through=`, `GET /entries/:id` | All | An accountant sees their company's, and those that send it goods |
+| `GET /entries/:id/history` | All | Every version, and who made it. An accountant sees their company's |
+| `GET /stock?date=&company=&item=` | All | Layers, in the order they'll be used. An accountant sees their company's, without the `breakdown` into costs and markups |
+| `GET /profit-in-stock?period_end=` | Tax | The profit to remove at the end of that day |
+| `GET /entries/:id/effect` | Tax | The markup that an entry booked or reversed, and the goods it took out. For an outside sale or a write-off, their markups are what it released |
+| `PUT /closed-periods/:period_end`, `DELETE …` | Tax | Closes every date through that one, or reopens the latest period |
+| `GET /closed-periods`, `GET /companies` | All | Lists them |
+| `PUT /companies/:code` | Admin | Adds or renames a company: `{"name"}` |
+| `GET /accounts`, `POST /accounts` | Admin | Lists accounts, or adds one: `{"name", "role", "company"}` |
+| `POST /accounts/:id/token`, `DELETE …` | Admin | Replaces an account's token, or revokes it |
+| `GET /healthz` | Anyone | Says whether the server is ready |
+
+Every entry has a `type`, a `date`, an `item`, a `quantity` and an optional `reference`. Amounts are
+for the whole quantity, and have at most two decimal places. `added_cost` is optional, and is for
+freight, duty or labor.
+
+| `type` | Other fields | Recorded by |
+|-|-|-|
+| `purchase` | `cost`, `added_cost` | The buyer |
+| `internal_sale` | `to`, `price`, `added_cost` | The seller |
+| `internal_return` | `to`, and `shipment`, which is the internal sale's id | The company that sends the goods back |
+| `assembly` | `parts`, as in `[{"item":"MOTOR","quantity":2}]`, and `added_cost` | The maker. `item` and `quantity` are what's made |
+| `outside_sale`, `write_off` | None | The holder |
+
+Entries can be recorded late, and corrected, until their period is closed. The later ones that
+depend on them are worked out again. Writers take turns, so while tens of thousands are being worked
+out, another write may get 503 and should be sent again. Send an `Idempotency-Key` header, so that a
+retry can't record an entry twice.
+
+A list has `items`, and a `next` to pass as `?after=`. An error is `{"error": "…"}`, and an entry's
+409 has one of these as its `code`: `not_enough_stock`, `not_returnable`, `breaks_later_entry`,
+`period_closed` or `journal_full`.
+
+## What's proved, and what isn't
+
+**Proved,** of the code that works out an entry in memory:
+- A layer's book value is its original cost plus its added costs and markups, to the cent.
+- Splitting a layer loses no cent and makes none up. Each cost and markup is shared within a cent of
+  its exact proportion, and rounding never turns a profit into a loss or the reverse.
+- A draw on one company's stock of an item takes exactly the units asked for, leaves nothing older
+  that it could have taken, and is refused only if there are too few.
+- A purchase or an assembly changes no company's markup. An internal sale changes only the seller's,
+  by the price less the goods' book value, and a return only the seller's. So only an outside sale
+  or a write-off releases markup, and it releases just what's in the goods that it takes.
+- A return takes only goods that came by the shipment it names, removes that shipment's markup from
+  them, and leaves their costs and other markups as they were.
+
+**Only tested,** by examples and against a model that follows every unit: that each entry draws from
+and delivers to the right stock, in the right quantity; how a price is spread over layers; saving
+and loading layers; late and corrected entries; and the report's sums. Closed periods, who may see
+and change what, races, retries and crashes are tested too.
+
+**Checked at run time:** the database refuses a layer whose book value doesn't add up, and any change
+to an entry's history. Arithmetic is checked for overflow.
