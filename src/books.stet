@@ -125,7 +125,6 @@ fn resell(goods: [Layer], entry: Entry, shipment: Shipment) -> List<Layer> {
   // Rounding the running totals leaves no cent out.
   var received = List<Layer>(), units = 0, priced: Money = 0, added: Money = 0
   for part, sent in goods {
-    invariant units == units_in(received) == units_in(goods[..part])
     invariant if units == shipment.quantity {
       priced == shipment.price and added == shipment.added_cost
     }

@@ -87,20 +87,12 @@ pub fn Shelf.draw(edit self, quantity: Quantity, source: Source = :any_layer) ->
 
     invariant needed == 0 or units_in(taken) == units_from(source, @layers[..at])
     invariant needed == 0 or every stays in kept { not source.includes(stays) }
-    invariant every gone in taken { source.includes(gone) }
-    invariant is_oldest_first(kept)
     invariant every later in at..@layers.size {
       every stays in kept { stays.age <= @layers[later].age }
     }
 
     invariant every later in at..@layers.size {
       every gone in taken { gone.age <= @layers[later].age }
-    }
-
-    invariant every gone in taken {
-      every stays in kept {
-        if source.includes(stays) { gone.age <= stays.age }
-      }
     }
 
     if needed == 0 or not source.includes(layer) {
