@@ -1,8 +1,8 @@
 // What each kind of entry does to the group's stock.
 import json { Json }
 import ./layer { Arrival, Layer, Measure, Money, Origin, Quantity, Value, cents_in, units_in }
-import ./movement { Assembly, Entry, Goods, Purchase, Return, Shipment, Stock }
-import ./shelf { Shelf, Source }
+import ./movement { Assembly, Entry, Goods, Purchase, Return, Shipment, Stock, units_of }
+import ./shelf { Shelf, Source, units_from }
 
 // The shelves that some entries need, and not always all of the group's.
 pub type Books { shelves: Map<Stock, Shelf>, changes: List<Change> }
@@ -36,11 +36,56 @@ spec fn Books.cents(self, measure: Measure) -> Int {
   @shelves.values().sum(shelf => cents_in(shelf.layers, measure))
 }
 
+// The total over one company's items. For a markup, that's a line of the tax team's report.
+spec fn Books.cents_at(self, holder: Str, measure: Measure) -> Int {
+  @shelves.entry_list()
+    .sum(each => if each.key.company == holder { cents_in(each.value.layers, measure) } else { 0 })
+}
+
+spec fn Books.layers(self, stock: Stock) -> [Layer] {
+  shelf = @shelves.get(stock) else return []
+  shelf.layers
+}
+
+spec fn Books.units(self, stock: Stock) -> Int { units_in(@layers(stock)) }
+
 // If this fails, part of the entry may have been applied, so the books have to be thrown away.
 pub fn Books.post(edit self, entry: Entry) -> Effect {
   claim every measure: Measure {
     if succeeds {
       @cents(measure) == old @cents(measure) + change(entry, result, measure)
+    }
+  }
+
+  // Each stock gains and loses just the units that the entry names, and the others are left alone.
+  claim every stock: Stock {
+    if succeeds {
+      @units(stock) == old @units(stock) + entry.units_received(stock) - entry.units_given(stock)
+    }
+  }
+
+  claim every stock: Stock {
+    if entry.units_received(stock) == 0 and entry.units_given(stock) == 0 {
+      @layers(stock) == old @layers(stock)
+    }
+  }
+
+  // It's refused if it needs more than its company holds. Only a return can be refused otherwise.
+  claim every stock: Stock {
+    if entry.units_given(stock) > old @units(stock) { fails }
+  }
+
+  claim if fails and entry.movement is not :internal_return(_) {
+    any stock: Stock { entry.units_given(stock) > old @units(stock) }
+  }
+
+  // The goods' costs and markups leave the entry's company, and reach the one that gets the goods.
+  claim every holder: Text {
+    every measure: Measure {
+      if succeeds {
+        @cents_at(holder, measure)
+          == old @cents_at(holder, measure) + change_at(holder, entry, result, measure)
+      }
     }
   }
 
@@ -70,6 +115,13 @@ pub fn Books.post(edit self, entry: Entry) -> Effect {
 spec fn is_seller(company: Str, entry: Entry) -> Bool {
   (entry.movement is :internal_sale(_) and company == entry.company)
     or (entry.movement is :internal_return(sent_back) and company == sent_back.to)
+}
+
+spec fn change_at(holder: Str, entry: Entry, effect: Effect, measure: Measure) -> Int {
+  moved = effect.goods_out.cents(measure)
+  given = if entry.company == holder { moved } else { 0 }
+  received = if entry.receiver() == holder { moved + change(entry, effect, measure) } else { 0 }
+  received - given
 }
 
 // The rules: all that an entry may do to the group's totals.
@@ -230,7 +282,31 @@ spec fn is_reversal(
 // The product is one layer, which has all of its parts' costs and markups.
 fn Books.assemble(edit self, entry: Entry, assembly: Assembly) -> Effect {
   var used = List<Layer>()
-  for part in assembly.parts {
+  for at, part in assembly.parts {
+    invariant every stock: Stock {
+      @units(stock)
+        == old @units(stock)
+          - if stock.company == entry.company {
+            units_of(stock.item, assembly.parts[..at])
+          } else {
+            0
+          }
+    }
+
+    invariant every stock: Stock {
+      if stock.company != entry.company or units_of(stock.item, assembly.parts) == 0 {
+        @layers(stock) == old @layers(stock)
+      }
+    }
+
+    invariant every holder: Text {
+      every measure: Measure {
+        @cents_at(holder, measure)
+          == old @cents_at(holder, measure)
+            - if holder == entry.company { cents_in(used, measure) } else { 0 }
+      }
+    }
+
     invariant every measure: Measure {
       @cents(measure) + cents_in(used, measure) == old @cents(measure)
     }
@@ -259,6 +335,22 @@ fn Books.put(edit self, company: Str, item: Str, layers: [Layer]) {
     @cents(measure) == old @cents(measure) + cents_in(layers, measure)
   }
 
+  claim every holder: Text {
+    every measure: Measure {
+      @cents_at(holder, measure)
+        == old @cents_at(holder, measure)
+          + if holder == company { cents_in(layers, measure) } else { 0 }
+    }
+  }
+
+  claim every stock: Stock {
+    if stock.company == company and stock.item == item {
+      @units(stock) == old @units(stock) + units_in(layers)
+    } else {
+      @layers(stock) == old @layers(stock)
+    }
+  }
+
   stock = Stock { company, item }
   for new in layers {
     @shelves.get_or_insert(stock, Shelf()).put(new)
@@ -282,6 +374,25 @@ fn Books.draw(
   claim every measure: Measure {
     if succeeds {
       @cents(measure) == old @cents(measure) - cents_in(result, measure)
+    }
+  }
+
+  claim every holder: Text {
+    every measure: Measure {
+      if succeeds {
+        @cents_at(holder, measure)
+          == old @cents_at(holder, measure)
+            - if holder == entry.company { cents_in(result, measure) } else { 0 }
+      }
+    }
+  }
+
+  claim every stock: Stock {
+    if stock.company == entry.company and stock.item == item {
+      fails == (units_from(source, old @layers(stock)) < quantity)
+        and @units(stock) == old @units(stock) - if succeeds { quantity } else { 0 }
+    } else {
+      @layers(stock) == old @layers(stock)
     }
   }
 

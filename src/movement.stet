@@ -81,6 +81,10 @@ pub data Stock { company: Text, item: Text }
 
 // The stocks that it takes from or adds to.
 pub fn Entry.stocks(self) -> Set<Stock> {
+  claim every stock: Stock {
+    result.has(stock) == (@units_given(stock) > 0 or @units_received(stock) > 0)
+  }
+
   var stocks =
     Set.of(@movement.goods_out().map(goods => Stock { company: @company, item: goods.item }))
   match @movement {
@@ -92,4 +96,46 @@ pub fn Entry.stocks(self) -> Set<Stock> {
   }
 
   stocks
+}
+
+// ## For claims
+// These are written from the spec, and share nothing with the code that moves the goods.
+
+pub spec fn Entry.receiver(self) -> Str? {
+  match @movement {
+    :purchase(_) | :assembly(_) => @company
+    :internal_sale(shipment) => shipment.to
+    :internal_return(sent_back) => sent_back.to
+    :outside_sale(_) | :write_off(_) => none
+  }
+}
+
+pub spec fn Entry.units_received(self, stock: Stock) -> Int {
+  if @receiver() != stock.company { return 0 }
+  match @movement {
+    :purchase(purchase) => if purchase.item == stock.item { purchase.quantity } else { 0 }
+    :internal_sale(shipment) => if shipment.item == stock.item { shipment.quantity } else { 0 }
+    :internal_return(sent_back) => if sent_back.item == stock.item { sent_back.quantity } else { 0 }
+    :assembly(assembly) => if assembly.item == stock.item { assembly.quantity } else { 0 }
+    :outside_sale(_) | :write_off(_) => 0
+  }
+}
+
+pub spec fn Entry.units_given(self, stock: Stock) -> Int {
+  if @company != stock.company { return 0 }
+  match @movement {
+    :purchase(_) => 0
+    :internal_sale(shipment) => if shipment.item == stock.item { shipment.quantity } else { 0 }
+    :internal_return(sent_back) => if sent_back.item == stock.item { sent_back.quantity } else { 0 }
+    :assembly(assembly) => units_of(stock.item, assembly.parts)
+    :outside_sale(goods) | :write_off(goods) => if goods.item == stock.item {
+      goods.quantity
+    } else {
+      0
+    }
+  }
+}
+
+pub spec fn units_of(item: Str, parts: [Goods]) -> Int {
+  parts.sum(part => if part.item == item { part.quantity } else { 0 })
 }

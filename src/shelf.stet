@@ -38,7 +38,7 @@ pub fn Source.includes(self, layer: Layer) -> Bool {
   }
 }
 
-spec fn units_from(source: Source, layers: [Layer]) -> Int {
+pub spec fn units_from(source: Source, layers: [Layer]) -> Int {
   layers.sum(layer => if source.includes(layer) { layer.quantity } else { 0 })
 }
 
