@@ -1,6 +1,8 @@
 // What each kind of entry does to the group's stock.
 import json { Json }
-import ./layer { Arrival, Layer, Measure, Money, Origin, Quantity, Value, cents_in, units_in }
+import ./layer {
+  Arrival, Layer, Measure, Money, Origin, Quantity, Trace, Value, cents_in, traced_in, units_in,
+}
 import ./movement { Assembly, Entry, Goods, Purchase, Return, Shipment, Stock, units_of }
 import ./shelf { Shelf, Source, units_from }
 
@@ -49,6 +51,8 @@ spec fn Books.layers(self, stock: Stock) -> [Layer] {
 
 spec fn Books.units(self, stock: Stock) -> Int { units_in(@layers(stock)) }
 
+spec fn Books.traced(self, stock: Stock, trace: Trace) -> Int { traced_in(@layers(stock), trace) }
+
 // If this fails, part of the entry may have been applied, so the books have to be thrown away.
 pub fn Books.post(edit self, entry: Entry) -> Effect {
   claim every measure: Measure {
@@ -58,12 +62,7 @@ pub fn Books.post(edit self, entry: Entry) -> Effect {
   }
 
   // Each stock gains and loses just the units that the entry names, and the others are left alone.
-  claim every stock: Stock {
-    if succeeds {
-      @units(stock) == old @units(stock) + entry.units_received(stock) - entry.units_given(stock)
-    }
-  }
-
+  claim if succeeds { moves_units(old self, self, entry) }
   claim every stock: Stock {
     if entry.units_received(stock) == 0 and entry.units_given(stock) == 0 {
       @layers(stock) == old @layers(stock)
@@ -103,6 +102,24 @@ pub fn Books.post(edit self, entry: Entry) -> Effect {
     result.markup_booked == shipment.price - result.goods_out.book_value
   }
 
+  // The buyer can then return all of the goods, with all of that markup.
+  claim if succeeds
+      and entry.movement is :internal_sale(shipment)
+      and shipment.to != entry.company {
+    is_shipped(old self, self, entry, shipment, result.markup_booked)
+  }
+
+  // A return is refused just if too few of its shipment's units are there to be returned.
+  claim if entry.movement is :internal_return(sent_back) {
+    fails == (returnable_units(old self, entry, sent_back) < sent_back.quantity)
+  }
+
+  claim if succeeds
+      and entry.movement is :internal_return(sent_back)
+      and sent_back.to != entry.company {
+    is_returned(old self, self, entry, sent_back, result.markup_reversed)
+  }
+
   match entry.movement {
     :purchase(purchase) => @buy(entry, purchase)
     :internal_sale(shipment) => @ship(entry, shipment)
@@ -110,6 +127,61 @@ pub fn Books.post(edit self, entry: Entry) -> Effect {
     :assembly(assembly) => @assemble(entry, assembly)
     :outside_sale(goods) | :write_off(goods) => @dispose_of(entry, goods)
   }
+}
+
+spec fn moves_units(before: Books, after: Books, entry: Entry) -> Bool {
+  every stock: Stock {
+    after.units(stock)
+      == before.units(stock) + entry.units_received(stock) - entry.units_given(stock)
+  }
+}
+
+spec fn returnable_units(books: Books, entry: Entry, sent_back: Return) -> Int {
+  stock = Stock { company: entry.company, item: sent_back.item }
+  books.traced(stock, :returnable_units(sent_back.shipment, sent_back.to))
+}
+
+spec fn gain(before: Books, after: Books, company: Text, item: Text, trace: Trace) -> Int {
+  stock = Stock { company, item }
+  after.traced(stock, trace) - before.traced(stock, trace)
+}
+
+spec fn is_shipped(
+  before: Books,
+  after: Books,
+  entry: Entry,
+  shipment: Shipment,
+  booked: Money,
+) -> Bool {
+  (seller, buyer, item) = (entry.company, shipment.to, shipment.item)
+  gain(before, after, buyer, item, :returnable_units(entry.id, seller)) == shipment.quantity
+    and gain(before, after, buyer, item, :returnable_markup(entry.id, seller)) == booked.units
+    and every id: Int {
+      gain(before, after, seller, item, :markup_on(id))
+          + gain(before, after, buyer, item, :markup_on(id))
+        == if id == entry.id { booked.units } else { 0 }
+    }
+}
+
+// The units that leave are that shipment's, and `reversed` is all of its markup on them. It's gone
+// from the two companies' stock, and every other shipment's markup is still there.
+spec fn is_returned(
+  before: Books,
+  after: Books,
+  entry: Entry,
+  sent_back: Return,
+  reversed: Money,
+) -> Bool {
+  (seller, buyer, item) = (sent_back.to, entry.company, sent_back.item)
+  gain(before, after, buyer, item, :returnable_units(sent_back.shipment, seller))
+      == -sent_back.quantity
+    and gain(before, after, buyer, item, :returnable_markup(sent_back.shipment, seller))
+      == -reversed.units
+    and every id: Int {
+      gain(before, after, seller, item, :markup_on(id))
+          + gain(before, after, buyer, item, :markup_on(id))
+        == if id == sent_back.shipment { -reversed.units } else { 0 }
+    }
 }
 
 spec fn is_seller(company: Str, entry: Entry) -> Bool {
@@ -159,6 +231,10 @@ fn Books.buy(edit self, entry: Entry, purchase: Purchase) -> Effect {
 }
 
 fn Books.ship(edit self, entry: Entry, shipment: Shipment) -> Effect {
+  claim if succeeds and shipment.to != entry.company {
+    is_shipped(old self, self, entry, shipment, result.markup_booked)
+  }
+
   goods = @draw(entry, shipment.item, shipment.quantity)
   @put(shipment.to, shipment.item, resell(goods, entry, shipment))
   goods_out = layer.combine(goods)
@@ -174,6 +250,8 @@ fn resell(goods: [Layer], entry: Entry, shipment: Shipment) -> List<Layer> {
     is_resale(result, goods, measure, entry.company, shipment.price, shipment.added_cost)
   }
 
+  claim is_traced_resale(result, goods, entry, shipment.price)
+
   // Rounding the running totals leaves no cent out.
   var received = List<Layer>(), units = 0, priced: Money = 0, added: Money = 0
   for part, sent in goods {
@@ -185,6 +263,8 @@ fn resell(goods: [Layer], entry: Entry, shipment: Shipment) -> List<Layer> {
       is_resale(received, goods[..part], measure, entry.company, priced, added)
     }
 
+    invariant is_traced_resale(received, goods[..part], entry, priced)
+
     units += sent.quantity
     price = layer.share(shipment.price, units, shipment.quantity) - priced
     added_cost = layer.share(shipment.added_cost, units, shipment.quantity) - added
@@ -193,7 +273,16 @@ fn resell(goods: [Layer], entry: Entry, shipment: Shipment) -> List<Layer> {
 
     origin = Origin { shipment: entry.id, age: sent.age }
     value = sent.value.resold(entry.company, origin, price, added_cost)
-    received.push(new_layer(entry, part, sent.quantity, value))
+    arrived = new_layer(entry, part, sent.quantity, value)
+    spec markup = price.units - sent.value.book_value.units
+    prove arrived.traced(:returnable_units(entry.id, entry.company)) == sent.quantity
+    prove arrived.traced(:returnable_markup(entry.id, entry.company)) == markup
+    prove every id: Int {
+      arrived.traced(:markup_on(id))
+        == sent.traced(:markup_on(id)) + if id == entry.id { markup } else { 0 }
+    }
+
+    received.push(arrived)
   }
 
   received
@@ -217,7 +306,22 @@ spec fn is_resale(
     }
 }
 
+spec fn is_traced_resale(received: [Layer], sent: [Layer], entry: Entry, price: Money) -> Bool {
+  markup = price.units - cents_in(sent, :book_value)
+  traced_in(received, :returnable_units(entry.id, entry.company)) == units_in(sent)
+    and traced_in(received, :returnable_markup(entry.id, entry.company)) == markup
+    and every id: Int {
+      traced_in(received, :markup_on(id))
+        == traced_in(sent, :markup_on(id)) + if id == entry.id { markup } else { 0 }
+    }
+}
+
 fn Books.take_back(edit self, entry: Entry, sent_back: Return) -> Effect {
+  claim fails == (returnable_units(old self, entry, sent_back) < sent_back.quantity)
+  claim if succeeds and sent_back.to != entry.company {
+    is_returned(old self, self, entry, sent_back, result.markup_reversed)
+  }
+
   source = Source.shipment(sent_back.shipment, sent_back.to)
   goods = @draw(entry, sent_back.item, sent_back.quantity, source)
   (restored, markup_reversed) = restore(goods, entry, sent_back)
@@ -234,6 +338,8 @@ fn restore(goods: [Layer], entry: Entry, sent_back: Return) -> (List<Layer>, Mon
     is_reversal(result.0, goods, measure, sent_back.to, result.1)
   }
 
+  claim is_traced_reversal(result.0, goods, sent_back, result.1)
+
   var restored = List<Layer>(), reversed: Money = 0
   for part, held in goods {
     invariant restored.size == part
@@ -241,6 +347,8 @@ fn restore(goods: [Layer], entry: Entry, sent_back: Return) -> (List<Layer>, Mon
     invariant every measure: Measure {
       is_reversal(restored, goods[..part], measure, sent_back.to, reversed)
     }
+
+    invariant is_traced_reversal(restored, goods[..part], sent_back, reversed)
 
     var value = held.value
     markup = value.reverse_markup()
@@ -279,8 +387,29 @@ spec fn is_reversal(
     }
 }
 
+spec fn is_traced_reversal(
+  restored: [Layer],
+  held: [Layer],
+  sent_back: Return,
+  reversed: Money,
+) -> Bool {
+  traced_in(held, :returnable_units(sent_back.shipment, sent_back.to)) == units_in(held)
+    and traced_in(held, :returnable_markup(sent_back.shipment, sent_back.to)) == reversed.units
+    and every id: Int {
+      traced_in(restored, :markup_on(id))
+        == traced_in(held, :markup_on(id))
+          - if id == sent_back.shipment { reversed.units } else { 0 }
+    }
+}
+
 // The product is one layer, which has all of its parts' costs and markups.
 fn Books.assemble(edit self, entry: Entry, assembly: Assembly) -> Effect {
+  proved require entry.movement == :assembly(assembly)
+  claim if succeeds { moves_units(old self, self, entry) }
+  claim if fails {
+    any stock: Stock { entry.units_given(stock) > old @units(stock) }
+  }
+
   var used = List<Layer>()
   for at, part in assembly.parts {
     invariant every stock: Stock {
@@ -345,7 +474,9 @@ fn Books.put(edit self, company: Str, item: Str, layers: [Layer]) {
 
   claim every stock: Stock {
     if stock.company == company and stock.item == item {
-      @units(stock) == old @units(stock) + units_in(layers)
+      @units(stock) == old @units(stock) + units_in(layers) and every trace: Trace {
+        @traced(stock, trace) == old @traced(stock, trace) + traced_in(layers, trace)
+      }
     } else {
       @layers(stock) == old @layers(stock)
     }
@@ -391,6 +522,11 @@ fn Books.draw(
     if stock.company == entry.company and stock.item == item {
       fails == (units_from(source, old @layers(stock)) < quantity)
         and @units(stock) == old @units(stock) - if succeeds { quantity } else { 0 }
+        and every trace: Trace {
+          if succeeds {
+            @traced(stock, trace) == old @traced(stock, trace) - traced_in(result, trace)
+          }
+        }
     } else {
       @layers(stock) == old @layers(stock)
     }

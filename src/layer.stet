@@ -54,6 +54,40 @@ pub spec fn cents_in(layers: [Layer], measure: Measure) -> Int {
 
 pub spec fn units_in(layers: [Layer]) -> Int { layers.sum(layer => layer.quantity) }
 
+// What can be followed by shipment, until the goods are assembled. Goods are returnable while that
+// seller's shipment is the latest that they came by.
+pub type Trace =
+  | markup_on(shipment: Int)
+  | returnable_markup(shipment: Int, seller: Text)
+  | returnable_units(shipment: Int, seller: Text)
+
+pub spec fn booked_on(markups: [Markup], shipment: Int) -> Int {
+  markups.sum(markup => if markup.origin?.shipment == shipment { markup.amount.units } else { 0 })
+}
+
+pub spec fn Layer.traced(self, trace: Trace) -> Int {
+  match trace {
+    :markup_on(shipment) => booked_on(@value.markups, shipment)
+    :returnable_markup(shipment, seller) =>
+      @value.latest_markup(shipment, seller)?.amount.units else 0
+    :returnable_units(shipment, seller) => if @value.latest_markup(shipment, seller) is none {
+      0
+    } else {
+      @quantity
+    }
+  }
+}
+
+spec fn Value.latest_markup(self, shipment: Int, seller: Str) -> Markup? {
+  latest = try @markups.last()
+  origin = try latest.origin
+  if origin.shipment == shipment and latest.seller == seller { latest } else { none }
+}
+
+pub spec fn traced_in(layers: [Layer], trace: Trace) -> Int {
+  layers.sum(layer => layer.traced(trace))
+}
+
 pub fn Value.new(
   original_cost: Money,
   added_cost: Money,
@@ -146,6 +180,11 @@ pub fn Value.split(self, part: Int, whole: Int) -> (Value, Value) {
     result.0.cents(measure) + result.1.cents(measure) == @cents(measure)
   }
 
+  claim every shipment: Int {
+    booked_on(result.0.markups, shipment) + booked_on(result.1.markups, shipment)
+      == booked_on(@markups, shipment)
+  }
+
   // Each amount is shared out in proportion to the units.
   claim is_fair(result.0.original_cost, @original_cost, part, whole)
   claim is_fair(result.0.added_cost, @added_cost, part, whole)
@@ -183,6 +222,10 @@ pub fn Value.split(self, part: Int, whole: Int) -> (Value, Value) {
 
     invariant every company: Text {
       booked_by(taken, company) + booked_by(left, company) == booked_by(@markups[..at], company)
+    }
+
+    invariant every shipment: Int {
+      booked_on(taken, shipment) + booked_on(left, shipment) == booked_on(@markups[..at], shipment)
     }
 
     spec before = total

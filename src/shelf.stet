@@ -1,5 +1,5 @@
 // A shelf is what one company holds of one item. Goods leave it oldest first.
-import ./layer { Layer, Measure, Quantity, cents_in, units_in }
+import ./layer { Layer, Measure, Quantity, Trace, cents_in, traced_in, units_in }
 
 pub type Shelf { pub readonly layers: List<Layer> }
   claim is_oldest_first(@layers)
@@ -16,6 +16,10 @@ pub fn Shelf.put(edit self, take new: Layer) {
   claim units_in(@layers) == units_in(old @layers) + new.quantity
   claim every measure: Measure {
     cents_in(@layers, measure) == cents_in(old @layers, measure) + new.value.cents(measure)
+  }
+
+  claim every trace: Trace {
+    traced_in(@layers, trace) == traced_in(old @layers, trace) + new.traced(trace)
   }
 
   // Most layers are the newest, so the search starts at the end.
@@ -60,6 +64,12 @@ pub fn Shelf.draw(edit self, quantity: Quantity, source: Source = :any_layer) ->
     }
   }
 
+  claim every trace: Trace {
+    if succeeds {
+      traced_in(result.taken, trace) + traced_in(@layers, trace) == traced_in(old @layers, trace)
+    }
+  }
+
   // Only goods from the source are taken, and none of those while an older one stays.
   claim if succeeds {
     every gone in result.taken { source.includes(gone) }
@@ -83,6 +93,10 @@ pub fn Shelf.draw(edit self, quantity: Quantity, source: Source = :any_layer) ->
     invariant units_in(taken) + units_in(kept) == units_in(@layers[..at])
     invariant every measure: Measure {
       cents_in(taken, measure) + cents_in(kept, measure) == cents_in(@layers[..at], measure)
+    }
+
+    invariant every trace: Trace {
+      traced_in(taken, trace) + traced_in(kept, trace) == traced_in(@layers[..at], trace)
     }
 
     invariant needed == 0 or units_in(taken) == units_from(source, @layers[..at])
