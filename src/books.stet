@@ -4,7 +4,7 @@ import ./layer {
   Arrival, Layer, Measure, Money, Origin, Quantity, Trace, Value, cents_in, traced_in, units_in,
 }
 import ./movement { Assembly, Entry, Goods, Purchase, Return, Shipment, Stock, units_of }
-import ./shelf { Shelf, Source, units_from }
+import ./shelf { Shelf, Source, is_newest_part, keeps_its_share, units_from }
 
 // The shelves that some entries need, and not always all of the group's.
 pub type Books { shelves: Map<Stock, Shelf>, changes: List<Change> }
@@ -67,6 +67,11 @@ pub fn Books.post(edit self, entry: Entry) -> Effect {
     if entry.units_received(stock) == 0 and entry.units_given(stock) == 0 {
       @layers(stock) == old @layers(stock)
     }
+  }
+
+  // The oldest units go first, unless they're being returned.
+  claim if succeeds and entry.movement is not :internal_return(_) {
+    takes_oldest(old self, self, entry)
   }
 
   // It's refused if it needs more than its company holds. Only a return can be refused otherwise.
@@ -133,6 +138,17 @@ spec fn moves_units(before: Books, after: Books, entry: Entry) -> Bool {
   every stock: Stock {
     after.units(stock)
       == before.units(stock) + entry.units_received(stock) - entry.units_given(stock)
+  }
+}
+
+// An assembly may name a part twice, and so round twice.
+spec fn takes_oldest(before: Books, after: Books, entry: Entry) -> Bool {
+  every stock: Stock {
+    if entry.units_received(stock) == 0 {
+      is_newest_part(after.layers(stock), before.layers(stock))
+        and (entry.movement is :assembly(_)
+          or keeps_its_share(after.layers(stock), before.layers(stock)))
+    }
   }
 }
 
@@ -405,13 +421,17 @@ spec fn is_traced_reversal(
 // The product is one layer, which has all of its parts' costs and markups.
 fn Books.assemble(edit self, entry: Entry, assembly: Assembly) -> Effect {
   proved require entry.movement == :assembly(assembly)
-  claim if succeeds { moves_units(old self, self, entry) }
+  claim if succeeds {
+    moves_units(old self, self, entry) and takes_oldest(old self, self, entry)
+  }
+
   claim if fails {
     any stock: Stock { entry.units_given(stock) > old @units(stock) }
   }
 
   var used = List<Layer>()
   for at, part in assembly.parts {
+    invariant every stock: Stock { is_newest_part(@layers(stock), old @layers(stock)) }
     invariant every stock: Stock {
       @units(stock)
         == old @units(stock)
@@ -440,6 +460,9 @@ fn Books.assemble(edit self, entry: Entry, assembly: Assembly) -> Effect {
       @cents(measure) + cents_in(used, measure) == old @cents(measure)
     }
 
+    spec wanted = Stock { company: entry.company, item: part.item }
+    prove entry.units_given(wanted) >= units_of(part.item, assembly.parts[..at]) + part.quantity
+    prove if @units(wanted) < part.quantity { entry.units_given(wanted) > old @units(wanted) }
     used.append(@draw(entry, part.item, part.quantity))
   }
 
@@ -529,6 +552,13 @@ fn Books.draw(
         }
     } else {
       @layers(stock) == old @layers(stock)
+    }
+  }
+
+  claim every stock: Stock {
+    if succeeds and source is :any_layer {
+      is_newest_part(@layers(stock), old @layers(stock))
+        and keeps_its_share(@layers(stock), old @layers(stock))
     }
   }
 

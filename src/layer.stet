@@ -143,6 +143,15 @@ pub spec fn is_fair(share: Money, amount: Money, part: Int, whole: Int) -> Bool 
   -whole <= share.units * whole - amount.units * part <= whole
 }
 
+// Whether each of its costs and markups is a fair share of those in `all`.
+pub spec fn Value.is_share_of(self, all: Value, part: Int, whole: Int) -> Bool {
+  is_fair(@original_cost, all.original_cost, part, whole)
+    and is_fair(@added_cost, all.added_cost, part, whole)
+    and is_fair(@book_value, all.book_value, part, whole)
+    and @markups.size == all.markups.size
+    and every at, markup in all.markups { is_fair(@markups[at].amount, markup.amount, part, whole) }
+}
+
 // Whether it's within half a cent.
 pub spec fn is_nearest(share: Money, amount: Money, part: Int, whole: Int) -> Bool {
   -whole <= 2 * (share.units * whole - amount.units * part) <= whole
@@ -194,6 +203,8 @@ pub fn Value.split(self, part: Int, whole: Int) -> (Value, Value) {
     is_fair(result.0.markups[at].amount, markup.amount, part, whole)
       and are_parts_of(result.0.markups[at], result.1.markups[at], markup)
   }
+
+  claim result.1.is_share_of(self, whole - part, whole)
 
   // Rounding never turns a profit into a loss or the reverse, or makes goods worth less than
   // nothing.

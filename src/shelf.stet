@@ -46,6 +46,28 @@ pub spec fn units_from(source: Source, layers: [Layer]) -> Int {
   layers.sum(layer => if source.includes(layer) { layer.quantity } else { 0 })
 }
 
+// Whether `after` is `before` without some of its oldest units. Only its first layer may have
+// shrunk.
+pub spec fn is_newest_part(after: [Layer], before: [Layer]) -> Bool {
+  gone = before.size - after.size
+  gone >= 0
+    and (after.size == 0
+      or (after[0].arrival == before[gone].arrival
+        and after[0].age == before[gone].age
+        and after[0].quantity <= before[gone].quantity))
+    and every at in 1..after.size { after[at] == before[gone + at] }
+}
+
+// Whether that first layer has kept its share of each cost and markup.
+pub spec fn keeps_its_share(after: [Layer], before: [Layer]) -> Bool {
+  after.size == 0
+    or (after.size <= before.size and is_share(after[0], before[before.size - after.size]))
+}
+
+spec fn is_share(part: Layer, whole: Layer) -> Bool {
+  part == whole or part.value.is_share_of(whole.value, part.quantity, whole.quantity)
+}
+
 // `rest` is what stays on the shelf of the last layer taken, if only part of it was needed.
 pub data Draw { taken: List<Layer>, rest: Layer? }
 pub data Shortage { available: Int }
@@ -83,6 +105,17 @@ pub fn Shelf.draw(edit self, quantity: Quantity, source: Source = :any_layer) ->
     }
   }
 
+  claim if succeeds and source is :any_layer {
+    is_newest_part(@layers, old @layers) and keeps_its_share(@layers, old @layers)
+  }
+
+  // A layer that's partly used is shared out by its units.
+  claim if succeeds {
+    every gone in result.taken {
+      any held in old @layers { gone.arrival == held.arrival and is_share(gone, held) }
+    }
+  }
+
   available = @layers.sum(layer => if source.includes(layer) { layer.quantity } else { 0 })
   if available < quantity { fail Shortage { available } }
 
@@ -107,6 +140,15 @@ pub fn Shelf.draw(edit self, quantity: Quantity, source: Source = :any_layer) ->
 
     invariant every later in at..@layers.size {
       every gone in taken { gone.age <= @layers[later].age }
+    }
+
+    invariant if source is :any_layer {
+      is_newest_part(kept, @layers[..at]) and keeps_its_share(kept, @layers[..at])
+    }
+
+    invariant if source is :any_layer and needed > 0 { kept.is_empty() }
+    invariant every gone in taken {
+      any held in @layers { gone.arrival == held.arrival and is_share(gone, held) }
     }
 
     if needed == 0 or not source.includes(layer) {
