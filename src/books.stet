@@ -268,6 +268,11 @@ fn resell(goods: [Layer], entry: Entry, shipment: Shipment) -> List<Layer> {
 
   claim is_traced_resale(result, goods, entry, shipment.price)
 
+  // The buyer's book values come from the shipment and the quantities, and from none of the
+  // seller's costs.
+  claim result.size == goods.size
+  claim every at in 0..goods.size { is_priced(result[at], goods, at, shipment) }
+
   // Rounding the running totals leaves no cent out.
   var received = List<Layer>(), units = 0, priced: Money = 0, added: Money = 0
   for part, sent in goods {
@@ -280,6 +285,10 @@ fn resell(goods: [Layer], entry: Entry, shipment: Shipment) -> List<Layer> {
     }
 
     invariant is_traced_resale(received, goods[..part], entry, priced)
+    invariant received.size == part and units == units_in(goods[..part])
+    invariant priced.units == layer.rounded(shipment.price, units, shipment.quantity)
+    invariant added.units == layer.rounded(shipment.added_cost, units, shipment.quantity)
+    invariant every at in 0..part { is_priced(received[at], goods, at, shipment) }
 
     units += sent.quantity
     price = layer.share(shipment.price, units, shipment.quantity) - priced
@@ -302,6 +311,19 @@ fn resell(goods: [Layer], entry: Entry, shipment: Shipment) -> List<Layer> {
   }
 
   received
+}
+
+spec fn is_priced(received: Layer, sent: [Layer], at: Int, shipment: Shipment) -> Bool {
+  0 <= at < sent.size
+    and received.quantity == sent[at].quantity
+    and received.value.book_value.units
+      == paid_for(units_in(sent[..at]) + received.quantity, shipment)
+        - paid_for(units_in(sent[..at]), shipment)
+}
+
+spec fn paid_for(units: Int, shipment: Shipment) -> Int {
+  layer.rounded(shipment.price, units, shipment.quantity)
+    + layer.rounded(shipment.added_cost, units, shipment.quantity)
 }
 
 spec fn is_resale(

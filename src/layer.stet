@@ -157,11 +157,17 @@ pub spec fn is_nearest(share: Money, amount: Money, part: Int, whole: Int) -> Bo
   -whole <= 2 * (share.units * whole - amount.units * part) <= whole
 }
 
+// The share of an amount that isn't negative, with half a cent rounded up.
+pub spec fn rounded(amount: Money, part: Int, whole: Int) -> Int {
+  if whole > 0 { (2 * amount.units * part + whole) / (2 * whole) } else { 0 }
+}
+
 // Returns `part` out of `whole` of `amount`, to the nearest cent.
 pub fn share(amount: Money, part: Int, whole: Int) -> Money {
   require 0 <= part <= whole, whole > 0
   claim is_nearest(result, amount, part, whole)
   claim if part == whole { result == amount }
+  claim if amount >= 0 { result.units == rounded(amount, part, whole) }
 
   amount.mul_div(part, whole, :half_up) else panic("a share is no larger than the amount")
 }
@@ -205,6 +211,9 @@ pub fn Value.split(self, part: Int, whole: Int) -> (Value, Value) {
   }
 
   claim result.1.is_share_of(self, whole - part, whole)
+
+  // The book values, which the holder sees, don't depend on whose costs and markups are in them.
+  claim result.0.book_value == share(@book_value, part, whole)
 
   // Rounding never turns a profit into a loss or the reverse, or makes goods worth less than
   // nothing.
