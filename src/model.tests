@@ -6,7 +6,7 @@ import json
 import keys
 import random
 import server/scenarios { Reply, TestClient }
-import ./helpers { add_company, add_tax_team, with_server }
+import ./helpers { add_company, add_tax_team, outcome, with_server }
 
 with scenarios
 with Keys, keys.KeyChecks = helpers.test_keys()
@@ -19,7 +19,7 @@ const last_day = 6
 
 type Kind = purchase | internal_sale | internal_return | assembly | outside_sale | write_off
 
-// Amounts are for each unit. An assembly uses one of each item.
+// Amounts are for each unit. Only an assembly has `parts`.
 data Step {
   id: Int,
   day: Int,
@@ -31,7 +31,10 @@ data Step {
   price: Int,
   added: Int,
   shipment: Int,
+  parts: List<Part>,
 }
+
+data Part is json.Json { item: Text, quantity: Int }
 
 type Place = (Int, Int, Int)  // A day, an entry, and a position in that entry.
 data Margin { seller: Text, amount: Int, shipment: Int?, age_before: Place }
@@ -48,7 +51,7 @@ data Unit {
 
 fn Unit.worth(self) -> Int { @original + @added + @margins.sum(margin => margin.amount) }
 
-data Impossible {}
+data Impossible { step: Step }
 
 fn take_oldest(edit units: List<Unit>, step: Step, item: Str) -> Unit {
   units.sort_by(unit => (unit.age, unit.arrival))
@@ -61,7 +64,7 @@ fn take_oldest(edit units: List<Unit>, step: Step, item: Str) -> Unit {
           and last.seller == step.to))
   })
 
-  units.remove(at else fail Impossible {})
+  units.remove(at else fail Impossible { step })
 }
 
 fn evenly(amount: Int, among: Int) -> Int {
@@ -123,7 +126,10 @@ fn units_on(day: Int, steps: [Step]) -> List<Unit> {
       :internal_sale | :internal_return => send(edit units, step)
       :assembly => {
         var parts = List<Unit>()
-        for item in items { parts.push(take_oldest(edit units, step, item)) }
+        for part in step.parts {
+          for _ in 0..part.quantity { parts.push(take_oldest(edit units, step, part.item)) }
+        }
+
         units.append(make(step, 0, parts))
       }
       :outside_sale | :write_off => for _ in 0..step.quantity {
@@ -135,9 +141,16 @@ fn units_on(day: Int, steps: [Step]) -> List<Unit> {
   units.sorted_by(unit => (unit.company[..], unit.item[..], unit.age, unit.arrival))
 }
 
-fn is_possible(steps: [Step]) -> Bool {
-  _ = units_on(last_day, steps) catch Impossible(_) { return false }
-  true
+// The code that a write is refused with, if it would make the journal `steps`. It changes the entry
+// `id`, whose dates before and after are `days`.
+fn refusal(steps: [Step], id: Int, days: [Int], closed: [Int]) -> Text? {
+  if days.any(day => closed.any(period_end => day <= period_end)) { return "period_closed" }
+  _ = units_on(last_day, steps) catch Impossible(short) {
+    if short.step.id != id { return "breaks_later_entry" }
+    return if short.step.kind is :internal_return { "not_returnable" } else { "not_enough_stock" }
+  }
+
+  none
 }
 
 fn profit_in(units: [Unit]) -> List<Text> {
@@ -166,15 +179,10 @@ fn Step.body(self) -> Text {
     :purchase => start.put("cost", price).put("added_cost", added).finish()
     :internal_sale => start.put("to", @to).put("price", price).put("added_cost", added).finish()
     :internal_return => start.put("to", @to).put("shipment", @shipment).finish()
-    :assembly => start
-      .put("parts", items.map(item => Part { item, quantity: 1 }))
-      .put("added_cost", added)
-      .finish()
+    :assembly => start.put("parts", @parts).put("added_cost", added).finish()
     :outside_sale | :write_off => start.finish()
   }
 }
-
-data Part is json.Json { item: Text, quantity: Int }
 
 const kinds: List<Kind> = [
   :purchase,
@@ -207,6 +215,10 @@ fn random_step(edit rng: random.Rng, company: Text, id: Int, steps: [Step]) -> S
     price: rng.below(20) << 16,
     added: rng.below(3) << 16,
     shipment: 0,
+    parts: List.filled_by(1 + rng.below(2), _ => Part {
+      item: items[rng.below(2)],
+      quantity: 1 + rng.below(2),
+    }),
   }
 
   if kind is not :internal_return { return step }
@@ -247,48 +259,114 @@ fn expect_same_books(tax: TestClient, steps: [Step], day: Int) {
 
 type Cents = Decimal(2)
 
-test "the server agrees with the model, whatever order entries are recorded and corrected in" {
+const every_outcome: List<Text> = [
+  "201", "204", "breaks_later_entry", "not_enough_stock", "not_returnable", "period_closed",
+]
+
+// The server's clients, and what it should have kept of their requests.
+type Group {
+  rng: random.Rng,
+  accountants: List<TestClient>,
+  tax: TestClient,
+  steps: List<Step> = [],
+  closed: Map<Int, Text> = Map(),  // The report as it was when each period was closed.
+  outcomes: Set<Text> = Set(),
+}
+
+fn Group.new(seed: Int) -> Group {
+  Group { rng: random.new(seed), accountants: companies.map(add_company), tax: add_tax_team() }
+}
+
+fn Group.accountant(self, company: Str) -> TestClient {
+  @accountants[companies.find(company) else panic("it's one of them")]
+}
+
+fn Group.record(edit self) {
+  company = companies[@rng.below(3)]
+  step = random_step(edit @rng, company, 1 << 40, @steps)
+  reply = @accountant(step.company).post("/entries", step.body())
+  added = Step { ..step, id: if reply.status() == 201 { reply.int_at("id") } else { step.id } }
+  @settle(reply, "201", @steps + [added], added.id, [added.day])
+}
+
+fn Group.change(edit self) {
+  var others = copy @steps
+  before = others.remove(@rng.below(others.size))
+  (accountant, path) = (@accountant(before.company), "/entries/{before.id}")
+  if @rng.below(3) == 0 {
+    @settle(accountant.delete(path), "204", others, before.id, [before.day])
+    return
+  }
+
+  other = random_step(edit @rng, before.company, before.id, @steps)
+  after = match @rng.below(3) {
+    0 => Step { ..before, price: other.price }
+    1 => Step { ..before, day: other.day }
+    else => other
+  }
+
+  reply = accountant.put(path, after.body())
+  @settle(reply, "204", others + [after], before.id, [before.day, after.day])
+}
+
+fn Group.settle(
+  edit self,
+  reply: Reply,
+  success: Text,
+  take next: List<Step>,
+  id: Int,
+  days: [Int],
+) {
+  expected = refusal(next, id, days, @closed.keys()) else success
+  expect outcome(reply) == expected
+  @outcomes.add(expected)
+  if expected == success { @steps = next }
+}
+
+fn Group.report(self, day: Int) -> Text {
+  @tax.get("/profit-in-stock?period_end=2027-01-0{day}").body
+}
+
+fn Group.close(edit self) {
+  day = 1 + @rng.below(last_day - 1)
+  expect outcome(@tax.put("/closed-periods/2027-01-0{day}", "")) == "204"
+  report = @report(day)
+  expect @closed.get_or_insert(day, report) == report
+}
+
+fn Group.reopen(edit self) {
+  days = @closed.keys()
+  latest = days.max() else return
+  day = if @rng.below(4) == 0 { days[0] } else { latest }
+  expect @closed.get(day) == @report(day)
+  expect outcome(@tax.delete("/closed-periods/2027-01-0{day}"))
+    == if day == latest { "204" } else { "period_closed" }
+  if day == latest { @closed.retain((period_end, _) => period_end != day) }
+}
+
+// Sends a random write or two, and expects the model's answer.
+fn Group.act(edit self) {
+  match @rng.below(15) {
+    0 => @close()
+    1..=3 => @reopen()
+    else => {}
+  }
+
+  if @steps.is_empty() or @rng.below(4) > 0 { @record() } else { @change() }
+}
+
+test "the server agrees with the model, whatever order entries are recorded, corrected and closed in" {
   set_time_limit(5m)
-  var rng = random.new(each(0..16))
+  seed = each(0..16)
   with_server(() => {
-    (accountants, tax) = (companies.map(add_company), add_tax_team())
-    var steps = List<Step>()
-    for _ in 0..120 {
-      var next = copy steps
-      reply = if steps.is_empty() or rng.below(4) > 0 {
-        by = rng.below(3)
-        next.push(random_step(edit rng, companies[by], 1 << 40, steps))
-        added = accountants[by].post("/entries", next[steps.size].body())
-        if added.status() == 201 { next[steps.size].id = added.int_at("id") }
-        added
-      } else {
-        before = next.remove(rng.below(steps.size))
-        accountant = accountants[companies.find(before.company) else panic("it's one of them")]
-        if rng.below(3) == 0 {
-          accountant.delete("/entries/{before.id}")
-        } else {
-          other = random_step(edit rng, before.company, before.id, steps)
-          after = match rng.below(3) {
-            0 => Step { ..before, price: other.price }
-            1 => Step { ..before, day: other.day }
-            else => other
-          }
-
-          next.push(after)
-          accountant.put("/entries/{before.id}", after.body())
-        }
-      }
-
-      if is_possible(next) {
-        expect reply.status() is 201 | 204
-        steps = next
-      } else {
-        expect reply.status() == 409
-      }
-
-      expect_same_books(tax, steps, 1 + rng.below(last_day))
+    var group = Group(seed)
+    for turn in 0..150 {
+      group.act()
+      expect_same_books(group.tax, group.steps, 1 + turn % last_day)
     }
 
-    for day in 1..=last_day { expect_same_books(tax, steps, day) }
+    for day in 1..=last_day { expect_same_books(group.tax, group.steps, day) }
+    for day, report in group.closed { expect group.report(day) == report }
+    expect group.outcomes.keys().sorted() == every_outcome
   })
 }
