@@ -36,8 +36,10 @@
 - Goods can't be returned once they've been assembled. If they've been sold on within the group,
   they have to come back by a return first.
 - An internal sale's price and added cost are spread evenly over its units, whatever each one cost.
-- An assembly makes one layer, dated that day.
+- An assembly makes one layer, dated that day, with one markup for each company in its parts.
 - A share is rounded to the nearest cent of a running total, and the units that stay keep the rest.
+  That total runs over the original cost, the added cost and then each markup. Half a cent is
+  rounded away from zero.
 - An outside sale has no price, since the profit to remove doesn't depend on it.
 - An entry, correction or deletion is refused if it would leave any later entry without its goods,
   even another company's.

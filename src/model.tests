@@ -1,7 +1,7 @@
 // Compares the server with a slow model, which follows every unit by itself and starts again from
 // the first entry each time. It's written from the spec and NOTES.md, and calls none of the code.
 //
-// Its amounts always divide evenly. Rounding is left to the claims in layer.stet.
+// It needs amounts that divide evenly. cents.tests plays the same game with odd ones.
 import json
 import keys
 import random
@@ -11,16 +11,16 @@ import ./helpers { add_company, add_tax_team, outcome, with_server }
 with scenarios
 with Keys, keys.KeyChecks = helpers.test_keys()
 
-const companies: List<Text> = ["DE", "FR", "US"]
+pub const companies: List<Text> = ["DE", "FR", "US"]
 const items: List<Text> = ["HOSE", "PUMP"]
-const last_day = 6
+pub const last_day = 6
 
 // ## The model
 
-type Kind = purchase | internal_sale | internal_return | assembly | outside_sale | write_off
+pub type Kind = purchase | internal_sale | internal_return | assembly | outside_sale | write_off
 
-// Amounts are for each unit. Only an assembly has `parts`.
-data Step {
+// Amounts are in cents, for the whole quantity. Only an assembly has `parts`.
+pub data Step {
   id: Int,
   day: Int,
   kind: Kind,
@@ -34,9 +34,9 @@ data Step {
   parts: List<Part>,
 }
 
-data Part is json.Json { item: Text, quantity: Int }
+pub data Part is json.Json { item: Text, quantity: Int }
 
-type Place = (Int, Int, Int)  // A day, an entry, and a position in that entry.
+pub type Place = (Int, Int, Int)  // A day, an entry, and a position in that entry.
 data Margin { seller: Text, amount: Int, shipment: Int?, age_before: Place }
 
 data Unit {
@@ -83,8 +83,8 @@ fn make(step: Step, original: Int, parts: [Unit]) -> List<Unit> {
     item: step.item,
     age: place,
     arrival: place,
-    original: original + evenly(parts.sum(part => part.original), step.quantity),
-    added: step.added + evenly(parts.sum(part => part.added), step.quantity),
+    original: evenly(original + parts.sum(part => part.original), step.quantity),
+    added: evenly(step.added + parts.sum(part => part.added), step.quantity),
     margins,
   }
 
@@ -101,7 +101,7 @@ fn send(edit units: List<Unit>, step: Step) {
     if step.kind is :internal_return {
       unit.age = (unit.margins.pop() else panic("it was shipped")).age_before
     } else {
-      amount = step.price - unit.worth()
+      amount = evenly(step.price, step.quantity) - unit.worth()
       unit.margins.push(Margin {
         seller: step.company,
         amount,
@@ -109,7 +109,7 @@ fn send(edit units: List<Unit>, step: Step) {
         age_before: unit.age,
       })
 
-      unit.added += step.added
+      unit.added += evenly(step.added, step.quantity)
       unit.age = unit.arrival
     }
 
@@ -145,7 +145,10 @@ fn units_on(day: Int, steps: [Step]) -> List<Unit> {
 // `id`, whose dates before and after are `days`.
 fn refusal(steps: [Step], id: Int, days: [Int], closed: [Int]) -> Text? {
   if days.any(day => closed.any(period_end => day <= period_end)) { return "period_closed" }
-  _ = units_on(last_day, steps) catch Impossible(short) {
+
+  // No refusal depends on an amount.
+  free = steps.map(step => Step { ..step, price: 0, added: 0 })
+  _ = units_on(last_day, free) catch Impossible(short) {
     if short.step.id != id { return "breaks_later_entry" }
     return if short.step.kind is :internal_return { "not_returnable" } else { "not_enough_stock" }
   }
@@ -159,7 +162,7 @@ fn profit_in(units: [Unit]) -> List<Text> {
     for holder in companies {
       margins = units.filter(unit => unit.company == holder).flat_map(unit => unit.margins)
       profit = margins.filter(margin => margin.seller == seller).sum(margin => margin.amount)
-      if profit != 0 { lines.push("{seller} in {holder}: {profit}.00") }
+      if profit != 0 { lines.push("{seller} in {holder}: {Cents.units(profit)}") }
     }
   }
 
@@ -174,7 +177,7 @@ fn Step.body(self) -> Text {
     .put("date", "2027-01-0{@day}")
     .put("item", @item)
     .put("quantity", @quantity)
-  (price, added) = (@price * @quantity, @added * @quantity)
+  (price, added) = (Cents.units(@price), Cents.units(@added))
   match @kind {
     :purchase => start.put("cost", price).put("added_cost", added).finish()
     :internal_sale => start.put("to", @to).put("price", price).put("added_cost", added).finish()
@@ -201,8 +204,23 @@ const kinds: List<Kind> = [
   :write_off,
 ]
 
-fn random_step(edit rng: random.Rng, company: Text, id: Int, steps: [Step]) -> Step {
+pub type Amounts = even | odd
+
+fn random_step(
+  edit rng: random.Rng,
+  amounts: Amounts,
+  company: Text,
+  id: Int,
+  steps: [Step],
+) -> Step {
   kind = kinds[rng.below(kinds.size)]
+  few = if kind is :purchase { 4 } else if kind is :internal_sale { 3 } else { 2 }
+  limit = [12, 100_000, 10_000_000_000_000][rng.below(3)]
+  (most, price, added) = match amounts {
+    :even => (few, (12 * rng.below(20)) << 16, (12 * rng.below(3)) << 16)
+    :odd => (2 * few - 1, rng.below(limit), rng.below(2) * rng.below(limit))
+  }
+
   step = Step {
     id,
     day: 1 + rng.below(last_day),
@@ -210,10 +228,9 @@ fn random_step(edit rng: random.Rng, company: Text, id: Int, steps: [Step]) -> S
     company,
     to: companies.filter(each => each != company)[rng.below(2)],
     item: items[rng.below(2)],
-    quantity: 1
-      + rng.below(if kind is :purchase { 4 } else if kind is :internal_sale { 3 } else { 2 }),
-    price: rng.below(20) << 16,
-    added: rng.below(3) << 16,
+    quantity: 1 + rng.below(most),
+    price,
+    added,
     shipment: 0,
     parts: List.filled_by(1 + rng.below(2), _ => Part {
       item: items[rng.below(2)],
@@ -246,7 +263,7 @@ fn expect_same_books(tax: TestClient, steps: [Step], day: Int) {
       layer.at("breakdown").at("original_cost"),
       layer.at("breakdown").at("added_cost"),
     ]
-    each = amounts.map(amount => evenly(amount.decode<Cents>().units, quantity * 100))
+    each = amounts.map(amount => evenly(amount.decode<Cents>().units, quantity))
     listed.grow_by(
       quantity,
       (layer.at("company").text(), layer.at("item").text(), each[0], each[1], each[2]),
@@ -257,33 +274,39 @@ fn expect_same_books(tax: TestClient, steps: [Step], day: Int) {
     == units.map(unit => (unit.company, unit.item, unit.worth(), unit.original, unit.added))
 }
 
-type Cents = Decimal(2)
+pub type Cents = Decimal(2)
 
 const every_outcome: List<Text> = [
   "201", "204", "breaks_later_entry", "not_enough_stock", "not_returnable", "period_closed",
 ]
 
 // The server's clients, and what it should have kept of their requests.
-type Group {
+pub type Group {
   rng: random.Rng,
+  amounts: Amounts,
   accountants: List<TestClient>,
-  tax: TestClient,
-  steps: List<Step> = [],
+  pub tax: TestClient,
+  pub steps: List<Step> = [],
   closed: Map<Int, Text> = Map(),  // The report as it was when each period was closed.
   outcomes: Set<Text> = Set(),
 }
 
-fn Group.new(seed: Int) -> Group {
-  Group { rng: random.new(seed), accountants: companies.map(add_company), tax: add_tax_team() }
+pub fn Group.new(seed: Int, amounts: Amounts) -> Group {
+  Group {
+    rng: random.new(seed),
+    amounts,
+    accountants: companies.map(add_company),
+    tax: add_tax_team(),
+  }
 }
 
-fn Group.accountant(self, company: Str) -> TestClient {
+pub fn Group.accountant(self, company: Str) -> TestClient {
   @accountants[companies.find(company) else panic("it's one of them")]
 }
 
 fn Group.record(edit self) {
   company = companies[@rng.below(3)]
-  step = random_step(edit @rng, company, 1 << 40, @steps)
+  step = random_step(edit @rng, @amounts, company, 1 << 40, @steps)
   reply = @accountant(step.company).post("/entries", step.body())
   added = Step { ..step, id: if reply.status() == 201 { reply.int_at("id") } else { step.id } }
   @settle(reply, "201", @steps + [added], added.id, [added.day])
@@ -298,7 +321,7 @@ fn Group.change(edit self) {
     return
   }
 
-  other = random_step(edit @rng, before.company, before.id, @steps)
+  other = random_step(edit @rng, @amounts, before.company, before.id, @steps)
   after = match @rng.below(3) {
     0 => Step { ..before, price: other.price }
     1 => Step { ..before, day: other.day }
@@ -345,7 +368,7 @@ fn Group.reopen(edit self) {
 }
 
 // Sends a random write or two, and expects the model's answer.
-fn Group.act(edit self) {
+pub fn Group.act(edit self) {
   match @rng.below(15) {
     0 => @close()
     1..=3 => @reopen()
@@ -355,18 +378,22 @@ fn Group.act(edit self) {
   if @steps.is_empty() or @rng.below(4) > 0 { @record() } else { @change() }
 }
 
+pub fn Group.finish(self) {
+  for day, report in @closed { expect @report(day) == report }
+  expect @outcomes.keys().sorted() == every_outcome
+}
+
 test "the server agrees with the model, whatever order entries are recorded, corrected and closed in" {
   set_time_limit(5m)
   seed = each(0..16)
   with_server(() => {
-    var group = Group(seed)
+    var group = Group(seed, :even)
     for turn in 0..150 {
       group.act()
       expect_same_books(group.tax, group.steps, 1 + turn % last_day)
     }
 
     for day in 1..=last_day { expect_same_books(group.tax, group.steps, day) }
-    for day, report in group.closed { expect group.report(day) == report }
-    expect group.outcomes.keys().sorted() == every_outcome
+    group.finish()
   })
 }

@@ -1,0 +1,266 @@
+// Compares the server with a second slow model, on amounts that don't divide evenly. This one
+// follows whole layers, since they're what gets rounded. It's written from the spec and NOTES.md,
+// and calls none of the code.
+import json { Json }
+import keys
+import server/scenarios
+import ./helpers { with_server }
+import ./model { Cents, Group, Place, Step, companies, last_day }
+
+with scenarios
+with Keys, keys.KeyChecks = helpers.test_keys()
+
+// ## The model
+
+data Margin { seller: Text, amount: Int, shipment: Int? = none, age_before: Place = (0, 0, 0) }
+data Worth { original: Int = 0, added: Int = 0, margins: List<Margin> = [] }
+data Lot { company: Text, item: Text, age: Place, arrival: Place, quantity: Int, worth: Worth }
+data Outcome { out: Worth = Worth {}, booked: Int = 0, reversed: Int = 0 }
+
+fn Worth.total(self) -> Int { @original + @added + @margins.sum(margin => margin.amount) }
+
+// Half a cent is rounded away from zero.
+fn nearest(amount: Int, part: Int, whole: Int) -> Int {
+  amount.sign() * ((2 * amount.abs() * part + whole) / (2 * whole))
+}
+
+// Takes `part` out of `whole` units' worth, and leaves the rest.
+fn Worth.take_share(edit self, part: Int, whole: Int) -> Worth {
+  amounts = [@original, @added] + @margins.map(margin => margin.amount)
+  shares = List.filled_by(amounts.size, at => {
+    nearest(amounts[..at + 1].sum(), part, whole) - nearest(amounts[..at].sum(), part, whole)
+  })
+
+  var taken = Worth { original: shares[0], added: shares[1] }
+  @original -= taken.original
+  @added -= taken.added
+  for at in 0..@margins.size {
+    taken.margins.push(Margin { ..@margins[at], amount: shares[2 + at] })
+    @margins[at].amount -= shares[2 + at]
+  }
+
+  taken
+}
+
+fn together(lots: [Lot]) -> Worth {
+  var by_seller = Map<Text, Int>()
+  for margin in lots.flat_map(lot => lot.worth.margins) {
+    by_seller.get_or_insert(margin.seller, 0) += margin.amount
+  }
+
+  Worth {
+    original: lots.sum(lot => lot.worth.original),
+    added: lots.sum(lot => lot.worth.added),
+    margins: by_seller.map((seller, amount) => Margin { seller, amount }),
+  }
+}
+
+// The lots are in the order that they'll be used.
+type World { lots: List<Lot> = [], outcomes: Map<Int, Outcome> = Map() }
+
+fn World.take_oldest(edit self, step: Step, item: Str, quantity: Int) -> List<Lot> {
+  var taken = List<Lot>(), needed = quantity
+  for edit lot in @lots {
+    if needed == 0 or lot.company != step.company or lot.item != item { continue }
+    if step.kind is :internal_return and lot.worth.margins.last()?.shipment != step.shipment {
+      continue
+    }
+
+    units = min(needed, lot.quantity)
+    worth = lot.worth.take_share(units, lot.quantity)
+    taken.push(Lot { ..lot, quantity: units, worth })
+    lot.quantity -= units
+    needed -= units
+  }
+
+  expect needed == 0
+  @lots.retain(lot => lot.quantity > 0)
+  taken
+}
+
+fn World.make(edit self, step: Step, worth: Worth) {
+  place = (step.day, step.id, 0)
+  @lots.push(Lot {
+    company: step.company,
+    item: step.item,
+    age: place,
+    arrival: place,
+    quantity: step.quantity,
+    worth: Worth { ..worth, added: worth.added + step.added },
+  })
+}
+
+fn World.send(edit self, step: Step) -> Outcome {
+  goods = @take_oldest(step, step.item, step.quantity)
+  var outcome = Outcome { out: together(goods) }
+  for at, sent in goods {
+    arrival = (step.day, step.id, at)
+    var lot = Lot { ..sent, company: step.to, age: arrival, arrival }
+    if step.kind is :internal_return {
+      margin = lot.worth.margins.pop() else panic("it was shipped")
+      lot.age = margin.age_before
+      outcome.reversed += margin.amount
+    } else {
+      amount = spread(step.price, goods, at) - sent.worth.total()
+      lot.worth.margins.push(Margin {
+        seller: step.company,
+        amount,
+        shipment: step.id,
+        age_before: sent.age,
+      })
+
+      lot.worth.added += spread(step.added, goods, at)
+      outcome.booked += amount
+    }
+
+    @lots.push(lot)
+  }
+
+  outcome
+}
+
+// One lot's share of an amount that's spread over the units of them all.
+fn spread(amount: Int, lots: [Lot], at: Int) -> Int {
+  (before, whole) = (lots[..at].sum(lot => lot.quantity), lots.sum(lot => lot.quantity))
+  nearest(amount, before + lots[at].quantity, whole) - nearest(amount, before, whole)
+}
+
+fn World.post(edit self, step: Step) -> Outcome {
+  match step.kind {
+    :purchase => {
+      @make(step, Worth { original: step.price })
+      Outcome {}
+    }
+    :internal_sale | :internal_return => @send(step)
+    :assembly => {
+      var used = List<Lot>()
+      for part in step.parts { used.append(@take_oldest(step, part.item, part.quantity)) }
+      @make(step, together(used))
+      Outcome { out: together(used) }
+    }
+    :outside_sale | :write_off => Outcome {
+      out: together(@take_oldest(step, step.item, step.quantity)),
+    }
+  }
+}
+
+fn world_on(day: Int, steps: [Step]) -> World {
+  var world = World {}
+  for step in steps.filter(each => each.day <= day).sorted_by(each => (each.day, each.id)) {
+    outcome = world.post(step)
+    world.outcomes[step.id] = outcome
+    world.lots.sort_by(lot => (lot.company[..], lot.item[..], lot.age, lot.arrival))
+  }
+
+  world
+}
+
+// ## The comparison
+
+data ShownMarkup { booked_by: Text, amount: Cents, shipment: Int? }
+data Breakdown { original_cost: Cents, added_cost: Cents, markups: List<ShownMarkup> }
+
+fn Worth.shown(self) -> Breakdown {
+  markups = @margins.map(margin => ShownMarkup {
+    booked_by: margin.seller,
+    amount: Cents.units(margin.amount),
+    shipment: margin.shipment,
+  })
+
+  Breakdown { original_cost: Cents.units(@original), added_cost: Cents.units(@added), markups }
+}
+
+data ShownLayer is Json {
+  company: Text,
+  item: Text,
+  entry: Int,
+  in_stock_since: Text,
+  quantity: Int,
+  book_value: Cents,
+  breakdown: Breakdown?,
+}
+
+fn Lot.shown(self) -> ShownLayer {
+  ShownLayer {
+    company: @company,
+    item: @item,
+    entry: @arrival.1,
+    in_stock_since: "2027-01-0{@age.0}",
+    quantity: @quantity,
+    book_value: Cents.units(@worth.total()),
+    breakdown: @worth.shown(),
+  }
+}
+
+data Line { booked_by: Text, held_by: Text, profit: Cents }
+
+data Report is Json {
+  total: Cents,
+  booked_by: Map<Text, Cents>,
+  held_by: Map<Text, Cents>,
+  lines: List<Line>,
+}
+
+fn World.report(self) -> Report {
+  var report = Report { total: 0, booked_by: Map(), held_by: Map(), lines: [] }
+  for booked_by in companies {
+    for held_by in companies {
+      margins = together(@lots.filter(lot => lot.company == held_by)).margins
+      profit = Cents.units(margins.first_where(margin => margin.seller == booked_by)?.amount else 0)
+      if profit == 0 { continue }
+      report.total += profit
+      report.booked_by.get_or_insert(booked_by, 0) += profit
+      report.held_by.get_or_insert(held_by, 0) += profit
+      report.lines.push(Line { booked_by, held_by, profit })
+    }
+  }
+
+  report
+}
+
+fn expect_same_books(group: Group, day: Int) {
+  world = world_on(day, group.steps)
+  expect json.decode<Report>(group.tax.get("/profit-in-stock?period_end=2027-01-0{day}").body)
+    == world.report()
+  expect group.tax.get("/stock?date=2027-01-0{day}").json_at("items")
+    == json.encode(world.lots.map(lot => lot.shown()))
+}
+
+data GoodsOut { book_value: Cents, breakdown: Breakdown }
+data Effect is Json { goods_out: GoodsOut, markup_booked: Cents, markup_reversed: Cents }
+
+fn expect_same_effects_and_holdings(group: Group) {
+  world = world_on(last_day, group.steps)
+  for id, outcome in world.outcomes {
+    expect json.decode<Effect>(group.tax.get("/entries/{id}/effect").body) == Effect {
+      goods_out: GoodsOut {
+        book_value: Cents.units(outcome.out.total()),
+        breakdown: outcome.out.shown(),
+      },
+      markup_booked: Cents.units(outcome.booked),
+      markup_reversed: Cents.units(outcome.reversed),
+    }
+  }
+
+  for company in companies {
+    own = world.lots.filter(lot => lot.company == company)
+    expect group.accountant(company).get("/stock").json_at("items")
+      == json.encode(own.map(lot => ShownLayer { ..lot.shown(), breakdown: none }))
+  }
+}
+
+test "odd cents come out as in the model, in every layer, effect and report" {
+  set_time_limit(5m)
+  seed = each(0..12)
+  with_server(() => {
+    var group = Group(seed, :odd)
+    for turn in 1..=180 {
+      group.act()
+      expect_same_books(group, 1 + turn % last_day)
+      if turn % 45 == 0 { expect_same_effects_and_holdings(group) }
+    }
+
+    for day in 1..=last_day { expect_same_books(group, day) }
+    group.finish()
+  })
+}
