@@ -139,5 +139,46 @@ pub Migrations is db.Schema {
         create index layer_by_shipment on layer (latest_shipment) where until_entry is null
         """,
     ),
+
+    // Whoever writes, a closed period's entries stay as they are, and so do the layers that were in
+    // stock on each of its days.
+    db_rules.on_insert(
+      "new_entry_is_open",
+      "entry",
+      "not exists (select 1 from closed_period where period_end >= new.date)",
+    ),
+    db_rules.on_update(
+      "changed_entry_is_open",
+      "entry",
+      "not exists (select 1 from closed_period where period_end >= least(old.date, new.date))",
+    ),
+    db_rules.on_delete(
+      "deleted_entry_is_open",
+      "entry",
+      "not exists (select 1 from closed_period where period_end >= old.date)",
+    ),
+    db_rules.on_insert(
+      "new_layer_is_open",
+      "layer",
+      "not exists (select 1 from closed_period where period_end >= new.from_date)",
+    ),
+    db_rules.on_delete(
+      "deleted_layer_is_open",
+      "layer",
+      "not exists (select 1 from closed_period where period_end >= old.from_date)",
+    ),
+
+    // A layer from a closed period may still be used up on an open day.
+    db_rules.on_update(
+      "changed_layer_is_open",
+      "layer",
+      """
+        not exists (select 1 from closed_period where period_end >= case
+          when (old.company, old.item, old.quantity, old.original_cost, old.added_cost, old.markups, old.from_date)
+            = (new.company, new.item, new.quantity, new.original_cost, new.added_cost, new.markups, new.from_date)
+          then least(old.until_date, new.until_date)
+          else least(old.from_date, new.from_date) end)
+        """,
+    ),
   ]
 }

@@ -1,8 +1,9 @@
 import keys
+import sql
 import tasks
 import server/scenarios
 import ./helpers {
-  add_company, add_tax_team, buy, outcome, profit, purchase, sell, ship, with_server,
+  add_company, add_tax_team, buy, outcome, profit, purchase, run_sql, sell, ship, with_server,
 }
 
 with scenarios
@@ -42,6 +43,68 @@ test "the tax team alone closes periods, and reopens them from the latest back" 
     expect outcome(tax.delete("/closed-periods/2027-02-28")) == "204"
     expect outcome(buy(de, "02-01", 1, 1)) == "201"
       and outcome(buy(de, "01-31", 1, 1)) == "period_closed"
+  })
+}
+
+type LayerChange {}
+
+fn expect_broken(rule: Str, statement: sql.Statement) {
+  run_sql(statement) catch e {
+    expect e.detail().contains(rule)
+    return
+  }
+
+  panic("the database took that write")
+}
+
+test "the database refuses a change to a closed period, whoever sends it" {
+  with_server(() => {
+    (de, fr, tax) = (add_company("DE"), add_company("FR"), add_tax_team())
+    _ = buy(de, "01-04", 2, 200)
+    _ = ship(de, "01-31", "FR", 2, 300)
+    _ = sell(fr, "02-01", 1)
+    expect outcome(tax.put("/closed-periods/2027-01-31", "")) == "204"
+
+    // FR's layer from entry 2 was in stock at the close, and the one from entry 3 wasn't.
+    expect_broken(
+      "new_entry_is_open",
+      """
+        insert into entry (company, date, reference, movement)
+        select company, date, reference, movement from entry where id = 2
+        """,
+    )
+    expect_broken("changed_entry_is_open", "update entry set reference = 'tidied' where id = 2")
+    expect_broken("changed_entry_is_open", "update entry set date = '2027-02-01' where id = 2")
+    expect_broken("changed_entry_is_open", "update entry set date = '2027-01-31' where id = 3")
+    expect_broken("deleted_entry_is_open", "delete from entry where id = 2")
+    expect_broken(
+      "new_layer_is_open",
+      """
+        insert into layer
+        select company, item, arrival_date, arrival_entry, 9, age_date, age_entry, age_part, quantity,
+          original_cost, added_cost, markups, book_value, from_date, from_entry
+        from layer where from_entry = 2
+        """,
+    )
+    expect_broken("deleted_layer_is_open", "delete from layer where from_entry = 2")
+
+    changes: List<sql.Fragment<LayerChange>> = [
+      "company = 'DE' where from_entry = 2",
+      "markups = replace(markups::text, 'DE', 'FR')::jsonb where from_entry = 2",
+      "from_date = '2027-02-01' where from_entry = 2",
+      "from_date = '2027-01-31' where from_entry = 3",
+      "until_date = '2027-01-31' where from_entry = 2",
+      "until_date = null, until_entry = null where from_entry = 1",
+    ]
+    for change in changes {
+      expect_broken("changed_layer_is_open", "update layer set {change}")
+    }
+
+    expect profit(tax, "01-31") == ["DE in FR: 100.00"]
+
+    // The closed layer can still be put back and used up on another open day.
+    expect outcome(fr.delete("/entries/3")) == "204" and outcome(sell(fr, "02-02", 2)) == "201"
+    expect profit(tax, "01-31") == ["DE in FR: 100.00"] and profit(tax, "02-02").is_empty()
   })
 }
 

@@ -27,6 +27,7 @@ def record(token, *args, **more):
 
 with server():
     de, fr, us = map(add_company, ["DE", "FR", "US"])
+    ok(ADMIN, "PUT", "/closed-periods/2026-12-31")  # so that the database's rules have work to do
 
     with timed(f"{LAYERS} purchases"):
         for _ in range(LAYERS):
