@@ -39,13 +39,7 @@ pub fn record(edit tx: Tx, accountant: Accountant, draft: Draft) -> Int {
   lock(edit tx)
   periods.check_open(edit tx, draft.date)
   add_to_amount_recorded(edit tx, draft.movement.amount())
-  added = row.required(tx.execute_one<EntryRow>("""
-    insert into {access.own_entries(accountant)} (company, counterparty, date, reference, movement)
-    values ({accountant.company}, {draft.movement.counterparty()}, {draft.date}, {draft.reference},
-      {json.AsText(draft.movement)})
-    returning *
-    """))
-
+  added = insert_row(edit tx, accountant, draft)
   history.add(edit tx, accountant, :recorded, added)
   dependents.link(edit tx, added.entry())
   repost(edit tx, dependents.of(edit tx, [added.id]), changed: added.entry())
@@ -58,13 +52,7 @@ pub fn correct(edit tx: Tx, accountant: Accountant, id: Int, draft: Draft) {
   before = find_changeable(edit tx, accountant, id)
   periods.check_open(edit tx, draft.date)
   add_to_amount_recorded(edit tx, draft.movement.amount() - before.movement.value.amount())
-  corrected = row.required(tx.execute_one<EntryRow>("""
-    update {access.own_entries(accountant)}
-    set counterparty = {draft.movement.counterparty()}, date = {draft.date},
-      reference = {draft.reference}, movement = {json.AsText(draft.movement)}
-    where id = {id} returning *
-    """))
-
+  corrected = update_row(edit tx, accountant, before, draft)
   history.add(edit tx, accountant, :corrected, corrected)
 
   // It may have moved to other stocks or another date, so what followed it before is affected too.
@@ -78,15 +66,43 @@ pub fn delete(edit tx: Tx, accountant: Accountant, id: Int) {
   deleted = find_changeable(edit tx, accountant, id)
   add_to_amount_recorded(edit tx, -deleted.movement.value.amount())
   followed_it = dependents.of(edit tx, [id])
-  tx.delete(access.own_entries(accountant), deleted)
+  delete_row(edit tx, accountant, deleted)
   history.add(edit tx, accountant, :deleted, deleted)
   repost(edit tx, followed_it, changed: deleted.entry())
 }
 
 fn find_changeable(edit tx: Tx, accountant: Accountant, id: Int) -> EntryRow {
-  found = error.found(tx.find<EntryRow>(access.own_entries(accountant), id))
+  found = find_row(edit tx, accountant, id)
   periods.check_open(edit tx, found.date)
   found
+}
+
+fn find_row(edit tx: Tx, accountant: Accountant, id: Int) -> EntryRow {
+  error.found(tx.find<EntryRow>(access.own_entries(accountant).read_only(), id))
+}
+
+// Only these three write entries. main.stet claims that their callers have checked the dates.
+
+fn insert_row(edit tx: Tx, accountant: Accountant, draft: Draft) -> EntryRow {
+  row.required(tx.execute_one<EntryRow>("""
+    insert into {access.own_entries(accountant)} (company, counterparty, date, reference, movement)
+    values ({accountant.company}, {draft.movement.counterparty()}, {draft.date}, {draft.reference},
+      {json.AsText(draft.movement)})
+    returning *
+    """))
+}
+
+fn update_row(edit tx: Tx, accountant: Accountant, before: EntryRow, draft: Draft) -> EntryRow {
+  row.required(tx.execute_one<EntryRow>("""
+    update {access.own_entries(accountant)}
+    set counterparty = {draft.movement.counterparty()}, date = {draft.date},
+      reference = {draft.reference}, movement = {json.AsText(draft.movement)}
+    where id = {before.id} returning *
+    """))
+}
+
+fn delete_row(edit tx: Tx, accountant: Accountant, before: EntryRow) {
+  tx.delete(access.own_entries(accountant), before)
 }
 
 // The costs and markups in stock, added up without their signs, never come to more than twice the

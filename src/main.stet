@@ -14,9 +14,39 @@ import ./companies
 import ./database
 import ./entries
 import ./history
+import ./journal
 import ./periods
 import ./report
 import ./stock
+
+// These hold for every route, including any that's added later. No entry is written unless its
+// dates, before and after, were found to be open in the same transaction.
+claim before journal.insert_row(_, _, draft) inside db.change {
+  periods.check_open(date: draft.date) returned _
+}
+
+claim before journal.update_row(_, _, stored, draft) inside db.change {
+  periods.check_open(date: stored.date) returned _
+    and periods.check_open(date: draft.date) returned _
+}
+
+claim before journal.delete_row(_, _, stored) inside db.change {
+  periods.check_open(date: stored.date) returned _
+}
+
+claim never uses access.own_entries except [
+  journal.find_row,
+  journal.insert_row,
+  journal.update_row,
+  journal.delete_row,
+]
+
+// Entries, layers and closed periods are only checked and changed under the journal's lock, so a
+// period can't close between a check and its write.
+claim before periods.check_open(_, _) inside db.change { journal.lock returned _ }
+claim before access.own_entries(_) inside db.change { journal.lock returned _ }
+claim before access.layers_for_posting() inside db.change { journal.lock returned _ }
+claim before access.editable_closed_periods(_) inside db.change { journal.lock returned _ }
 
 fn add_routes(edit router: http.Router<Text>) {
   accounts.add_routes(edit router)

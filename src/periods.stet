@@ -50,6 +50,8 @@ pub fn is_closed(edit tx: Tx, date: Date) -> Bool {
 
 // The caller has to hold the journal's lock, or the period could close before it commits.
 pub fn check_open(edit tx: Tx, date: Date) {
+  claim if succeeds { is_closed(date: date) returned false }
+
   if is_closed(edit tx, date) {
     fail error.conflict("the entry is in a closed period", code: "period_closed")
   }
