@@ -124,3 +124,51 @@ test "an entry that races a closing is either in the closed report or refused" {
     expect profit(tax, "01-31") == results[1]
   })
 }
+
+type Write = record | correct | delete
+
+// A write takes about 100 ms of simulated time. Each round closes a new day 3 ms later than the
+// last did, from before the write begins until after it has ended.
+test "wherever a closing falls in a write, the write is in the closed report or is refused" {
+  set_time_limit(5m)
+  write = each(Write.all)
+  with_server(() => {
+    (de, _, tax) = (add_company("DE"), add_company("FR"), add_tax_team())
+    _ = buy(de, "01-01", 200, 20_000)
+
+    var total = 0, were_refused = List<Bool>()
+    for round in 0..60 {
+      day = "0{1 + round / 28}-{(1 + round % 28).zero_pad(2)}"
+      path = "/entries/{ship(de, day, "FR", 1, 150).int_at("id")}"
+      results = tasks.map_index(2, at => {
+        _ = tasks.sleep(if at == 0 { 40ms } else { 3ms * round })
+        if at == 0 {
+          return [
+            outcome(match write {
+              :record => ship(de, day, "FR", 1, 130)
+              :correct => de.put(path, helpers.shipment(day, "FR", 1, 160))
+              :delete => de.delete(path)
+            }),
+          ]
+        }
+
+        expect outcome(tax.put("/closed-periods/2027-{day}", "")) == "204"
+        profit(tax, day)
+      })
+
+      (success, gain) = match write {
+        :record => ("201", 30)
+        :correct => ("204", 10)
+        :delete => ("204", -50)
+      }
+
+      is_refused = results[0] == ["period_closed"]
+      expect is_refused or results[0] == [success]
+      total += if is_refused { 50 } else { 50 + gain }
+      expect results[1] == ["DE in FR: {total}.00"] and profit(tax, day) == results[1]
+      were_refused.push(is_refused)
+    }
+
+    expect were_refused.first() == true and were_refused.last() == false
+  })
+}

@@ -3,7 +3,7 @@
 from collections import Counter
 from concurrent.futures import ThreadPoolExecutor
 
-from service import PORT, add_company, call, entry, ok, profit, server
+from service import ADMIN, PORT, add_company, call, entry, ok, profit, server
 
 with server(PORT), server(PORT + 1):
     de, fr = add_company("DE"), add_company("FR")
@@ -26,3 +26,23 @@ with server(PORT), server(PORT + 1):
     assert profit("2027-01-31") == 4500 - 20 * 90 - 10 * 100
     assert profit("2027-02-01") == 0
     assert [(layer["quantity"], layer["book_value"]) for layer in ok(de, "GET", "/stock")["items"]] == [(20, 2000)]
+
+    # One server closes a day, while both are sent shipments for it.
+    ok(de, "POST", "/entries", entry("purchase", "2027-02-28", 1000, item="HOSE", cost=1000))
+    shipped = 0
+    for day in (f"2027-03-{number:02}" for number in range(1, 25)):
+
+        def race(at):
+            if at == int(day[-2:]) % 8:
+                ok(ADMIN, "PUT", f"/closed-periods/{day}")
+                return "closed", profit(day)
+            body = entry("internal_sale", day, 1, item="HOSE", to="FR", price=2)
+            status, reply = call(de, "POST", "/entries", body, PORT + at % 2)
+            assert status == 201 or (status, reply["code"]) == (409, "period_closed"), reply
+            return status, None
+
+        with ThreadPoolExecutor(4) as pool:
+            results = list(pool.map(race, range(8)))
+
+        shipped += results.count((201, None))
+        assert dict(results)["closed"] == profit(day) == shipped, (day, results)
