@@ -57,29 +57,62 @@ test "an accountant works for a company of the group, and nobody else has one" {
 
 // Two companies that trade only with each other, and record and correct one entry of each kind.
 // entries.tests and stock.tests cover what those two may see of each other.
+//
+// The access test makes a return out of the first request to each route, by changing its type, and
+// sends it as the first person. So that person has to have a shipment to return, the first POST has
+// to have a `to`, and the first PUT has to be of an entry that may become a return.
 fn set_up_pair(name: Str) -> Customer {
-  (seller_code, buyer_code) = (name.upper_ascii(), "{name.upper_ascii()}-2")
+  (seller_code, buyer_code) = codes_of(name)
   (seller, buyer) = (add_company(seller_code), add_company(buyer_code))
+  first = sale(buyer_code, 1).put("reference", name).finish()
+  expect seller.post("/entries", first).status() == 201
 
   // Nothing depends on these late ones, so that they can be deleted.
   spare = [0, 1].map(_ => record(seller, name, pumps("purchase", "02-01", 1).put("cost", 1)))
   expect seller.delete("/entries/{spare[1]}").status() == 204
 
-  _ = record(seller, name, pumps("purchase", "01-04", 500).put("cost", 5000))
-  shipment = record(
-    seller,
-    name,
-    pumps("internal_sale", "01-04", 20).put("to", buyer_code).put("price", 300),
-  )
-  _ = record(
-    buyer,
-    name,
-    pumps("internal_return", "01-04", 1).put("to", seller_code).put("shipment", shipment),
-  )
+  sent = record(seller, name, sale(buyer_code, 20))
+  _ = record(buyer, name, sending_back(seller_code, sent))
+  received = record(buyer, name, sale(seller_code, 100))
+  _ = record(seller, name, sending_back(buyer_code, received))
   _ = record(seller, name, pumps("assembly", "01-04", 1)
     .put("parts", [Part { item: "PUMP", quantity: 1 }]))
   for kind in ["outside_sale", "write_off"] { _ = record(seller, name, pumps(kind, "01-04", 1)) }
-  Customer { people: [seller, buyer] }
+
+  // These show the test how to use the staff's routes, and the lists' later pages.
+  tax = add_tax_team()
+  expect admin().post("/accounts", `{"name":"Al","role":"admin"}`).status() == 201
+  for day in ["2026-10-31", "2026-11-30", "2026-12-31"] {
+    expect tax.put("/closed-periods/{day}", "").status() == 204
+  }
+
+  expect tax.delete("/closed-periods/2026-12-31").status() == 204
+  for list in ["/closed-periods", "/entries/{spare[0]}/history"] {
+    next = seller.get("{list}?limit=1").text_at("next")
+    expect seller.get("{list}?after={next}").status() == 200
+  }
+
+  Customer {
+    people: [seller, buyer],
+    staff: [admin(), tax],
+    staff_only: [
+      "/accounts/*",
+      "PUT /companies/*",
+      "PUT DELETE /closed-periods/*",
+      "/profit-in-stock",
+      "/entries/:id/effect",
+    ],
+  }
+}
+
+fn codes_of(name: Str) -> (Text, Text) { (name.upper_ascii(), "{name.upper_ascii()}-2") }
+
+fn sale(to: Str, quantity: Int) -> json.Writer {
+  pumps("internal_sale", "01-04", quantity).put("to", to).put("price", 300)
+}
+
+fn sending_back(to: Str, shipment: Int) -> json.Writer {
+  pumps("internal_return", "01-04", 1).put("to", to).put("shipment", shipment)
 }
 
 data Part is json.Json { item: Text, quantity: Int }
@@ -91,15 +124,26 @@ fn record(by: TestClient, reference: Str, take entry: json.Writer) -> Int {
   id
 }
 
+// The stock is bought beforehand, so that a set-up can begin with a sale.
+fn with_stock(scene: fn()) {
+  with_server(() => {
+    for name in access_test.names {
+      (seller_code, buyer_code) = codes_of(name)
+      for code in [seller_code, buyer_code] {
+        expect helpers.buy(add_company(code), "01-01", 100_000, 5000).status() == 201
+      }
+    }
+
+    scene()
+  })
+}
+
 // This finds each route by itself, including any that are added later.
 test "each route keeps companies apart" {
   set_time_limit(5m)
-  access_test.run(with_server, set_up_pair, [
+  access_test.run(with_stock, set_up_pair, [
     :shared_input("/entries/*", "to"),  // Any company may ship to any other in the group.
-    :shared("/companies/*"),
-    :shared("/closed-periods/*"),
-    :untested("/accounts/*"),  // No accountant may call these, as other tests check.
-    :untested("/profit-in-stock"),
-    :untested("/entries/:id/effect"),
+    :shared("GET /companies"),
+    :shared("GET /closed-periods"),
   ])
 }
