@@ -1,0 +1,80 @@
+// Each test plays one scene twice, with a different amount in one entry, and fails if another
+// company's accountant is sent anything different, even in a refusal.
+import json
+import keys
+import server/scenarios { TestClient, anonymous }
+import server/two_worlds
+import ./helpers { add_company, buy, held, outcome, pumps, sell, send_back, ship, with_server }
+
+with scenarios
+with Keys, keys.KeyChecks = helpers.test_keys()
+
+// The goods have gone from DE to FR to US. Some go all the way back, in shares that have to be
+// rounded, and then each company makes a correction and is refused.
+fn pass_goods_on(de: TestClient, fr: TestClient, us: TestClient, first: Int, second: Int) {
+  expect outcome(sell(us, "01-05", 1)) == "201"
+  expect outcome(send_back(us, "01-05", "FR", second, 2)) == "201"
+  expect outcome(send_back(fr, "01-05", "DE", first, 5)) == "201"
+  expect outcome(send_back(us, "01-05", "FR", second, 9)) == "not_returnable"
+  expect outcome(fr.delete("/entries/{second}")) == "breaks_later_entry"
+
+  for by in [de, fr, us] {
+    path = "/entries/{by.post("/entries", rework(2)).int_at("id")}"
+    expect outcome(by.put(path, rework(3))) == "204"
+    expect outcome(sell(by, "01-06", 99)) == "not_enough_stock"
+    expect outcome(sell(by, "01-06", 1)) == "201"
+    expect not held(by, "01-05").is_empty()
+  }
+}
+
+fn rework(quantity: Int) -> Text {
+  pumps("assembly", "01-06", quantity).put("parts", [Part { item: "PUMP", quantity: 1 }]).finish()
+}
+
+data Part is json.Json { item: Text, quantity: Int }
+
+test "a buyer can't tell what the seller paid, or whether it made a profit" {
+  set_time_limit(10m)
+  two_worlds.run(with_server, worlds => {
+    (de, fr, us) = (add_company("DE"), add_company("FR"), add_company("US"))
+    _ = worlds.secretly_either(
+      owner: de,
+      outsiders: [fr, us, anonymous()],
+      () => buy(de, "01-05", 13, 100.01),
+      () => buy(de, "01-05", 13, 7777.77),
+    )
+    first = ship(de, "01-05", "FR", 11, 1000).int_at("id")
+    pass_goods_on(de, fr, us, first, ship(fr, "01-05", "US", 7, 900.01).int_at("id"))
+  })
+}
+
+test "a company further down the chain can't tell an earlier price" {
+  set_time_limit(10m)
+  two_worlds.run(with_server, worlds => {
+    (de, fr, us) = (add_company("DE"), add_company("FR"), add_company("US"))
+    _ = buy(de, "01-05", 13, 100.01)
+    first = worlds.secretly_either(
+      owner: fr,
+      outsiders: [us],
+      () => ship(de, "01-05", "FR", 11, 1000),
+      () => ship(de, "01-05", "FR", 11, 0.05),
+    )
+    pass_goods_on(de, fr, us, first.int_at("id"), ship(fr, "01-05", "US", 7, 900.01).int_at("id"))
+  })
+}
+
+test "a seller that gets its goods back can't tell what they were sold on for" {
+  set_time_limit(10m)
+  two_worlds.run(with_server, worlds => {
+    (de, fr, us) = (add_company("DE"), add_company("FR"), add_company("US"))
+    _ = buy(de, "01-05", 13, 100.01)
+    first = ship(de, "01-05", "FR", 11, 1000).int_at("id")
+    second = worlds.secretly_either(
+      owner: fr,
+      outsiders: [de],
+      () => ship(fr, "01-05", "US", 7, 900.01),
+      () => ship(fr, "01-05", "US", 7, 0.05),
+    )
+    pass_goods_on(de, fr, us, first, second.int_at("id"))
+  })
+}
