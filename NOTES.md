@@ -47,8 +47,10 @@
   have come back to it by a sale.
 - An item needs no setting up. Its code means the same thing in every company. Codes of items and
   companies are 1 to 64 capital letters, digits, hyphens and underscores.
-- Quantities are whole units, up to 10^12. An amount is from 0 to 9,999,999,999,999.99, and all of
-  the journal's amounts together can't pass 10^16. A name or a reference has up to 200 characters,
-  and a request up to 256 KiB.
+- Quantities are whole units, up to 10^12. An amount is from 0 to 9,999,999,999,999.99. A name or a
+  reference has up to 200 characters, and a request up to 256 KiB.
+- The journal's amounts have a quota of 10^16, and each company gets an equal share. An entry that
+  would take its company over that is refused with `journal_full`, and so is a new company that
+  would leave another over its share.
 - Dates may be in the future, for entries and for closings.
 - Two entries may have the same `reference`, as the lines of one invoice do.

@@ -170,6 +170,19 @@ ClosedPeriods is tables.Shared { name = "closed_period" }
 pub fn closed_periods() -> sql.Rows<ClosedPeriods> { ClosedPeriods.rows().read_only() }
 pub fn editable_closed_periods(_: TaxTeam) -> Writable<ClosedPeriods> { ClosedPeriods.rows() }
 
+pub type CompanyTotals {}
+
+CompanyTotals is tables.Shared {
+  name = "company_total"
+  fixed = ["company"]
+}
+
+pub fn own_total(accountant: Accountant) -> Writable<CompanyTotals> {
+  CompanyTotals.rows().restrict_to("company = {accountant.company}")
+}
+
+pub fn company_totals(_: Admin) -> sql.Rows<CompanyTotals> { CompanyTotals.rows().read_only() }
+
 pub type JournalState {}
 JournalState is tables.Shared { name = "journal_state" }
 

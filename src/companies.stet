@@ -8,6 +8,8 @@ import server/owned
 import server/verbs { Verbs }
 import ./access { Admin }
 import ./code { Code }
+import ./journal
+import ./quota
 
 pub fn add_routes(edit router: http.Router<Text>) {
   router.change("PUT /companies/:company", put_company)
@@ -19,6 +21,11 @@ data Details is Json { name: Name }
 
 // Adds the company, or renames it.
 fn put_company(admin: Admin, edit tx: Tx, company: Code, details: Details) {
+  if find(edit tx, company) is none {
+    journal.lock(edit tx)
+    quota.check_room_for_company(edit tx, admin)
+  }
+
   tx.execute("""
     insert into {access.editable_companies(admin)} (code, name) values ({company}, {details.name})
     on conflict (code) do update set name = excluded.name
@@ -33,6 +40,9 @@ fn list_companies(_: SignedIn<Text>, paging: owned.Wanted<100>) -> Page<Company>
 
 // Refuses a request whose `field` names a company that the group doesn't have.
 pub fn check_exists(edit tx: Tx, field: Str, company: Str) {
-  found = tx.one<Company>("select * from {access.companies()} where code = {company}")
-  _ = error.check_field(field, found, "isn't one of the group's companies")
+  _ = error.check_field(field, find(edit tx, company), "isn't one of the group's companies")
+}
+
+fn find(edit tx: Tx, company: Str) -> Company? {
+  tx.one<Company>("select * from {access.companies()} where code = {company}")
 }

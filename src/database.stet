@@ -180,5 +180,19 @@ pub Migrations is db.Schema {
           else least(old.from_date, new.from_date) end)
         """,
     ),
+
+    // This takes the place of journal_state.amount_recorded, which a later release can drop.
+    db.step(
+      "create_company_total",
+      """
+        create table company_total (
+          company text primary key references company,
+          amount numeric(19, 2) not null);
+        insert into company_total
+        select company, sum(coalesce(cost, 0) + coalesce(price, 0) + coalesce(added_cost, 0))
+        from entry, jsonb_to_record(movement) as amounts (cost numeric, price numeric, added_cost numeric)
+        group by company
+        """,
+    ),
   ]
 }

@@ -13,10 +13,10 @@ import ./access { Accountant }
 import ./books { Effect, NotEnough }
 import ./dependents
 import ./history
-import ./layer { Money }
 import ./layer_rows
 import ./movement { Entry, Movement }
 import ./periods
+import ./quota
 
 pub data EntryRow is Row {
   id: Int,
@@ -38,7 +38,7 @@ pub data Draft { date: Date, reference: Text, movement: Movement }
 pub fn record(edit tx: Tx, accountant: Accountant, draft: Draft) -> Int {
   lock(edit tx)
   periods.check_open(edit tx, draft.date)
-  add_to_amount_recorded(edit tx, draft.movement.amount())
+  quota.add(edit tx, accountant, draft.movement.amount())
   added = insert_row(edit tx, accountant, draft)
   history.add(edit tx, accountant, :recorded, added)
   dependents.link(edit tx, added.entry())
@@ -51,7 +51,7 @@ pub fn correct(edit tx: Tx, accountant: Accountant, id: Int, draft: Draft) {
   lock(edit tx)
   before = find_changeable(edit tx, accountant, id)
   periods.check_open(edit tx, draft.date)
-  add_to_amount_recorded(edit tx, draft.movement.amount() - before.movement.value.amount())
+  quota.add(edit tx, accountant, draft.movement.amount() - before.movement.value.amount())
   corrected = update_row(edit tx, accountant, before, draft)
   history.add(edit tx, accountant, :corrected, corrected)
 
@@ -64,7 +64,7 @@ pub fn correct(edit tx: Tx, accountant: Accountant, id: Int, draft: Draft) {
 pub fn delete(edit tx: Tx, accountant: Accountant, id: Int) {
   lock(edit tx)
   deleted = find_changeable(edit tx, accountant, id)
-  add_to_amount_recorded(edit tx, -deleted.movement.value.amount())
+  quota.add(edit tx, accountant, -deleted.movement.value.amount())
   followed_it = dependents.of(edit tx, [id])
   delete_row(edit tx, accountant, deleted)
   history.add(edit tx, accountant, :deleted, deleted)
@@ -103,20 +103,6 @@ fn update_row(edit tx: Tx, accountant: Accountant, before: EntryRow, draft: Draf
 
 fn delete_row(edit tx: Tx, accountant: Accountant, before: EntryRow) {
   tx.delete(access.own_entries(accountant), before)
-}
-
-// The costs and markups in stock, added up without their signs, never come to more than twice the
-// amounts in the journal. So under this quota, no layer or report can overflow Money.
-const max_amount_recorded: Money = 10_000_000_000_000_000
-
-fn add_to_amount_recorded(edit tx: Tx, amount: Money) {
-  total = row.required(tx.execute_one<Money>("""
-    update {access.journal_state()} set amount_recorded = amount_recorded + {amount}
-    returning amount_recorded
-    """))
-  if total > max_amount_recorded {
-    fail error.conflict("the journal's amounts would add up to too much", code: "journal_full")
-  }
 }
 
 // This limits the memory that a long run of entries takes.

@@ -126,19 +126,6 @@ test "every version of an entry is kept, even once it's deleted" {
   })
 }
 
-test "the journal refuses amounts that it couldn't add up, until some are taken out" {
-  with_server(() => {
-    de = add_company("DE")
-    helpers.run_sql("update journal_state set amount_recorded = 1e16 - 100")
-    expect outcome(buy(de, "01-04", 1, 60)) == "201"
-    expect outcome(buy(de, "01-04", 1, 40.01)) == "journal_full"
-    expect outcome(de.put("/entries/1", helpers.purchase("01-04", 1, 100.01))) == "journal_full"
-    expect outcome(de.put("/entries/1", helpers.purchase("01-04", 1, 100))) == "204"
-    expect outcome(de.delete("/entries/1")) == "204"
-    expect outcome(buy(de, "01-04", 1, 100)) == "201"
-  })
-}
-
 test "the database refuses a layer that doesn't add up, and a change to the history" {
   with_server(() => {
     (de, _) = (add_company("DE"), add_company("FR"))

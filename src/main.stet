@@ -48,6 +48,10 @@ claim before access.own_entries(_) inside db.change { journal.lock returned _ }
 claim before access.layers_for_posting() inside db.change { journal.lock returned _ }
 claim before access.editable_closed_periods(_) inside db.change { journal.lock returned _ }
 
+// So are the companies' totals, so that two writers can't both take the last of the quota.
+claim before access.own_total(_) inside db.change { journal.lock returned _ }
+claim before access.company_totals(_) inside db.change { journal.lock returned _ }
+
 fn add_routes(edit router: http.Router<Text>) {
   accounts.add_routes(edit router)
   companies.add_routes(edit router)

@@ -78,3 +78,20 @@ test "a seller that gets its goods back can't tell what they were sold on for" {
     pass_goods_on(de, fr, us, first, second.int_at("id"))
   })
 }
+
+test "a company that's close to its quota can't tell what another has recorded" {
+  set_time_limit(10m)
+  two_worlds.run(with_server, worlds => {
+    (de, fr) = (add_company("DE"), add_company("FR"))
+    helpers.run_sql("insert into company_total values ('DE', 5e15 - 1000), ('FR', 5e15 - 1000)")
+    _ = worlds.secretly_either(
+      owner: de,
+      outsiders: [fr],
+      () => buy(de, "01-05", 1, 1),
+      () => buy(de, "01-05", 1, 1000),
+    )
+    path = "/entries/{buy(fr, "01-05", 1, 900).int_at("id")}"
+    _ = fr.put(path, helpers.purchase("01-05", 1, 1000))
+    _ = buy(fr, "01-05", 1, 0.01)
+  })
+}

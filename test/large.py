@@ -51,11 +51,14 @@ with server():
     assert profit("2027-02-01") == 0
 
     # The largest amounts and quantities, in an assembly of many parts with the longest codes. The
-    # parts use up most of the journal's quota.
+    # parts use up most of each company's share of the quota.
     most, units = 9_999_999_999_999.99, 10**12
     codes = [f"{number:064}" for number in range(PARTS - 3)]
-    for code in codes:
-        record(de, "purchase", "2027-03-01", units, item=code, cost=most)
+    for at, code in enumerate(codes):
+        buyer = [fr, us, de][at % 3]
+        record(buyer, "purchase", "2027-03-01", units, item=code, cost=most)
+        if buyer != de:
+            record(buyer, "internal_sale", "2027-03-01", units, item=code, to="DE", price=0)
     with timed(f"an assembly of {len(codes)} parts"):
         parts = [{"item": code, "quantity": units} for code in codes]
         record(de, "assembly", "2027-03-02", units, item="RIG", parts=parts, added_cost=most)
