@@ -50,6 +50,31 @@ with server():
         record(fr, "outside_sale", "2027-02-01", LAYERS)
     assert profit("2027-02-01") == 0
 
+    # Entries that were posted one at a time have to come out the same when they're posted again, in
+    # several batches. Most returns are of a shipment in another batch, from the back of the queue.
+    hoses = entry("purchase", "2027-02-10", 1000, item="HOSE", cost=100.01)
+    first = ok(de, "POST", "/entries", hoses)["id"]
+    shipments = [
+        record(de, "internal_sale", "2027-02-11", 3, item="HOSE", to="FR", price=(at * 7 + 1) / 100)
+        for at in range(280)
+    ]
+    for shipment in reversed(shipments[100:]):
+        record(fr, "internal_return", "2027-02-12", 1, item="HOSE", to="DE", shipment=shipment)
+        last = record(fr, "outside_sale", "2027-02-12", 1, item="HOSE")
+
+    def hose_books():
+        stock = ok(ADMIN, "GET", "/stock?item=HOSE")
+        assert not stock.get("next")
+        return stock, [ok(ADMIN, "GET", f"/entries/{id}/effect") for id in range(first, last + 1)]
+
+    before = hose_books()
+    ok(de, "PUT", f"/entries/{first}", {**hoses, "cost": 7})
+    assert hose_books() != before
+    ok(de, "PUT", f"/entries/{first}", hoses)
+    assert hose_books() == before
+    record(fr, "write_off", "2027-02-13", 280 * 3 - 180 * 2, item="HOSE")
+    assert profit("2027-02-13") == 0
+
     # The largest amounts and quantities, in an assembly of many parts with the longest codes. The
     # parts use up most of each company's share of the quota.
     most, units = 9_999_999_999_999.99, 10**12
