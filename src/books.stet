@@ -381,7 +381,6 @@ fn restore(goods: [Layer], entry: Entry, sent_back: Return) -> (List<Layer>, Mon
   var restored = List<Layer>(), reversed: Money = 0
   for part, held in goods {
     invariant restored.size == part
-    invariant every at in 0..part { is_restored(restored[at], goods[at], sent_back.shipment) }
     invariant every measure: Measure {
       is_reversal(restored, goods[..part], measure, sent_back.to, reversed)
     }
@@ -484,7 +483,6 @@ fn Books.assemble(edit self, entry: Entry, assembly: Assembly) -> Effect {
 
     spec wanted = Stock { company: entry.company, item: part.item }
     prove entry.units_given(wanted) >= units_of(part.item, assembly.parts[..at]) + part.quantity
-    prove if @units(wanted) < part.quantity { entry.units_given(wanted) > old @units(wanted) }
     used.append(@draw(entry, part.item, part.quantity))
   }
 

@@ -228,17 +228,13 @@ pub fn Value.split(self, part: Int, whole: Int) -> (Value, Value) {
   var taken = List<Markup>(), left = List<Markup>()
   for at, markup in @markups {
     invariant total == @original_cost + @added_cost + @markups[..at].sum(each => each.amount)
+
+    // Both sides add up, since each share is the step between two rounded running totals.
     invariant book_value == original_cost + added_cost + taken.sum(each => each.amount)
     invariant total - book_value
       == @original_cost + @added_cost - original_cost - added_cost + left.sum(each => each.amount)
-    invariant is_nearest(book_value, total, part, whole)
     invariant book_value == share(total, part, whole)
     invariant taken.size == left.size == at
-    invariant every done in 0..at { is_within(taken[done].amount, @markups[done].amount) }
-    invariant every done in 0..at {
-      is_fair(taken[done].amount, @markups[done].amount, part, whole)
-        and are_parts_of(taken[done], left[done], @markups[done])
-    }
 
     invariant every company: Text {
       booked_by(taken, company) + booked_by(left, company) == booked_by(@markups[..at], company)

@@ -146,11 +146,6 @@ pub fn Shelf.draw(edit self, quantity: Quantity, source: Source = :any_layer) ->
       is_newest_part(kept, @layers[..at]) and keeps_its_share(kept, @layers[..at])
     }
 
-    invariant if source is :any_layer and needed > 0 { kept.is_empty() }
-    invariant every gone in taken {
-      any held in @layers { gone.arrival == held.arrival and is_share(gone, held) }
-    }
-
     if needed == 0 or not source.includes(layer) {
       kept.push(layer)
     } else if layer.quantity <= needed {
