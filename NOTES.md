@@ -9,6 +9,9 @@
   that markup has been released. The buyer can record an internal sale back instead.
 - **Does freight on a shipment survive a return?** It does. It was paid to an outsider, so it stays
   in the goods as an added cost, and only the markup is reversed.
+- **May a seller learn the freight on a later shipment?** If goods are sold on and then come all the
+  way back by returns, that freight is in the first seller's book value, where its accountant can
+  work it out. It's the one known exception to rule 7, since hiding it would break rule 1.
 - **Which currency?** The spec names none, so every amount is in the group's one currency.
 - **Do outside customers return goods?** The spec has no such step, so there's no entry for it.
 
@@ -21,9 +24,9 @@
 4. A return reverses the markup of the shipment that it came from, and no other.
 5. The oldest stock goes first, and nobody uses stock that they don't have on that date.
 6. The profit reported for a date is the markup in the stock held at the end of that date. Once a
-   period is closed, it doesn't change.
+   period is closed, it doesn't change unless the tax team reopens it.
 7. An accountant changes only their own company's entries, and never sees another company's costs or
-   markups.
+   markups, or learns them from a refusal. Both companies see a shipment's price and added cost.
 
 ## Other rules
 

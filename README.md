@@ -80,26 +80,48 @@ retry can't record an entry twice.
 
 A list has `items`, and a `next` to pass as `?after=`. An error is `{"error": "…"}`, and an entry's
 409 has one of these as its `code`: `not_enough_stock`, `not_returnable`, `breaks_later_entry`,
-`period_closed` or `journal_full`.
+`period_closed` or `journal_full`. NOTES.md has the limits behind the last.
 
 ## What's proved, and what isn't
 
-**Proved,** of the code that works out an entry in memory:
+**Proved,** of posting an entry in memory. A stock is what one company holds of one item.
 - A layer's book value is its original cost plus its added costs and markups, to the cent.
-- Splitting a layer loses no cent and makes none up. Each cost and markup is shared within a cent of
-  its exact proportion, and rounding never turns a profit into a loss or the reverse.
-- A draw on one company's stock of an item takes exactly the units asked for, leaves nothing older
-  that it could have taken, and is refused only if there are too few.
+- Each stock gains and loses just the units that the entry names, and other stocks are left alone.
+  The goods' costs and markups leave the company that records the entry, and reach the one that gets
+  the goods, with each markup in its own company's name. No cent appears or vanishes.
+- An entry is refused if, and only if, its company holds too few. For a return, that's too few of
+  that shipment's units.
+- The oldest units go first, except in a return. This leaves out an assembly's draw on the very item
+  that it makes.
 - A purchase or an assembly changes no company's markup. An internal sale changes only the seller's,
   by the price less the goods' book value, and a return only the seller's. So only an outside sale
   or a write-off releases markup, and it releases just what's in the goods that it takes.
-- A return takes only goods that came by the shipment it names, removes that shipment's markup from
-  them, and leaves their costs and other markups as they were.
+- A return takes only goods that came by the shipment it names, and takes all of that shipment's
+  markup off them. Their costs and every other shipment's markup stay in stock.
 
-**Only tested,** by examples and against a model that follows every unit: that each entry draws from
-and delivers to the right stock, in the right quantity; how a price is spread over layers; saving
-and loading layers; late and corrected entries; and the report's sums. Closed periods, who may see
-and change what, races, retries and crashes are tested too.
+**Proved of single steps,** though it's only tested that posting passes their answers on unchanged:
+- A layer that's partly used has each cost and markup shared within a cent of its exact proportion,
+  and rounding never turns a profit into a loss or the reverse.
+- A shipment's price and added cost are spread by units. The buyer's book values, then and after a
+  split, don't depend on the seller's costs or markups.
+- Returned goods get their old place in the queue.
 
-**Checked at run time:** the database refuses a layer whose book value doesn't add up, and any change
-to an entry's history. Arithmetic is checked for overflow.
+**Proved of every route,** including any that's added later: no entry is written unless the same
+transaction has taken the journal's lock, and then found the entry's dates open, both old and new.
+Layers, closings and the quota are only written under that lock too. The proof sees which functions
+are called, and not what their SQL does, so it's only tested that the lock locks and that the check
+finds a closed period.
+
+**Checked at run time:** the database refuses a layer whose book value doesn't add up, any change to
+an entry's history, and any change to a closed period's entries or to the quantities, values and
+holders of its layers. Arithmetic is checked for overflow.
+
+**Only tested:**
+- Saving and loading layers, posting late and corrected entries again, and the report's sums. Random
+  journals, with closings, are compared with two models. One follows every unit. The other rounds
+  odd cents, and checks every layer, effect and report. Each refusal's code is checked too.
+- A closing that races a write, at 60 points in each kind of write, and between two real servers.
+- Who may call each route, and whose rows it reaches.
+- That an accountant's replies and refusals are the same whatever another company paid or charged a
+  third, even close to the quota. Timing isn't compared, and NOTES.md has one exception, for freight.
+- That the quota keeps sums from overflowing, and retries and crashes.
