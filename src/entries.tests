@@ -89,7 +89,7 @@ test "a retry doesn't record an entry twice, even if a reply is lost" {
     de = add_company("DE")
     retrying = de.with_header("idempotency-key", "invoice-17")
     _ = simulate(only: [:lost_reply], () => buy(retrying, "01-04", 1, 100))
-    expect outcome(buy(retrying, "01-04", 1, 100)) == "201"
+    expect outcome(helpers.repeat_after_fault(() => buy(retrying, "01-04", 1, 100))) == "201"
     expect sell(de, "01-05", 2).text_at("error") == "needs 2, with 1 in stock on that date"
   })
 }

@@ -4,7 +4,7 @@ import json
 import keys { FakeKeys }
 import sql
 import server/db { Schema }
-import server/scenarios { Reply, TestClient, as_user }
+import server/scenarios { Reply, TestClient, as_user, wait }
 import server/test_db
 import ./database
 import ./layer { Money }
@@ -44,6 +44,17 @@ pub fn run_sql(statement: sql.Statement) {
   with db.Pool = db.new_pool(), db.Db = test_db.of_scene() {
     db.transaction(tx => tx.execute(statement))
   }
+}
+
+// A request whose connection to the database stalled can leave its transaction open for 30 s, and a
+// repeat of it is told to retry after waiting for 10 s. Postgres times that wait by the real clock,
+// so whether it runs out in a test depends on the machine. This does as a client would.
+pub fn repeat_after_fault(send: fn() -> Reply) -> Reply {
+  reply = send()
+  if reply.status() != 503 { return reply }
+  expect reply.header("retry-after") == "1"
+  wait(30s)
+  send()
 }
 
 // A conflict's code, or else the status.

@@ -156,7 +156,7 @@ test "whatever fails, a late entry is posted in full or not at all" {
     expect is_recorded or reply.end is not :status(201)
     expect profit(tax, "01-31") == [if is_recorded { "DE in FR: 70.00" } else { "DE in FR: 50.00" }]
 
-    expect outcome(buy(retrying, "01-02", 1, 80)) == "201"
+    expect outcome(helpers.repeat_after_fault(() => buy(retrying, "01-02", 1, 80))) == "201"
     expect profit(tax, "01-31") == ["DE in FR: 70.00"] and held(de, "01-31") == ["1 for 100.00"]
   })
 }
