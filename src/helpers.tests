@@ -38,6 +38,7 @@ pub fn add_company(code: Str) -> TestClient {
 }
 
 pub fn add_tax_team() -> TestClient { add_account("tax", `{"name":"Tom","role":"tax"}`) }
+pub fn add_admin() -> TestClient { add_account("Al", `{"name":"Al","role":"admin"}`) }
 
 // Writes to the scene's database, behind the server's back.
 pub fn run_sql(statement: sql.Statement) {
