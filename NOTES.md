@@ -57,3 +57,5 @@
   would leave another over its share.
 - Dates may be in the future, for entries and for closings.
 - Two entries may have the same `reference`, as the lines of one invoice do.
+- A write whose token was revoked or replaced while it was arriving gets 401. An entry or a closing
+  that has already arrived may still finish.

@@ -8,8 +8,7 @@ import sql { Row }
 import time { Date }
 import server/auth
 import server/db { Tx }
-import server/http { SignedIn, Staff }
-import server/row
+import server/http { SignedIn }
 import server/tables
 import server/verbs
 
@@ -20,21 +19,41 @@ pub type Role = accountant | tax | admin
 pub Role is Json
 pub Role is Row
 
-pub type Admin = Staff<Text>
+// What a caller signed in with. ADMIN_TOKEN has no hash, since it isn't stored.
+pub type Credential { account: Int, token_hash: [u8; 32]? }
+
+pub check Admin { credential: Credential }
+
+pub Admin is verbs.Caller<Credential> {
+  checks = ["admin"]
+  role = Int(Role.admin)
+
+  fn admit(take by: SignedIn<Credential>, _given: (), edit tx: Tx) -> Admin {
+    _ = account_of(edit tx, by.id)
+    Admin { credential: by.id }
+  }
+}
 
 // The admin may do all that the tax team may.
-pub type TaxTeam = verbs.HasRole<Text, tax_rank>
+pub check TaxTeam {}
 
-const tax_rank = 1
-expect tax_rank == Int(Role.tax)
+pub TaxTeam is verbs.Caller<Credential> {
+  checks = ["tax"]
+  role = Int(Role.tax)
+
+  fn admit(take by: SignedIn<Credential>, _given: (), edit tx: Tx) -> TaxTeam {
+    _ = account_of(edit tx, by.id)
+    TaxTeam {}
+  }
+}
 
 pub check Accountant { pub readonly account: Int, pub readonly company: Text }
 
-pub Accountant is verbs.Caller<Text> {
+pub Accountant is verbs.Caller<Credential> {
   checks = ["accountant"]
 
-  fn admit(take by: SignedIn<Text>, _given: (), edit tx: Tx) -> Accountant {
-    account = account_of(edit tx, by)
+  fn admit(take by: SignedIn<Credential>, _given: (), edit tx: Tx) -> Accountant {
+    account = account_of(edit tx, by.id)
     company = account.company else fail error.forbidden("only an accountant may do that")
     Accountant { account: account.id, company }
   }
@@ -43,11 +62,11 @@ pub Accountant is verbs.Caller<Text> {
 // Anyone who's signed in. An accountant is limited to their company, and the others aren't.
 pub check Reader { company: Text? }
 
-pub Reader is verbs.Caller<Text> {
+pub Reader is verbs.Caller<Credential> {
   checks = []
 
-  fn admit(take by: SignedIn<Text>, _given: (), edit tx: Tx) -> Reader {
-    Reader { company: account_of(edit tx, by).company }
+  fn admit(take by: SignedIn<Credential>, _given: (), edit tx: Tx) -> Reader {
+    Reader { company: account_of(edit tx, by.id).company }
   }
 }
 
@@ -56,31 +75,40 @@ pub fn Reader.sees_markups(self) -> Bool { @company is none }
 // A constraint makes sure that accountants have a company, and that nobody else does.
 data Account is Row { id: Int, company: Text? }
 
-fn account_of(edit tx: Tx, caller: SignedIn<Text>) -> Account {
-  id = caller.id.to_int() else panic("sign_in gave a number")
-  row.required(tx.find<Account>(Accounts.rows(), id))
+// A request signs in before its body has arrived, so its token may have been revoked since.
+fn account_of(edit tx: Tx, credential: Credential) -> Account {
+  tx.find<Account>(accounts_with(credential), credential.account) else fail error.new(401)
+}
+
+fn accounts_with(credential: Credential) -> Writable<Accounts> {
+  hash = credential.token_hash else return Accounts.rows()
+  Accounts.rows().where("token_hash = {hash}")
 }
 
 // The migrations add this account.
-const admin_id: Str = "1"
+const admin_id = 1
 
 data TokenOwner is Row { id: Int, role: Role }
 
 // The admin's token is a setting. Every other is stored, as its hash.
-pub fn sign_in(request: http.SignInRequest, admin_token: keys.Key) -> auth.SignIn<Text> {
+pub fn sign_in(request: http.SignInRequest, admin_token: keys.Key) -> auth.SignIn<Credential> {
   proof = auth.verify_key("ADMIN_TOKEN", request.bearer(), admin_token) catch e {
     return auth.key_unavailable(e)
   }
 
   if proof is not none {
-    return auth.by_proof_lookup(proof, _ => :found(copy admin_id, Int(Role.admin)))
+    admin = Credential { account: admin_id, token_hash: none }
+    return auth.by_proof_lookup_with_id(proof, _ => :found(admin, Int(Role.admin)), caller_name)
   }
 
-  auth.by_hash(request.bearer(), hash => {
+  auth.by_hash_with_id(request.bearer(), hash => {
     owner = Accounts.whole().find_by_token<TokenOwner>("token_hash", hash) else return :unknown
-    :found("{owner.id}", Int(owner.role))
-  })
+    :found(Credential { account: owner.id, token_hash: hash }, Int(owner.role))
+  }, caller_name)
 }
+
+// Idempotency keys belong to this name, so a retry with a newer token is still a repeat.
+fn caller_name(credential: Credential) -> Text { "{credential.account}" }
 
 // ## Tables
 
@@ -103,7 +131,15 @@ Accounts is tables.Shared {
   fixed = ["role", "company"]
 }
 
-pub fn accounts(_: Admin) -> Writable<Accounts> { Accounts.rows() }
+pub fn accounts(_: Admin) -> sql.Rows<Accounts> { Accounts.rows().read_only() }
+
+// This locks the admin's own account. Revoking their token then either comes first and stops this
+// change, or comes second and can't be undone by it.
+pub fn editable_accounts(edit tx: Tx, admin: Admin) -> Writable<Accounts> {
+  _ = tx.find_for_update<Account>(accounts_with(admin.credential), admin.credential.account)
+    else fail error.new(401)
+  Accounts.rows()
+}
 
 pub type Entries {}
 

@@ -8,12 +8,12 @@ import server/http { Created }
 import server/owned
 import server/row
 import server/verbs { Verbs }
-import ./access { Admin, Role }
+import ./access { Admin, Credential, Role }
 import ./code { Code }
 import ./companies { Name }
 
-pub fn add_routes(edit router: http.Router<Text>) {
-  router.read("GET /accounts", list_accounts)
+pub fn add_routes(edit router: http.Router<Credential>) {
+  router.query("GET /accounts", list_accounts)
   router.change("POST /accounts", add_account)
 
   // A token is never stored, so a retry can't be sent the same one. It gets a new one.
@@ -23,8 +23,8 @@ pub fn add_routes(edit router: http.Router<Text>) {
 
 data Account is Json, Row { id: Int, name: Text, role: Role, company: Text? }
 
-fn list_accounts(admin: Admin, paging: owned.Wanted<100>) -> Page<Account> {
-  db.page<Account>(access.accounts(admin), "id", paging.page())
+fn list_accounts(admin: Admin, edit tx: Tx, paging: owned.Wanted<100>) -> Page<Account> {
+  tx.page<Account>(access.accounts(admin), "id", paging.page())
 }
 
 data NewAccount is Json { name: Name, role: Role, company: Code? = none }
@@ -37,19 +37,22 @@ fn add_account(admin: Admin, edit tx: Tx, new: NewAccount) -> Created<Added> {
   )
   if new.company is some(company) { companies.check_exists(edit tx, "company", company) }
 
+  accounts = access.editable_accounts(edit tx, admin)
   Created(row.required(tx.execute_one<Added>("""
-    insert into {access.accounts(admin)} (name, role, company)
+    insert into {accounts} (name, role, company)
     values ({new.name}, {new.role}, {new.company}) returning *
     """)))
 }
 
 // The account's last token stops working.
 fn replace_token(admin: Admin, edit tx: Tx, id: Int) -> http.Response {
+  accounts = access.editable_accounts(edit tx, admin)
   token = auth.new_token()
-  tx.must_change("update {access.accounts(admin)} set token_hash = {token.hash} where id = {id}")
+  tx.must_change("update {accounts} set token_hash = {token.hash} where id = {id}")
   http.json_with_token(201, "token", token)
 }
 
 fn revoke_token(admin: Admin, edit tx: Tx, id: Int) {
-  tx.must_change("update {access.accounts(admin)} set token_hash = null where id = {id}")
+  accounts = access.editable_accounts(edit tx, admin)
+  tx.must_change("update {accounts} set token_hash = null where id = {id}")
 }

@@ -95,3 +95,12 @@ test "wherever a revocation falls in an admin's request for a new token, they're
     expect statuses.first() == 401 and statuses.last() == 201
   })
 }
+
+test "a retry with a newer token doesn't record an entry twice" {
+  with_server(() => {
+    first = helpers.buy(add_company("DE").with_header("idempotency-key", "17"), "01-04", 1, 100)
+    renewed = with_token("DE", admin().post("/accounts/2/token", "").text_at("token"))
+    again = helpers.buy(renewed.with_header("idempotency-key", "17"), "01-04", 1, 100)
+    expect again.int_at("id") == first.int_at("id")
+  })
+}

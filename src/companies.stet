@@ -6,12 +6,12 @@ import server/db { Page, Tx }
 import server/http { SignedIn }
 import server/owned
 import server/verbs { Verbs }
-import ./access { Admin }
+import ./access { Admin, Credential }
 import ./code { Code }
 import ./journal
 import ./quota
 
-pub fn add_routes(edit router: http.Router<Text>) {
+pub fn add_routes(edit router: http.Router<Credential>) {
   router.change("PUT /companies/:company", put_company)
   router.read("GET /companies", list_companies)
 }
@@ -34,7 +34,7 @@ fn put_company(admin: Admin, edit tx: Tx, company: Code, details: Details) {
 
 data Company is Json, Row { code: Text, name: Text }
 
-fn list_companies(_: SignedIn<Text>, paging: owned.Wanted<100>) -> Page<Company> {
+fn list_companies(_: SignedIn<Credential>, paging: owned.Wanted<100>) -> Page<Company> {
   db.page<Company>(access.companies(), "code", paging.page())
 }
 

@@ -7,7 +7,7 @@ import server/db { Page, Tx }
 import server/http { Created }
 import server/owned
 import server/verbs { Verbs }
-import ./access { Accountant, Reader, TaxTeam }
+import ./access { Accountant, Credential, Reader, TaxTeam }
 import ./breakdown { Breakdown }
 import ./code { Code }
 import ./companies
@@ -15,7 +15,7 @@ import ./journal { Draft, EffectRow, EntryRow }
 import ./layer { Money }
 import ./movement { Day, Movement }
 
-pub fn add_routes(edit router: http.Router<Text>) {
+pub fn add_routes(edit router: http.Router<Credential>) {
   // One entry may draw on a great many layers, or have a great many entries posted again.
   router.with(http.Options { time_limit: 5m, cpu: 10s, memory: 1 << 30 }, writes => {
     writes.change("POST /entries", record)

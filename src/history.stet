@@ -8,11 +8,11 @@ import server/db { Page, Tx }
 import server/http
 import server/owned
 import server/verbs { Verbs }
-import ./access { Accountant, Reader }
+import ./access { Accountant, Credential, Reader }
 import ./journal { EntryRow }
 import ./movement { Movement }
 
-pub fn add_routes(edit router: http.Router<Text>) {
+pub fn add_routes(edit router: http.Router<Credential>) {
   router.query("GET /entries/:id/history", list_revisions)
 }
 

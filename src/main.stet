@@ -8,7 +8,7 @@ import system
 import server/config
 import server/db { Db, Tx }
 import server/http
-import ./access { Role }
+import ./access { Credential }
 import ./accounts
 import ./companies
 import ./database
@@ -52,7 +52,7 @@ claim before access.editable_closed_periods(_) inside db.change { journal.lock r
 claim before access.own_total(_) inside db.change { journal.lock returned _ }
 claim before access.company_totals(_) inside db.change { journal.lock returned _ }
 
-fn add_routes(edit router: http.Router<Text>) {
+fn add_routes(edit router: http.Router<Credential>) {
   accounts.add_routes(edit router)
   companies.add_routes(edit router)
   entries.add_routes(edit router)
@@ -73,7 +73,7 @@ pub fn main() {
     fail config.invalid("ADMIN_TOKEN", "it's under 16 bytes, so it could be guessed")
   }
 
-  http_config = http.Config { max_body: 262_144, staff_role: Int(Role.admin) }
+  http_config = http.Config { max_body: 262_144 }
 
   // Check the settings first, since a migration can't be undone.
   http_config.validate(host)

@@ -7,11 +7,11 @@ import server/db { Page, Tx }
 import server/http { SignedIn }
 import server/owned
 import server/verbs { Verbs }
-import ./access { TaxTeam }
+import ./access { Credential, TaxTeam }
 import ./journal
 import ./movement { Day }
 
-pub fn add_routes(edit router: http.Router<Text>) {
+pub fn add_routes(edit router: http.Router<Credential>) {
   router.read("GET /closed-periods", list_closed)
   router.change("PUT /closed-periods/:period_end", close)
   router.change("DELETE /closed-periods/:period_end", reopen)
@@ -19,7 +19,7 @@ pub fn add_routes(edit router: http.Router<Text>) {
 
 data ClosedPeriod is Json, Row { period_end: Date, closed_at: Moment }
 
-fn list_closed(_: SignedIn<Text>, paging: owned.Wanted<100>) -> Page<ClosedPeriod> {
+fn list_closed(_: SignedIn<Credential>, paging: owned.Wanted<100>) -> Page<ClosedPeriod> {
   db.page<ClosedPeriod>(access.closed_periods(), "period_end desc", paging.page())
 }
 

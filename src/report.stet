@@ -5,12 +5,14 @@ import time { Date }
 import server/db { Tx }
 import server/http
 import server/verbs { Verbs }
-import ./access { TaxTeam }
+import ./access { Credential, TaxTeam }
 import ./layer { Money }
 import ./movement { Day }
 import ./periods
 
-pub fn add_routes(edit router: http.Router<Text>) { router.query("GET /profit-in-stock", report) }
+pub fn add_routes(edit router: http.Router<Credential>) {
+  router.query("GET /profit-in-stock", report)
+}
 
 data Period is http.Query { period_end: Day }
 

@@ -5,14 +5,14 @@ import server/db { Page, Tx }
 import server/http
 import server/owned
 import server/verbs { Verbs }
-import ./access { Reader }
+import ./access { Credential, Reader }
 import ./breakdown { Breakdown }
 import ./code { Code }
 import ./layer { Money }
 import ./layer_rows { LayerRow }
 import ./movement { Day }
 
-pub fn add_routes(edit router: http.Router<Text>) { router.query("GET /stock", list_stock) }
+pub fn add_routes(edit router: http.Router<Credential>) { router.query("GET /stock", list_stock) }
 
 // With no date, it's the stock after every entry that has been recorded.
 data Filter is http.Query { date: Day? = none, company: Code? = none, item: Code? = none }
