@@ -104,3 +104,9 @@ test "a retry with a newer token doesn't record an entry twice" {
     expect again.int_at("id") == first.int_at("id")
   })
 }
+
+test "the first admin's token is a setting, so a request to revoke it is refused" {
+  with_server(() => {
+    expect helpers.outcome(admin().delete("/accounts/1/token")) == "token_is_setting"
+  })
+}
