@@ -110,3 +110,18 @@ test "the first admin's token is a setting, so a request to revoke it is refused
     expect helpers.outcome(admin().delete("/accounts/1/token")) == "token_is_setting"
   })
 }
+
+test "an account's token stops working just if the request to revoke or replace it succeeds" {
+  (method, at) = (each("DELETE", "POST"), each(0..4))
+  with_server(() => {
+    holders = [admin(), add_company("DE"), add_tax_team(), add_admin()]
+    accounts = admin().get("/accounts")
+    expect accounts.int_at("items.size") == holders.size
+
+    reply = admin().call(method, "/accounts/{accounts.int_at("items.{at}.id")}/token", "")
+    for whose, holder in holders {
+      has_ended = whose == at and reply.status() < 300
+      expect holder.get("/companies").status() == if has_ended { 401 } else { 200 }
+    }
+  })
+}
