@@ -58,7 +58,7 @@ or `admin`. The admin may do all that the tax team may.
 | `GET /closed-periods`, `GET /companies` | All | Lists them |
 | `PUT /companies/:code` | Admin | Adds or renames a company: `{"name"}` |
 | `GET /accounts`, `POST /accounts` | Admin | Lists accounts, or adds one: `{"name", "role", "company"}` |
-| `POST /accounts/:id/token`, `DELETE …` | Admin | Replaces an account's token, or revokes it |
+| `POST /accounts/:id/token`, `DELETE …` | Admin | Replaces an account's token, or revokes it. Account 1's is `ADMIN_TOKEN`, so change that setting instead |
 | `GET /healthz` | Anyone | Says whether the server is ready |
 
 Every entry has a `type`, a `date`, an `item`, a `quantity` and an optional `reference`. Amounts are

@@ -85,8 +85,8 @@ fn accounts_with(credential: Credential) -> Writable<Accounts> {
   Accounts.rows().where("token_hash = {hash}")
 }
 
-// The migrations add this account.
-const admin_id = 1
+// The migrations add this account, whose only token is ADMIN_TOKEN.
+pub const admin_id = 1
 
 data TokenOwner is Row { id: Int, role: Role }
 

@@ -46,13 +46,18 @@ fn add_account(admin: Admin, edit tx: Tx, new: NewAccount) -> Created<Added> {
 
 // The account's last token stops working.
 fn replace_token(admin: Admin, edit tx: Tx, id: Int) -> http.Response {
-  accounts = access.editable_accounts(edit tx, admin)
   token = auth.new_token()
-  tx.must_change("update {accounts} set token_hash = {token.hash} where id = {id}")
+  set_token_hash(edit tx, admin, id, token.hash)
   http.json_with_token(201, "token", token)
 }
 
-fn revoke_token(admin: Admin, edit tx: Tx, id: Int) {
+fn revoke_token(admin: Admin, edit tx: Tx, id: Int) { set_token_hash(edit tx, admin, id, none) }
+
+fn set_token_hash(edit tx: Tx, admin: Admin, id: Int, hash: [u8; 32]?) {
+  if id == access.admin_id {
+    fail error.conflict("change the ADMIN_TOKEN setting instead", code: "token_is_setting")
+  }
+
   accounts = access.editable_accounts(edit tx, admin)
-  tx.must_change("update {accounts} set token_hash = null where id = {id}")
+  tx.must_change("update {accounts} set token_hash = {hash} where id = {id}")
 }

@@ -1,8 +1,11 @@
 import keys
 import tasks
 import server/scenarios { Reply }
+import server/test_db
 import ./access { Role }
+import ./database { Migrations }
 import ./helpers { add_admin, add_company, add_tax_team, admin, with_server, with_token }
+import ./main
 
 with scenarios
 with Keys, keys.KeyChecks = helpers.test_keys()
@@ -123,5 +126,14 @@ test "an account's token stops working just if the request to revoke or replace 
       has_ended = whose == at and reply.status() < 300
       expect holder.get("/companies").status() == if has_ended { 401 } else { 200 }
     }
+  })
+}
+
+test "an upgrade removes a second token that the first admin was given" {
+  before = 22  // The steps before clear_admin_token.
+  old_token: Sql = "update account set token_hash = sha256('spare')"
+  test_db.run(main.main, Migrations.steps[..before], inserts: [old_token], () => {
+    expect with_token("admin", "spare").get("/accounts").status() == 401
+    expect admin().get("/accounts").status() == 200
   })
 }

@@ -194,5 +194,8 @@ pub Migrations is db.Schema {
         group by company
         """,
     ),
+
+    // No route can revoke a stored token of the first admin's.
+    db.step("clear_admin_token", "update account set token_hash = null where id = 1"),
   ]
 }
