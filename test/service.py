@@ -38,7 +38,7 @@ def server(port=PORT):
                 if call(ADMIN, "GET", "/companies", port=port)[0] == 200:
                     break
             time.sleep(0.1)
-        yield
+        yield process
     finally:
         process.terminate()
         process.wait()
