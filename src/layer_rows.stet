@@ -75,7 +75,7 @@ pub fn post(edit tx: Tx, entries: [Entry]) -> List<Effect> {
     books.load(Stock { company: row.company, item: row.item }, layer)
   }
 
-  var effects = List<Effect>(), changed = Map<(Arrival, Int), LayerRow>()
+  var effects = List<Effect>(), unsaved = Unsaved {}
   for entry in entries {
     effects.push(books.post(entry))
     for change in books.take_changes() {
@@ -83,25 +83,43 @@ pub fn post(edit tx: Tx, entries: [Entry]) -> List<Effect> {
         :added(stock, layer) => {
           row = LayerRow(stock, layer, from: entry)
           current[layer.arrival] = row
-          changed[(layer.arrival, entry.id)] = row
+          unsaved.put(layer.arrival, row)
         }
         :removed(arrival) => {
           row = current.swap_remove(arrival) else panic("a layer is loaded or added before it goes")
-          changed[(arrival, row.from_entry)] = LayerRow {
-            ..row,
-            until_date: entry.date,
-            until_entry: entry.id,
-          }
+          unsaved.put(arrival, LayerRow { ..row, until_date: entry.date, until_entry: entry.id })
         }
       }
     }
+
+    // Only between entries, since an assembly may replace a row that it has just added.
+    if unsaved.size > max_unsaved { unsaved.save(edit tx) }
   }
 
-  _ = tx.insert_all(access.layers_for_posting(), changed.values(), on_conflict: """
+  unsaved.save(edit tx)
+  effects
+}
+
+// Rows that have been added or ended. `size` counts each of them, and each of their markups.
+type Unsaved { rows: Map<(Arrival, Int), LayerRow> = Map(), size: Int = 0 }
+
+// One entry may write thousands of rows, or rows with hundreds of markups, so even a short run of
+// entries could fill the memory.
+const max_unsaved = 200_000
+
+fn Unsaved.put(edit self, arrival: Arrival, take row: LayerRow) {
+  key = (arrival, row.from_entry)
+  if not @rows.has(key) { @size += 1 + row.markups.value.list.size }
+  @rows[key] = row
+}
+
+// A row that's there already can only be ended.
+fn Unsaved.save(edit self, edit tx: Tx) {
+  _ = tx.insert_all(access.layers_for_posting(), @rows.values(), on_conflict: """
     (arrival_entry, arrival_part, from_entry)
     do update set until_date = excluded.until_date, until_entry = excluded.until_entry
     """)
-  effects
+  self = Unsaved {}
 }
 
 // Undoes `post`. With each entry, `ids` has to have all of the later ones on the same stocks.

@@ -25,6 +25,21 @@ def record(token, *args, **more):
     return ok(token, "POST", "/entries", entry(*args, **more))["id"]
 
 
+def check_reposts_alike(token, purchase, first, last):
+    """Changes the cost of `purchase`, whose id is `first`, and changes it back."""
+
+    def books():
+        stock = ok(ADMIN, "GET", f"/stock?item={purchase['item']}")
+        assert not stock.get("next")
+        return stock, [ok(ADMIN, "GET", f"/entries/{id}/effect") for id in range(first, last + 1)]
+
+    before = books()
+    ok(token, "PUT", f"/entries/{first}", {**purchase, "cost": 7})
+    assert books() != before
+    ok(token, "PUT", f"/entries/{first}", purchase)
+    assert books() == before
+
+
 with server():
     de, fr, us = map(add_company, ["DE", "FR", "US"])
     ok(ADMIN, "PUT", "/closed-periods/2026-12-31")  # so that the database's rules have work to do
@@ -61,19 +76,23 @@ with server():
     for shipment in reversed(shipments[100:]):
         record(fr, "internal_return", "2027-02-12", 1, item="HOSE", to="DE", shipment=shipment)
         last = record(fr, "outside_sale", "2027-02-12", 1, item="HOSE")
-
-    def hose_books():
-        stock = ok(ADMIN, "GET", "/stock?item=HOSE")
-        assert not stock.get("next")
-        return stock, [ok(ADMIN, "GET", f"/entries/{id}/effect") for id in range(first, last + 1)]
-
-    before = hose_books()
-    ok(de, "PUT", f"/entries/{first}", {**hoses, "cost": 7})
-    assert hose_books() != before
-    ok(de, "PUT", f"/entries/{first}", hoses)
-    assert hose_books() == before
+    check_reposts_alike(de, hoses, first, last)
     record(fr, "write_off", "2027-02-13", 280 * 3 - 180 * 2, item="HOSE")
     assert profit("2027-02-13") == 0
+
+    # So do entries that write enough between them to be saved partway through a batch.
+    crates = entry("purchase", "2027-02-20", 2, item="CRATE", cost=20.01)
+    first = ok(de, "POST", "/entries", crates)["id"]
+    for at in range(99):
+        record(de, "purchase", "2027-02-20", 2, item="CRATE", cost=at)
+    for _ in range(40):
+        record(de, "internal_sale", "2027-02-21", 200, item="CRATE", to="FR", price=2000.03)
+        shipment = record(fr, "internal_sale", "2027-02-21", 200, item="CRATE", to="DE", price=1900.07)
+    last = record(de, "internal_return", "2027-02-22", 101, item="CRATE", to="FR", shipment=shipment)
+    check_reposts_alike(de, crates, first, last)
+    record(de, "write_off", "2027-02-23", 99, item="CRATE")
+    record(fr, "write_off", "2027-02-23", 101, item="CRATE")
+    assert profit("2027-02-23") == 0
 
     # The largest amounts and quantities, in an assembly of many parts with the longest codes. The
     # parts use up most of each company's share of the quota.
