@@ -1,5 +1,6 @@
 import keys
 import server/scenarios
+import server/test_db
 import ./helpers {
   add_company, add_tax_team, buy, held, outcome, profit, sell, send_back, ship, with_server,
 }
@@ -158,5 +159,25 @@ test "whatever fails, a late entry is posted in full or not at all" {
 
     expect outcome(helpers.repeat_after_fault(() => buy(retrying, "01-02", 1, 80))) == "201"
     expect profit(tax, "01-31") == ["DE in FR: 70.00"] and held(de, "01-31") == ["1 for 100.00"]
+  })
+}
+
+// Which transaction last wrote each row that posting writes.
+fn postings() -> List<List<Text?>> {
+  test_db.rows("select xmin::text from layer union all select xmin::text from effect order by 1")
+}
+
+test "correcting a purchase's reference posts nothing again" {
+  with_server(() => {
+    de = add_company("DE")
+    _ = buy(de, "01-04", 2, 200)
+    _ = sell(de, "01-05", 1)
+
+    before = postings()
+    body = helpers.pumps("purchase", "01-04", 2).put("cost", 200).put("reference", "R-17").finish()
+    expect outcome(de.put("/entries/1", body)) == "204"
+    expect postings() == before
+    expect de.get("/entries/1").text_at("reference") == "R-17"
+    expect de.get("/entries/1/history").text_at("items.1.entry.reference") == "R-17"
   })
 }
