@@ -181,3 +181,36 @@ test "correcting a purchase's reference posts nothing again" {
     expect de.get("/entries/1/history").text_at("items.1.entry.reference") == "R-17"
   })
 }
+
+// An entry of each kind, in an order that can be recorded. Only the return is FR's.
+const one_of_each: List<Text> = [
+  `"type":"purchase","quantity":9,"cost":900`,
+  `"type":"internal_sale","quantity":2,"to":"FR","price":300`,
+  `"type":"internal_return","quantity":1,"to":"DE","shipment":2`,
+  `"type":"assembly","quantity":1,"parts":[{"item":"PUMP","quantity":2}]`,
+  `"type":"outside_sale","quantity":1`,
+  `"type":"write_off","quantity":1`,
+]
+
+test "no correction posts anything again if it leaves the date, the goods and the amounts alone" {
+  with_server(() => {
+    (de, fr) = (add_company("DE"), add_company("FR"))
+    for at, fields in one_of_each {
+      by = if at == 2 { fr } else { de }
+      expect by.post("/entries", with_reference(fields, "")).int_at("id") == at + 1
+    }
+
+    before = postings()
+    for at, fields in one_of_each {
+      by = if at == 2 { fr } else { de }
+      for reference in ["", "R-17"] {
+        expect outcome(by.put("/entries/{at + 1}", with_reference(fields, reference))) == "204"
+        expect postings() == before
+      }
+    }
+  })
+}
+
+fn with_reference(fields: Str, reference: Str) -> Text {
+  "\{{fields},\"date\":\"2027-01-04\",\"item\":\"PUMP\",\"reference\":\"{reference}\"}"
+}
