@@ -55,6 +55,9 @@ pub fn correct(edit tx: Tx, accountant: Accountant, id: Int, draft: Draft) {
   corrected = update_row(edit tx, accountant, before, draft)
   history.add(edit tx, accountant, :corrected, corrected)
 
+  // Nothing depends on the reference.
+  if corrected.entry() == before.entry() { return }
+
   // It may have moved to other stocks or another date, so what followed it before is affected too.
   followed_it = dependents.of(edit tx, [id])
   dependents.link(edit tx, corrected.entry())
