@@ -1,6 +1,7 @@
+import json
 import keys
 import tasks
-import server/scenarios { anonymous, kill, start }
+import server/scenarios { Reply, TestClient, anonymous, kill, start }
 import ./helpers {
   add_company, add_tax_team, admin, buy, outcome, sell, send_back, ship, with_server,
 }
@@ -35,6 +36,22 @@ test "an assembly that lacks a part names it, and uses none of the others" {
     )
     expect outcome(refused) == "not_enough_stock" and refused.text_at("field") == "parts[1]"
     expect outcome(sell(de, "01-05", 2)) == "201"
+  })
+}
+
+data Part is json.Json { item: Text, quantity: Int }
+
+fn assemble_pumps(by: TestClient, quantities: [Int]) -> Reply {
+  parts = quantities.map(quantity => Part { item: "PUMP", quantity })
+  by.post("/entries", helpers.pumps("assembly", "01-05", 1).put("parts", parts).finish())
+}
+
+test "an assembly that lists an item twice is told which line is short" {
+  with_server(() => {
+    de = add_company("DE")
+    _ = buy(de, "01-04", 4, 400)
+    expect assemble_pumps(de, [5, 1]).text_at("error")
+      == "parts[0]: needs 5, with 4 in stock on that date"
   })
 }
 
