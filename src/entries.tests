@@ -55,6 +55,24 @@ test "an assembly that lists an item twice is told which line is short" {
   })
 }
 
+test "a refused assembly names the first line that the stock doesn't cover, and what was left for it" {
+  with_server(() => {
+    de = add_company("DE")
+    _ = buy(de, "01-04", 2, 200)
+    for choice in 0..27 {
+      quantities = [1 + choice % 3, 1 + choice / 3 % 3, 1 + choice / 9]
+      var at = 0, left = 2
+      while quantities[at] <= left {
+        left -= quantities[at]
+        at += 1
+      }
+
+      expect assemble_pumps(de, quantities).text_at("error")
+        == "parts[{at}]: needs {quantities[at]}, with {left} in stock on that date"
+    }
+  })
+}
+
 test "only an accountant records entries" {
   with_server(() => {
     expect buy(anonymous(), "01-04", 1, 1).status() == 401
