@@ -21,7 +21,8 @@ pub data Effect {
 
 pub Effect is Json { is_saved = true }
 
-pub data NotEnough { entry: Int, item: Text, source: Source, needed: Int, available: Int }
+// For an assembly, `part` is the position of the part that's short.
+pub data NotEnough { entry: Int, source: Source, needed: Int, available: Int, part: Int? = none }
 
 pub fn Books.new() -> Books { Books { shelves: Map(), changes: [] } }
 
@@ -483,7 +484,11 @@ fn Books.assemble(edit self, entry: Entry, assembly: Assembly) -> Effect {
 
     spec wanted = Stock { company: entry.company, item: part.item }
     prove entry.units_given(wanted) >= units_of(part.item, assembly.parts[..at]) + part.quantity
-    used.append(@draw(entry, part.item, part.quantity))
+    goods = @draw(entry, part.item, part.quantity) catch short {
+      fail NotEnough { ..short, part: at }
+    }
+
+    used.append(goods)
   }
 
   goods_out = layer.combine(used)
@@ -585,7 +590,7 @@ fn Books.draw(
   stock = Stock { company: entry.company, item }
   edit shelf = @shelves.get_or_insert(stock, Shelf())
   draw = shelf.draw(quantity, source) catch e {
-    fail NotEnough { entry: entry.id, item, source, needed: quantity, available: e.available }
+    fail NotEnough { entry: entry.id, source, needed: quantity, available: e.available }
   }
 
   for gone in draw.taken { @changes.push(:removed(gone.arrival)) }

@@ -165,8 +165,6 @@ fn refusal(short: NotEnough, entry: Entry) -> error.Error {
     "needs {needed}, with {available} in stock on that date",
     code: "not_enough_stock",
   )
-  :assembly(assembly) = entry.movement else return refused
-  at = assembly.parts.find_last_where(part => part.item == short.item)
-    else panic("it drew that part")
+  at = short.part else return refused
   error.with_field(refused, "parts[{at}]")
 }
