@@ -75,6 +75,11 @@ pub fn Books.post(edit self, entry: Entry) -> Effect {
     takes_oldest(old self, self, entry)
   }
 
+  // Goods that come in are as old as the entry, unless they're being returned.
+  claim if succeeds and entry.movement is not :internal_return(_) {
+    queues_by_date(old self, self, entry)
+  }
+
   // It's refused if it needs more than its company holds. Only a return can be refused otherwise.
   claim every stock: Stock {
     if entry.units_given(stock) > old @units(stock) { fails }
@@ -149,6 +154,15 @@ spec fn takes_oldest(before: Books, after: Books, entry: Entry) -> Bool {
       is_newest_part(after.layers(stock), before.layers(stock))
         and (entry.movement is :assembly(_)
           or keeps_its_share(after.layers(stock), before.layers(stock)))
+    }
+  }
+}
+
+spec fn queues_by_date(before: Books, after: Books, entry: Entry) -> Bool {
+  trace = Trace.units_queued(entry.date, entry.id)
+  every stock: Stock {
+    if entry.units_given(stock) == 0 {
+      after.traced(stock, trace) == before.traced(stock, trace) + entry.units_received(stock)
     }
   }
 }
@@ -274,6 +288,12 @@ fn resell(goods: [Layer], entry: Entry, shipment: Shipment) -> List<Layer> {
   claim result.size == goods.size
   claim every at in 0..goods.size { is_priced(result[at], goods, at, shipment) }
 
+  // They join the buyer's queue, and keep a note of their place in the seller's for a return.
+  claim traced_in(result, :units_queued(entry.date, entry.id)) == shipment.quantity
+  claim every at in 0..goods.size {
+    result[at].value.markups.last()?.origin?.age == goods[at].age
+  }
+
   // Rounding the running totals leaves no cent out.
   var received = List<Layer>(), units = 0, priced: Money = 0, added: Money = 0
   for part, sent in goods {
@@ -290,6 +310,7 @@ fn resell(goods: [Layer], entry: Entry, shipment: Shipment) -> List<Layer> {
     invariant priced.units == layer.rounded(shipment.price, units, shipment.quantity)
     invariant added.units == layer.rounded(shipment.added_cost, units, shipment.quantity)
     invariant every at in 0..part { is_priced(received[at], goods, at, shipment) }
+    invariant traced_in(received, :units_queued(entry.date, entry.id)) == units
 
     units += sent.quantity
     price = layer.share(shipment.price, units, shipment.quantity) - priced
@@ -446,6 +467,8 @@ fn Books.assemble(edit self, entry: Entry, assembly: Assembly) -> Effect {
   claim if succeeds {
     moves_units(old self, self, entry) and takes_oldest(old self, self, entry)
   }
+
+  claim if succeeds { queues_by_date(old self, self, entry) }
 
   claim if fails {
     any stock: Stock { entry.units_given(stock) > old @units(stock) }

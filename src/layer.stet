@@ -55,11 +55,13 @@ pub spec fn cents_in(layers: [Layer], measure: Measure) -> Int {
 pub spec fn units_in(layers: [Layer]) -> Int { layers.sum(layer => layer.quantity) }
 
 // What can be followed by shipment, until the goods are assembled. Goods are returnable while that
-// seller's shipment is the latest that they came by.
+// seller's shipment is the latest that they came by. `units_queued` are those whose place in the
+// queue is that date's and that entry's.
 pub type Trace =
   | markup_on(shipment: Int)
   | returnable_markup(shipment: Int, seller: Text)
   | returnable_units(shipment: Int, seller: Text)
+  | units_queued(date: Date, entry: Int)
 
 pub spec fn booked_on(markups: [Markup], shipment: Int) -> Int {
   markups.sum(markup => if markup.origin?.shipment == shipment { markup.amount.units } else { 0 })
@@ -74,6 +76,11 @@ pub spec fn Layer.traced(self, trace: Trace) -> Int {
       0
     } else {
       @quantity
+    }
+    :units_queued(date, entry) => if @age.date == date and @age.entry == entry {
+      @quantity
+    } else {
+      0
     }
   }
 }
