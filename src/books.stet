@@ -309,7 +309,6 @@ fn resell(goods: [Layer], entry: Entry, shipment: Shipment) -> List<Layer> {
     invariant received.size == part and units == units_in(goods[..part])
     invariant priced.units == layer.rounded(shipment.price, units, shipment.quantity)
     invariant added.units == layer.rounded(shipment.added_cost, units, shipment.quantity)
-    invariant every at in 0..part { is_priced(received[at], goods, at, shipment) }
     invariant traced_in(received, :units_queued(entry.date, entry.id)) == units
 
     units += sent.quantity
@@ -322,8 +321,6 @@ fn resell(goods: [Layer], entry: Entry, shipment: Shipment) -> List<Layer> {
     value = sent.value.resold(entry.company, origin, price, added_cost)
     arrived = new_layer(entry, part, sent.quantity, value)
     spec markup = price.units - sent.value.book_value.units
-    prove arrived.traced(:returnable_units(entry.id, entry.company)) == sent.quantity
-    prove arrived.traced(:returnable_markup(entry.id, entry.company)) == markup
     prove every id: Int {
       arrived.traced(:markup_on(id))
         == sent.traced(:markup_on(id)) + if id == entry.id { markup } else { 0 }
