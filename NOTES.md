@@ -12,6 +12,13 @@
 - **May a seller learn the freight on a later shipment?** If goods are sold on and then come all the
   way back by returns, that freight is in the first seller's book value, where its accountant can
   work it out. It's the one known exception to rule 7, since hiding it would break rule 1.
+- **How long may one correction hold up the group?** Every company's writes wait while the entries
+  that depend on it are worked out again, which takes about a minute for 200,000. Any accountant can
+  cause that as often as they like, and only closing periods limits it.
+- **Are the same goods sold back and forth hundreds of times, as pallets might be?** Each sale's
+  markup is kept apart so that it can be returned, so such goods get slower with every trip. After
+  700 sales from a pool of 500, each took half a second. Merging old markups would cure that, but
+  those shipments could then no longer be returned.
 - **Which currency?** The spec names none, so every amount is in the group's one currency.
 - **Do outside customers return goods?** The spec has no such step, so there's no entry for it.
 
@@ -55,6 +62,8 @@
 - The journal's amounts have a quota of 10^16, and each company gets an equal share. An entry that
   would take its company over that is refused with `journal_full`, and so is a new company that
   would leave another over its share.
+- A write that needs over 5 minutes or 1 GiB fails, and changes nothing. Drawing on about a million
+  layers takes that much memory.
 - Dates may be in the future, for entries and for closings.
 - Two entries may have the same `reference`, as the lines of one invoice do.
 - A write whose token was revoked or replaced while it was arriving gets 401. An entry or a closing

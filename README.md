@@ -51,7 +51,7 @@ or `admin`. The admin may do all that the tax team may.
 | `PUT /entries/:id`, `DELETE /entries/:id` | Accountant | Corrects or deletes one of their company's entries |
 | `GET /entries?company=&from=&through=`, `GET /entries/:id` | All | An accountant sees their company's, and those that send it goods |
 | `GET /entries/:id/history` | All | Every version, and who made it. An accountant sees their company's |
-| `GET /stock?date=&company=&item=` | All | Layers, in the order they'll be used. An accountant sees their company's, without the `breakdown` into costs and markups |
+| `GET /stock?date=&company=&item=` | All | Layers, in the order they'll be used. With no `date`, it counts future entries too. An accountant sees their company's, without the `breakdown` into costs and markups |
 | `GET /profit-in-stock?period_end=` | Tax | The profit to remove at the end of that day |
 | `GET /entries/:id/effect` | Tax | The markup that an entry booked or reversed, and the goods it took out. For an outside sale or a write-off, their markups are what it released |
 | `PUT /closed-periods/:period_end`, `DELETE â€¦` | Tax | Closes every date through that one, or reopens the latest period |
@@ -59,7 +59,7 @@ or `admin`. The admin may do all that the tax team may.
 | `PUT /companies/:code` | Admin | Adds or renames a company: `{"name"}` |
 | `GET /accounts`, `POST /accounts` | Admin | Lists accounts, or adds one: `{"name", "role", "company"}` |
 | `POST /accounts/:id/token`, `DELETE â€¦` | Admin | Replaces an account's token, or revokes it. Account 1's is `ADMIN_TOKEN`, so change that setting instead |
-| `GET /healthz` | Anyone | Says whether the server is ready |
+| `GET /healthz` | Anyone | Says whether the server is ready. It doesn't check the database |
 
 Every entry has a `type`, a `date`, an `item`, a `quantity` and an optional `reference`. Amounts are
 for the whole quantity, and have at most two decimal places. `added_cost` is optional, and is for
@@ -76,7 +76,7 @@ freight, duty or labor.
 Entries can be recorded late, and corrected, until their period is closed. The later ones that
 depend on them are worked out again. Writers take turns, so while tens of thousands are being worked
 out, another write may get 503 and should be sent again. Send an `Idempotency-Key` header, so that a
-retry can't record an entry twice.
+retry by the same account within a day can't record an entry twice.
 
 A list has `items`, and a `next` to pass as `?after=`. An error is `{"error": "â€¦"}`, and an entry's
 409 has one of these as its `code`: `not_enough_stock`, `not_returnable`, `breaks_later_entry`,
@@ -91,8 +91,8 @@ A list has `items`, and a `next` to pass as `?after=`. An error is `{"error": "â
   the goods, with each markup in its own company's name. No cent appears or vanishes.
 - An entry is refused if, and only if, its company holds too few. For a return, that's too few of
   that shipment's units.
-- The oldest units go first, except in a return. This leaves out an assembly's draw on the very item
-  that it makes.
+- Except in a return, goods join a stock's queue by the entry's date, and the oldest units go first.
+  For an assembly that uses the very item it makes, that's only tested.
 - A purchase or an assembly changes no company's markup. An internal sale changes only the seller's,
   by the price less the goods' book value, and a return only the seller's. So only an outside sale
   or a write-off releases markup, and it releases just what's in the goods that it takes.
@@ -106,11 +106,12 @@ A list has `items`, and a `next` to pass as `?after=`. An error is `{"error": "â
   split, don't depend on the seller's costs or markups.
 - Returned goods get their old place in the queue.
 
-**Proved of every route,** including any that's added later: no entry is written unless the same
-transaction has taken the journal's lock, and then found the entry's dates open, both old and new.
-Layers, closings and the quota are only written under that lock too. The proof sees which functions
-are called, and not what their SQL does, so it's only tested that the lock locks and that the check
-finds a closed period.
+**Proved of every route:** no entry is written unless the same transaction has taken the journal's
+lock, and then found the entry's dates open, both old and new. Layers, closings and the quota are
+only written under that lock too. That covers a route that's added later, if it reaches those tables
+by the functions that src/access.stet has now. The proof sees which functions are called, and not
+what their SQL does, so it's only tested that the lock locks and that the check finds a closed
+period.
 
 **Checked at run time:** the database refuses a layer whose book value doesn't add up, any change to
 an entry's history, and any change to a closed period's entries or to the quantities, values and
@@ -122,6 +123,8 @@ holders of its layers. Arithmetic is checked for overflow.
   odd cents, and checks every layer, effect and report. Each refusal's code is checked too.
 - A closing that races a write, at 60 points in each kind of write, and between two real servers.
 - Who may call each route, and whose rows it reaches.
+- That a token which is revoked while a write is arriving can't make that write, or get a new token.
 - That an accountant's replies and refusals are the same whatever another company paid or charged a
   third, even close to the quota. Timing isn't compared, and NOTES.md has one exception, for freight.
 - That the quota keeps sums from overflowing, and retries and crashes.
+- The memory that a correction takes, by slow/wide_reposts.py, which has to be run by hand.
