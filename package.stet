@@ -11,4 +11,6 @@ limits src/main.stet
   only src/journal may use src/layer_rows.post, src/layer_rows.unpost, src/dependents.stet
   only src/dependents may use src/access.entry_stocks_for_posting
   only src/layer_rows may use src/access.layers_for_posting
+  only src/layer_rows may use src/sold_rows.stet
+  only src/sold_rows may use src/access.sold_layers_for_posting
   nobody may use db.unchecked

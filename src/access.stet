@@ -200,6 +200,9 @@ pub fn visible_layers(reader: Reader, date: Date?) -> sql.Rows<Layers> {
   layers.where("company = {company}")
 }
 
+pub type SoldLayers {}
+SoldLayers is tables.Shared { name = "sold_layer" }
+
 pub type ClosedPeriods {}
 ClosedPeriods is tables.Shared { name = "closed_period" }
 
@@ -228,5 +231,6 @@ JournalState is tables.Shared { name = "journal_state" }
 pub fn journal_state() -> Writable<JournalState> { JournalState.rows() }
 pub fn entries_for_posting() -> sql.Rows<Entries> { Entries.rows().read_only() }
 pub fn layers_for_posting() -> Writable<Layers> { Layers.rows() }
+pub fn sold_layers_for_posting() -> Writable<SoldLayers> { SoldLayers.rows() }
 pub fn effects_for_posting() -> Writable<Effects> { Effects.rows() }
 pub fn entry_stocks_for_posting() -> Writable<EntryStocks> { EntryStocks.rows() }

@@ -5,12 +5,13 @@ import ./layer {
 }
 import ./movement { Assembly, Entry, Goods, Purchase, Return, Shipment, Stock, units_of }
 import ./shelf { Shelf, Source, is_newest_part, keeps_its_share, units_from }
+import ./sold { Sale, Sold }
 
-// The shelves that some entries need, and not always all of the group's.
-pub type Books { shelves: Map<Stock, Shelf>, changes: List<Change> }
+// The shelves and the sold goods that some entries need, and not always all of the group's.
+pub type Books { shelves: Map<Stock, Shelf>, sales: Map<Stock, List<Sold>>, changes: List<Change> }
 
 // A layer that's partly used is removed, and then added again with what's left.
-pub type Change = added(Stock, Layer) | removed(Arrival)
+pub type Change = added(Stock, Layer) | removed(Arrival) | sold(Stock, Sold)
 
 // What an entry did.
 pub data Effect {
@@ -24,7 +25,7 @@ pub Effect is Json { is_saved = true }
 // For an assembly, `part` is the position of the part that's short.
 pub data NotEnough { entry: Int, source: Source, needed: Int, available: Int, part: Int? = none }
 
-pub fn Books.new() -> Books { Books { shelves: Map(), changes: [] } }
+pub fn Books.new() -> Books { Books { shelves: Map(), sales: Map(), changes: [] } }
 
 // Puts back a layer that was saved.
 pub fn Books.load(edit self, stock: Stock, take saved: Layer) {
@@ -136,7 +137,8 @@ pub fn Books.post(edit self, entry: Entry) -> Effect {
     :internal_sale(shipment) => @ship(entry, shipment)
     :internal_return(sent_back) => @take_back(entry, sent_back)
     :assembly(assembly) => @assemble(entry, assembly)
-    :outside_sale(goods) | :write_off(goods) => @dispose_of(entry, goods)
+    :outside_sale(goods) => @sell(entry, goods)
+    :write_off(goods) => @write_off(entry, goods)
   }
 }
 
@@ -518,7 +520,26 @@ fn Books.assemble(edit self, entry: Entry, assembly: Assembly) -> Effect {
   Effect { goods_out }
 }
 
-fn Books.dispose_of(edit self, entry: Entry, goods: Goods) -> Effect {
+fn Books.sell(edit self, entry: Entry, goods: Goods) -> Effect {
+  taken = @draw(entry, goods.item, goods.quantity)
+  sale = Sale { date: entry.date, id: entry.id }
+  goods_out = layer.combine(taken)
+  @hand_over(entry, goods.item, List.filled_by(taken.size, at => Sold { sale, layer: taken[at] }))
+  Effect { goods_out }
+}
+
+// Records that sales have taken these goods, in this order, from the entry's company.
+fn Books.hand_over(edit self, entry: Entry, item: Str, take goods: List<Sold>) {
+  stock = Stock { company: entry.company, item }
+  for part, taken in take goods {
+    arrival = Arrival { date: entry.date, entry: entry.id, part }
+    new = Sold { sale: taken.sale, layer: Layer { ..taken.layer, arrival } }
+    @changes.push(:sold(stock, new))
+    @sales.get_or_insert(stock, []).push(new)
+  }
+}
+
+fn Books.write_off(edit self, entry: Entry, goods: Goods) -> Effect {
   Effect { goods_out: layer.combine(@draw(entry, goods.item, goods.quantity)) }
 }
 

@@ -197,5 +197,53 @@ pub Migrations is db.Schema {
 
     // No route can revoke a stored token of the first admin's.
     db.step("clear_admin_token", "update account set token_hash = null where id = 1"),
+
+    // An earlier sale took each layer that it ended, less any rest of that layer that it left. An
+    // older build would post sales without keeping this table in step, so it mustn't start.
+    db.step(
+      "create_sold_layer",
+      """
+        create table sold_layer (
+          sale_date date not null,
+          sale bigint not null,
+          like layer including constraints including generated);
+
+        insert into sold_layer (
+          sale_date, sale, company, item, arrival_date, arrival_entry, arrival_part,
+          age_date, age_entry, age_part, quantity, original_cost, added_cost, markups, book_value,
+          from_date, from_entry)
+        select sale.date, sale.id, whole.company, whole.item, sale.date, sale.id,
+          row_number() over (
+            partition by sale.id
+            order by whole.age_date, whole.age_entry, whole.age_part,
+              whole.arrival_date, whole.arrival_entry, whole.arrival_part) - 1,
+          whole.age_date, whole.age_entry, whole.age_part,
+          whole.quantity - coalesce(rest.quantity, 0),
+          whole.original_cost - coalesce(rest.original_cost, 0),
+          whole.added_cost - coalesce(rest.added_cost, 0),
+          jsonb_build_object('list', array(
+            select markup || jsonb_build_object('amount',
+              (markup ->> 'amount')::numeric
+                - coalesce((rest.markups -> 'list' -> (place::int - 1) ->> 'amount')::numeric, 0))
+            from jsonb_array_elements(whole.markups -> 'list') with ordinality as list (markup, place)
+            order by place)),
+          whole.book_value - coalesce(rest.book_value, 0),
+          sale.date, sale.id
+        from entry sale
+        join layer whole on whole.until_entry = sale.id
+        left join layer rest on (rest.from_entry, rest.arrival_entry, rest.arrival_part)
+          = (sale.id, whole.arrival_entry, whole.arrival_part)
+        where sale.movement ->> 'type' = 'outside_sale';
+
+        alter table sold_layer add primary key (from_entry, arrival_entry, arrival_part);
+        create index sold_layer_by_last_entry on sold_layer (until_entry) where until_entry is not null;
+        create index sold_layer_by_sale
+          on sold_layer (sale, arrival_date, arrival_entry, arrival_part)
+          where until_entry is null;
+        create index sold_layer_by_shipment
+          on sold_layer (latest_shipment, sale_date, sale, arrival_date, arrival_entry, arrival_part)
+          where until_entry is null and latest_shipment is not null
+        """,
+    ).block_rollback(),
   ]
 }

@@ -8,6 +8,7 @@ import ./access
 import ./books { Books, Effect }
 import ./layer { Arrival, Layer, Markup, Money, Quantity, Value }
 import ./movement { Entry, Stock }
+import ./sold_rows { SoldRow }
 
 pub data LayerRow is Row {
   company: Text,
@@ -35,7 +36,7 @@ Markups is json.Json { is_saved = true }
 // This has to agree with the order of a Shelf.
 const queue_order: Sql = "age_date, age_entry, age_part, arrival_date, arrival_entry, arrival_part"
 
-fn LayerRow.new(stock: Stock, layer: Layer, from: Entry) -> LayerRow {
+pub fn LayerRow.new(stock: Stock, layer: Layer, from: Entry) -> LayerRow {
   LayerRow {
     company: stock.company,
     item: stock.item,
@@ -89,6 +90,8 @@ pub fn post(edit tx: Tx, entries: [Entry]) -> List<Effect> {
           row = current.swap_remove(arrival) else panic("a layer is loaded or added before it goes")
           unsaved.put(arrival, LayerRow { ..row, until_date: entry.date, until_entry: entry.id })
         }
+        :sold(stock, sold) =>
+          unsaved.put_sold(sold.layer.arrival, SoldRow(stock, sold, from: entry))
       }
     }
 
@@ -101,7 +104,11 @@ pub fn post(edit tx: Tx, entries: [Entry]) -> List<Effect> {
 }
 
 // Rows that have been added or ended. `size` counts each of them, and each of their markups.
-type Unsaved { rows: Map<(Arrival, Int), LayerRow> = Map(), size: Int = 0 }
+type Unsaved {
+  rows: Map<(Arrival, Int), LayerRow> = Map(),
+  sold: Map<(Arrival, Int), SoldRow> = Map(),
+  size: Int = 0,
+}
 
 // One entry may write thousands of rows, or rows with hundreds of markups, so even a short run of
 // entries could fill the memory.
@@ -113,12 +120,19 @@ fn Unsaved.put(edit self, arrival: Arrival, take row: LayerRow) {
   @rows[key] = row
 }
 
+fn Unsaved.put_sold(edit self, arrival: Arrival, take row: SoldRow) {
+  key = (arrival, row.goods.from_entry)
+  if not @sold.has(key) { @size += 1 + row.goods.markups.value.list.size }
+  @sold[key] = row
+}
+
 // A row that's there already can only be ended.
 fn Unsaved.save(edit self, edit tx: Tx) {
   _ = tx.insert_all(access.layers_for_posting(), @rows.values(), on_conflict: """
     (arrival_entry, arrival_part, from_entry)
     do update set until_date = excluded.until_date, until_entry = excluded.until_entry
     """)
+  sold_rows.save(edit tx, @sold.values())
   self = Unsaved {}
 }
 
@@ -129,6 +143,7 @@ pub fn unpost(edit tx: Tx, ids: [Int]) {
   tx.execute(
     "update {layers} set until_date = null, until_entry = null where until_entry = any({ids})"
   )
+  sold_rows.unpost(edit tx, ids)
 }
 
 // A queue may be long, so this returns only enough of its oldest layers to cover all that `entries`

@@ -46,6 +46,7 @@ claim never uses access.own_entries except [
 claim before periods.check_open(_, _) inside db.change { journal.lock returned _ }
 claim before access.own_entries(_) inside db.change { journal.lock returned _ }
 claim before access.layers_for_posting() inside db.change { journal.lock returned _ }
+claim before access.sold_layers_for_posting() inside db.change { journal.lock returned _ }
 claim before access.editable_closed_periods(_) inside db.change { journal.lock returned _ }
 
 // So are the companies' totals, so that two writers can't both take the last of the quota.
