@@ -3,7 +3,9 @@ import json { Json }
 import ./layer {
   Arrival, Layer, Measure, Money, Origin, Quantity, Trace, Value, cents_in, traced_in, units_in,
 }
-import ./movement { Assembly, Entry, Goods, Purchase, Return, Shipment, Stock, units_of }
+import ./movement {
+  Assembly, Entry, Goods, OutsideReturn, Purchase, Return, Shipment, Stock, units_of,
+}
 import ./shelf { Shelf, Source, is_newest_part, keeps_its_share, units_from }
 import ./sold { Sale, Sold }
 
@@ -11,25 +13,30 @@ import ./sold { Sale, Sold }
 pub type Books { shelves: Map<Stock, Shelf>, sales: Map<Stock, List<Sold>>, changes: List<Change> }
 
 // A layer that's partly used is removed, and then added again with what's left.
-pub type Change = added(Stock, Layer) | removed(Arrival) | sold(Stock, Sold)
+pub type Change = added(Stock, Layer) | removed(Arrival) | sold(Stock, Sold) | recalled(Arrival)
 
 // What an entry did.
 pub data Effect {
   goods_out: Value,            // The goods that it took from its company's stock.
   markup_booked: Money = 0,    // By the seller in an internal sale.
   markup_reversed: Money = 0,  // For the seller, in an internal return.
+  goods_back: Value? = none,   // What came back out of outside sales.
 }
 
 pub Effect is Json { is_saved = true }
 
 // For an assembly, `part` is the position of the part that's short.
-pub data NotEnough { entry: Int, source: Source, needed: Int, available: Int, part: Int? = none }
+pub data NotEnough { entry: Int, needed: Int, available: Int, part: Int? = none }
 
 pub fn Books.new() -> Books { Books { shelves: Map(), sales: Map(), changes: [] } }
 
 // Puts back a layer that was saved.
 pub fn Books.load(edit self, stock: Stock, take saved: Layer) {
   @shelves.get_or_insert(stock, Shelf()).put(saved)
+}
+
+pub fn Books.load_sold(edit self, stock: Stock, take saved: Sold) {
+  @sales.get_or_insert(stock, []).push(saved)
 }
 
 // Returns what has to be saved since the last call, in order.
@@ -139,6 +146,7 @@ pub fn Books.post(edit self, entry: Entry) -> Effect {
     :assembly(assembly) => @assemble(entry, assembly)
     :outside_sale(goods) => @sell(entry, goods)
     :write_off(goods) => @write_off(entry, goods)
+    :outside_return(returned) => @restock(entry, returned)
   }
 }
 
@@ -254,6 +262,7 @@ spec fn change(entry: Entry, effect: Effect, measure: Measure) -> Int {
       :original_cost | :markup_by(_) => 0
     }
     :outside_sale(_) | :write_off(_) => -effect.goods_out.cents(measure)
+    :outside_return(_) => effect.goods_back?.cents(measure) else 0
   }
 }
 
@@ -532,11 +541,31 @@ fn Books.sell(edit self, entry: Entry, goods: Goods) -> Effect {
 fn Books.hand_over(edit self, entry: Entry, item: Str, take goods: List<Sold>) {
   stock = Stock { company: entry.company, item }
   for part, taken in take goods {
-    arrival = Arrival { date: entry.date, entry: entry.id, part }
-    new = Sold { sale: taken.sale, layer: Layer { ..taken.layer, arrival } }
+    new = Sold { sale: taken.sale, layer: Layer { ..taken.layer, arrival: arrival(entry, part) } }
     @changes.push(:sold(stock, new))
     @sales.get_or_insert(stock, []).push(new)
   }
+}
+
+fn Books.restock(edit self, entry: Entry, returned: OutsideReturn) -> Effect {
+  back = @recall(entry, returned.item, returned.quantity, returned.sale)
+  goods =
+    List.filled_by(back.size, part => Layer { ..back[part].layer, arrival: arrival(entry, part) })
+  @put(entry.company, returned.item, goods)
+  Effect { goods_out: Value(0, 0), goods_back: layer.combine(goods) }
+}
+
+// Takes goods back out of the outside sales of the entry's company.
+fn Books.recall(edit self, entry: Entry, item: Str, quantity: Quantity, sale: Int) -> List<Sold> {
+  stock = Stock { company: entry.company, item }
+  edit goods = @sales.get_or_insert(stock, [])
+  recalled = sold.recall(edit goods, quantity, sale) catch e {
+    fail NotEnough { entry: entry.id, needed: quantity, available: e.available }
+  }
+
+  for back in recalled.taken { @changes.push(:recalled(back.layer.arrival)) }
+  if recalled.rest is some(rest) { @changes.push(:sold(stock, rest)) }
+  recalled.taken
 }
 
 fn Books.write_off(edit self, entry: Entry, goods: Goods) -> Effect {
@@ -544,8 +573,11 @@ fn Books.write_off(edit self, entry: Entry, goods: Goods) -> Effect {
 }
 
 fn new_layer(entry: Entry, part: Int, quantity: Quantity, take value: Value) -> Layer {
-  arrival = Arrival { date: entry.date, entry: entry.id, part }
-  Layer { arrival, age: arrival, quantity, value }
+  Layer { arrival: arrival(entry, part), age: arrival(entry, part), quantity, value }
+}
+
+fn arrival(entry: Entry, part: Int) -> Arrival {
+  Arrival { date: entry.date, entry: entry.id, part }
 }
 
 fn Books.put(edit self, company: Str, item: Str, layers: [Layer]) {
@@ -631,7 +663,7 @@ fn Books.draw(
   stock = Stock { company: entry.company, item }
   edit shelf = @shelves.get_or_insert(stock, Shelf())
   draw = shelf.draw(quantity, source) catch e {
-    fail NotEnough { entry: entry.id, source, needed: quantity, available: e.available }
+    fail NotEnough { entry: entry.id, needed: quantity, available: e.available }
   }
 
   for gone in draw.taken { @changes.push(:removed(gone.arrival)) }

@@ -15,7 +15,10 @@ with Keys, keys.KeyChecks = helpers.test_keys()
 data Margin { seller: Text, amount: Int, shipment: Int? = none, age_before: Place = (0, 0, 0) }
 data Worth { original: Int = 0, added: Int = 0, margins: List<Margin> = [] }
 data Lot { company: Text, item: Text, age: Place, arrival: Place, quantity: Int, worth: Worth }
-data Outcome { out: Worth = Worth {}, booked: Int = 0, reversed: Int = 0 }
+data Outcome { out: Worth = Worth {}, booked: Int = 0, reversed: Int = 0, back: Worth? = none }
+
+// The lots that a customer still has, in the order that the sale took them.
+data Sale { id: Int, lots: List<Lot> }
 
 fn Worth.total(self) -> Int { @original + @added + @margins.sum(margin => margin.amount) }
 
@@ -56,7 +59,7 @@ fn together(lots: [Lot]) -> Worth {
 }
 
 // The lots are in the order that they'll be used.
-type World { lots: List<Lot> = [], outcomes: Map<Int, Outcome> = Map() }
+type World { lots: List<Lot> = [], sales: List<Sale> = [], outcomes: Map<Int, Outcome> = Map() }
 
 fn World.take_oldest(edit self, step: Step, item: Str, quantity: Int) -> List<Lot> {
   var taken = List<Lot>(), needed = quantity
@@ -66,11 +69,9 @@ fn World.take_oldest(edit self, step: Step, item: Str, quantity: Int) -> List<Lo
       continue
     }
 
-    units = min(needed, lot.quantity)
-    worth = lot.worth.take_share(units, lot.quantity)
-    taken.push(Lot { ..lot, quantity: units, worth })
-    lot.quantity -= units
-    needed -= units
+    part = lot.take_part(needed)
+    needed -= part.quantity
+    taken.push(part)
   }
 
   expect needed == 0
@@ -119,6 +120,28 @@ fn World.send(edit self, step: Step) -> Outcome {
   outcome
 }
 
+// Takes up to `needed` units out of the lot.
+fn Lot.take_part(edit self, needed: Int) -> Lot {
+  units = min(needed, @quantity)
+  worth = @worth.take_share(units, @quantity)
+  @quantity -= units
+  Lot { ..self, quantity: units, worth }
+}
+
+fn World.bring_back(edit self, step: Step) -> Outcome {
+  edit sale = @sales.first_where(each => each.id == step.sale) else panic("it was accepted")
+  var back = List<Lot>(), needed = step.quantity
+  while needed > 0 {
+    lot = sale.lots[sale.lots.size - 1].take_part(needed)
+    sale.lots.retain(each => each.quantity > 0)
+    needed -= lot.quantity
+    back.push(Lot { ..lot, arrival: (step.day, step.id, back.size) })
+  }
+
+  @lots.extend(back)
+  Outcome { back: together(back) }
+}
+
 // One lot's share of an amount that's spread over the units of them all.
 fn spread(amount: Int, lots: [Lot], at: Int) -> Int {
   (before, whole) = (lots[..at].sum(lot => lot.quantity), lots.sum(lot => lot.quantity))
@@ -138,9 +161,12 @@ fn World.post(edit self, step: Step) -> Outcome {
       @make(step, together(used))
       Outcome { out: together(used) }
     }
-    :outside_sale | :write_off => Outcome {
-      out: together(@take_oldest(step, step.item, step.quantity)),
+    :outside_sale | :write_off => {
+      lots = @take_oldest(step, step.item, step.quantity)
+      if step.kind is :outside_sale { @sales.push(Sale { id: step.id, lots }) }
+      Outcome { out: together(lots) }
     }
+    :outside_return => @bring_back(step)
   }
 }
 
@@ -226,19 +252,27 @@ fn expect_same_books(group: Group, day: Int) {
     == json.encode(world.lots.map(lot => lot.shown()))
 }
 
-data GoodsOut { book_value: Cents, breakdown: Breakdown }
-data Effect is Json { goods_out: GoodsOut, markup_booked: Cents, markup_reversed: Cents }
+data Goods { book_value: Cents, breakdown: Breakdown }
+
+fn Worth.goods(self) -> Goods {
+  Goods { book_value: Cents.units(@total()), breakdown: @shown() }
+}
+
+data Effect is Json {
+  goods_out: Goods,
+  markup_booked: Cents,
+  markup_reversed: Cents,
+  goods_back: Goods?,
+}
 
 fn expect_same_effects_and_holdings(group: Group) {
   world = world_on(last_day, group.steps)
   for id, outcome in world.outcomes {
     expect json.decode<Effect>(group.tax.get("/entries/{id}/effect").body) == Effect {
-      goods_out: GoodsOut {
-        book_value: Cents.units(outcome.out.total()),
-        breakdown: outcome.out.shown(),
-      },
+      goods_out: outcome.out.goods(),
       markup_booked: Cents.units(outcome.booked),
       markup_reversed: Cents.units(outcome.reversed),
+      goods_back: outcome.back?.goods(),
     }
   }
 

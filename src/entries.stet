@@ -12,7 +12,7 @@ import ./breakdown { Breakdown }
 import ./code { Code }
 import ./companies
 import ./journal { Draft, EffectRow, EntryRow }
-import ./layer { Money }
+import ./layer { Money, Value }
 import ./movement { Day, Movement }
 
 pub fn add_routes(edit router: http.Router<Credential>) {
@@ -90,18 +90,26 @@ fn list_entries(
 }
 
 // For an outside sale or a write-off, the markups in `goods_out` are the ones that it released.
-data EffectView is Json { goods_out: GoodsOut, markup_booked: Money, markup_reversed: Money }
-data GoodsOut { book_value: Money, breakdown: Breakdown }
+data EffectView is Json {
+  goods_out: GoodsView,
+  markup_booked: Money,
+  markup_reversed: Money,
+  goods_back: GoodsView?,
+}
+
+data GoodsView { book_value: Money, breakdown: Breakdown }
+
+fn goods_view(value: Value) -> GoodsView {
+  GoodsView { book_value: value.book_value, breakdown: Breakdown(value) }
+}
 
 fn show_effect(tax: TaxTeam, edit tx: Tx, id: Int) -> EffectView {
   row = error.found(tx.one<EffectRow>("select * from {access.effects(tax)} where entry = {id}"))
   effect = row.effect.value
   EffectView {
-    goods_out: GoodsOut {
-      book_value: effect.goods_out.book_value,
-      breakdown: Breakdown(effect.goods_out),
-    },
+    goods_out: goods_view(effect.goods_out),
     markup_booked: effect.markup_booked,
     markup_reversed: effect.markup_reversed,
+    goods_back: effect.goods_back.map(goods_view),
   }
 }

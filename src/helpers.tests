@@ -114,6 +114,14 @@ pub fn send_back(by: TestClient, day: Str, to: Str, id: Int, quantity: Int) -> R
   )
 }
 
+pub fn customer_return(day: Str, sale: Int, quantity: Int) -> Text {
+  pumps("outside_return", day, quantity).put("sale", sale).finish()
+}
+
+pub fn take_back(by: TestClient, day: Str, sale: Int, quantity: Int) -> Reply {
+  by.post("/entries", customer_return(day, sale, quantity))
+}
+
 pub fn sell(by: TestClient, day: Str, quantity: Int) -> Reply {
   by.post("/entries", pumps("outside_sale", day, quantity).finish())
 }

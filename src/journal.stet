@@ -154,9 +154,16 @@ fn refusal(short: NotEnough, entry: Entry) -> error.Error {
   }
 
   (needed, available) = (short.needed, short.available)
-  if short.source is :shipment(id, _) {
+  if entry.movement is :internal_return(sent_back) {
     return error.conflict(
-      "needs {needed}, with {available} in stock on that date that came from that company by shipment {id}",
+      "needs {needed}, with {available} in stock on that date that came from that company by shipment {sent_back.shipment}",
+      code: "not_returnable",
+    )
+  }
+
+  if entry.movement is :outside_return(returned) {
+    return error.conflict(
+      "needs {needed}, with {available} of that item still sold on that date by this company's outside sale {returned.sale}",
       code: "not_returnable",
     )
   }

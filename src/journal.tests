@@ -182,7 +182,7 @@ test "correcting a purchase's reference posts nothing again" {
   })
 }
 
-// An entry of each kind, in an order that can be recorded. Only the return is FR's.
+// An entry of each kind, in an order that can be recorded. Only the internal return is FR's.
 const one_of_each: List<Text> = [
   `"type":"purchase","quantity":9,"cost":900`,
   `"type":"internal_sale","quantity":2,"to":"FR","price":300`,
@@ -190,6 +190,7 @@ const one_of_each: List<Text> = [
   `"type":"assembly","quantity":1,"parts":[{"item":"PUMP","quantity":2}]`,
   `"type":"outside_sale","quantity":1`,
   `"type":"write_off","quantity":1`,
+  `"type":"outside_return","quantity":1,"sale":5`,
 ]
 
 test "no correction posts anything again if it leaves the date, the goods and the amounts alone" {

@@ -270,6 +270,17 @@ pub fn Value.split(self, part: Int, whole: Int) -> (Value, Value) {
   (Value { original_cost, added_cost, markups: taken, book_value }, rest)
 }
 
+// Returns `units` of the layer, and the others.
+pub fn Layer.split(self, units: Quantity) -> (Layer, Layer) {
+  require units < @quantity
+
+  (part, others) = @value.split(units, @quantity)
+  (
+    Layer { arrival: @arrival, age: @age, quantity: units, value: part },
+    Layer { arrival: @arrival, age: @age, quantity: @quantity - units, value: others },
+  )
+}
+
 spec fn is_within(share: Money, amount: Money) -> Bool {
   0 <= share <= amount or amount <= share <= 0
 }

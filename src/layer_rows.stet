@@ -65,6 +65,12 @@ pub fn LayerRow.layer(self) -> Layer {
   }
 }
 
+fn LayerRow.stock(self) -> Stock { Stock { company: @company, item: @item } }
+
+fn LayerRow.ended_by(take self, entry: Entry) -> LayerRow {
+  LayerRow { ..self, until_date: entry.date, until_entry: entry.id }
+}
+
 // Posts `entries` in order, and returns their effects. They have to come after all of the entries
 // that have been posted to the same stocks.
 pub fn post(edit tx: Tx, entries: [Entry]) -> List<Effect> {
@@ -73,7 +79,14 @@ pub fn post(edit tx: Tx, entries: [Entry]) -> List<Effect> {
     layer = row.layer()
     if current.has(layer.arrival) { continue }
     current[layer.arrival] = row
-    books.load(Stock { company: row.company, item: row.item }, layer)
+    books.load(row.stock(), layer)
+  }
+
+  var current_sold = Map<Arrival, SoldRow>()
+  for row in sold_rows.last_of_sales(edit tx, entries) {
+    sold = row.sold()
+    current_sold[sold.layer.arrival] = row
+    books.load_sold(row.goods.stock(), sold)
   }
 
   var effects = List<Effect>(), unsaved = Unsaved {}
@@ -88,10 +101,17 @@ pub fn post(edit tx: Tx, entries: [Entry]) -> List<Effect> {
         }
         :removed(arrival) => {
           row = current.swap_remove(arrival) else panic("a layer is loaded or added before it goes")
-          unsaved.put(arrival, LayerRow { ..row, until_date: entry.date, until_entry: entry.id })
+          unsaved.put(arrival, row.ended_by(entry))
         }
-        :sold(stock, sold) =>
-          unsaved.put_sold(sold.layer.arrival, SoldRow(stock, sold, from: entry))
+        :sold(stock, sold) => {
+          row = SoldRow(stock, sold, from: entry)
+          current_sold[sold.layer.arrival] = row
+          unsaved.put_sold(sold.layer.arrival, row)
+        }
+        :recalled(arrival) => {
+          row = current_sold.swap_remove(arrival) else panic("a layer is sold before it comes back")
+          unsaved.put_sold(arrival, SoldRow { ..row, goods: row.goods.ended_by(entry) })
+        }
       }
     }
 

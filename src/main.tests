@@ -77,7 +77,9 @@ fn set_up_pair(name: Str) -> Customer {
   _ = record(seller, name, sending_back(buyer_code, received))
   _ = record(seller, name, pumps("assembly", "01-04", 1)
     .put("parts", [Part { item: "PUMP", quantity: 1 }]))
-  for kind in ["outside_sale", "write_off"] { _ = record(seller, name, pumps(kind, "01-04", 1)) }
+  _ = record(seller, name, pumps("write_off", "01-04", 1))
+  sold = record(seller, name, pumps("outside_sale", "01-04", 20))
+  _ = record(seller, name, pumps("outside_return", "01-04", 1).put("sale", sold))
 
   // These show the test how to use the staff's routes, and the lists' later pages.
   tax = add_tax_team()

@@ -17,7 +17,14 @@ pub const last_day = 6
 
 // ## The model
 
-pub type Kind = purchase | internal_sale | internal_return | assembly | outside_sale | write_off
+pub type Kind =
+  | purchase
+  | internal_sale
+  | internal_return
+  | assembly
+  | outside_sale
+  | write_off
+  | outside_return
 
 // Amounts are in cents, for the whole quantity. Only an assembly has `parts`.
 pub data Step {
@@ -31,6 +38,7 @@ pub data Step {
   price: Int,
   added: Int,
   shipment: Int,
+  sale: Int,
   parts: List<Part>,
 }
 
@@ -52,6 +60,9 @@ data Unit {
 fn Unit.worth(self) -> Int { @original + @added + @margins.sum(margin => margin.amount) }
 
 data Impossible { step: Step }
+
+// The units that a customer still has, in the order that the sale took them.
+data Sale { id: Int, company: Text, item: Text, units: List<Unit> = [] }
 
 fn take_oldest(edit units: List<Unit>, step: Step, item: Str) -> Unit {
   units.sort_by(unit => (unit.age, unit.arrival))
@@ -117,9 +128,31 @@ fn send(edit units: List<Unit>, step: Step) {
   }
 }
 
+fn Sale.take_from(edit self, edit units: List<Unit>, step: Step, quantity: Int) {
+  var layers = List<Place>()
+  for _ in 0..quantity {
+    unit = take_oldest(edit units, step, @item)
+    layers.push_unique(unit.arrival)
+    @units.push(Unit { ..unit, arrival: (step.day, step.id, layers.size) })
+  }
+}
+
+fn bring_back(edit units: List<Unit>, edit sales: List<Sale>, step: Step) {
+  edit sale = sales.first_where(each => {
+    each.id == step.sale and each.company == step.company and each.item == step.item
+  }) else fail Impossible { step }
+
+  var layers = List<Place>()
+  for _ in 0..step.quantity {
+    unit = sale.units.pop() else fail Impossible { step }
+    layers.push_unique(unit.arrival)
+    units.push(Unit { ..unit, arrival: (step.day, step.id, layers.size) })
+  }
+}
+
 // Returns the units at the end of `day`, in the order that they'll be used.
 fn units_on(day: Int, steps: [Step]) -> List<Unit> {
-  var units = List<Unit>()
+  var units = List<Unit>(), sales = List<Sale>()
   for step in steps.filter(each => each.day <= day).sorted_by(each => (each.day, each.id)) {
     match step.kind {
       :purchase => units.append(make(step, step.price, []))
@@ -132,9 +165,13 @@ fn units_on(day: Int, steps: [Step]) -> List<Unit> {
 
         units.append(make(step, 0, parts))
       }
-      :outside_sale | :write_off => for _ in 0..step.quantity {
-        _ = take_oldest(edit units, step, step.item)
+      :outside_sale => {
+        var sale = Sale { id: step.id, company: step.company, item: step.item }
+        sale.take_from(edit units, step, step.quantity)
+        sales.push(sale)
       }
+      :write_off => for _ in 0..step.quantity { _ = take_oldest(edit units, step, step.item) }
+      :outside_return => bring_back(edit units, edit sales, step)
     }
   }
 
@@ -150,7 +187,8 @@ fn refusal(steps: [Step], id: Int, days: [Int], closed: [Int]) -> Text? {
   free = steps.map(step => Step { ..step, price: 0, added: 0 })
   _ = units_on(last_day, free) catch Impossible(short) {
     if short.step.id != id { return "breaks_later_entry" }
-    return if short.step.kind is :internal_return { "not_returnable" } else { "not_enough_stock" }
+    is_return = short.step.kind is :internal_return | :outside_return
+    return if is_return { "not_returnable" } else { "not_enough_stock" }
   }
 
   none
@@ -184,6 +222,7 @@ fn Step.body(self) -> Text {
     :internal_return => start.put("to", @to).put("shipment", @shipment).finish()
     :assembly => start.put("parts", @parts).put("added_cost", added).finish()
     :outside_sale | :write_off => start.finish()
+    :outside_return => start.put("sale", @sale).finish()
   }
 }
 
@@ -201,7 +240,11 @@ const kinds: List<Kind> = [
   :assembly,
   :assembly,
   :outside_sale,
+  :outside_sale,
+  :outside_sale,
   :write_off,
+  :outside_return,
+  :outside_return,
 ]
 
 pub type Amounts = even | odd
@@ -214,7 +257,7 @@ fn random_step(
   steps: [Step],
 ) -> Step {
   kind = kinds[rng.below(kinds.size)]
-  few = if kind is :purchase { 4 } else if kind is :internal_sale { 3 } else { 2 }
+  few = if kind is :purchase { 4 } else if kind is :internal_sale | :outside_sale { 3 } else { 2 }
   limit = [12, 100_000, 10_000_000_000_000][rng.below(3)]
   (most, price, added) = match amounts {
     :even => (few, (12 * rng.below(20)) << 16, (12 * rng.below(3)) << 16)
@@ -232,10 +275,21 @@ fn random_step(
     price,
     added,
     shipment: 0,
+    sale: 0,
     parts: List.filled_by(1 + rng.below(2), _ => Part {
       item: items[rng.below(2)],
       quantity: 1 + rng.below(2),
     }),
+  }
+
+  if kind is :outside_return {
+    // Now and then it names an entry of any kind, of any company's.
+    is_careless = rng.below(8) == 0
+    own = steps.filter(
+      each => is_careless or (each.kind is :outside_sale and each.company == company)
+    )
+    named = rng.choice(own) else return step
+    return Step { ..step, day: max(step.day, named.day), item: named.item, sale: named.id }
   }
 
   if kind is not :internal_return { return step }

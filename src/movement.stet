@@ -30,6 +30,9 @@ pub type Parts = List<Goods> where not it.is_empty(), "can't be empty"
 // mistyped id.
 pub data Return { shipment: Int, to: Code, item: Code, quantity: Quantity }
 
+// `sale` is the id of the outside sale that a customer's goods come back from.
+pub data OutsideReturn { sale: Int, item: Code, quantity: Quantity }
+
 pub type Movement =
   | purchase(Purchase)
   | internal_sale(Shipment)
@@ -37,6 +40,7 @@ pub type Movement =
   | assembly(Assembly)
   | outside_sale(Goods)
   | write_off(Goods)
+  | outside_return(OutsideReturn)
 
 pub Movement is Json {
   tag = :member("type")
@@ -48,7 +52,7 @@ pub fn Movement.counterparty(self) -> Text? {
   match self {
     :internal_sale(shipment) => shipment.to
     :internal_return(sent_back) => sent_back.to
-    :purchase(_) | :assembly(_) | :outside_sale(_) | :write_off(_) => none
+    :purchase(_) | :assembly(_) | :outside_sale(_) | :write_off(_) | :outside_return(_) => none
   }
 }
 
@@ -58,14 +62,14 @@ pub fn Movement.amount(self) -> Money {
     :purchase(purchase) => purchase.cost + purchase.added_cost
     :internal_sale(shipment) => shipment.price + shipment.added_cost
     :assembly(assembly) => assembly.added_cost
-    :internal_return(_) | :outside_sale(_) | :write_off(_) => 0
+    :internal_return(_) | :outside_sale(_) | :write_off(_) | :outside_return(_) => 0
   }
 }
 
 // What it takes from the stock of the company that records it.
 pub fn Movement.goods_out(self) -> List<Goods> {
   match self {
-    :purchase(_) => []
+    :purchase(_) | :outside_return(_) => []
     :internal_sale(shipment) => [Goods { item: shipment.item, quantity: shipment.quantity }]
     :internal_return(sent_back) => [Goods { item: sent_back.item, quantity: sent_back.quantity }]
     :assembly(assembly) => assembly.parts
@@ -92,6 +96,7 @@ pub fn Entry.stocks(self) -> Set<Stock> {
     :internal_sale(shipment) => stocks.add(Stock { company: shipment.to, item: shipment.item })
     :internal_return(sent_back) => stocks.add(Stock { company: sent_back.to, item: sent_back.item })
     :assembly(assembly) => stocks.add(Stock { company: @company, item: assembly.item })
+    :outside_return(returned) => stocks.add(Stock { company: @company, item: returned.item })
     :outside_sale(_) | :write_off(_) => {}
   }
 
@@ -103,7 +108,7 @@ pub fn Entry.stocks(self) -> Set<Stock> {
 
 pub spec fn Entry.receiver(self) -> Str? {
   match @movement {
-    :purchase(_) | :assembly(_) => @company
+    :purchase(_) | :assembly(_) | :outside_return(_) => @company
     :internal_sale(shipment) => shipment.to
     :internal_return(sent_back) => sent_back.to
     :outside_sale(_) | :write_off(_) => none
@@ -117,6 +122,7 @@ pub spec fn Entry.units_received(self, stock: Stock) -> Int {
     :internal_sale(shipment) => if shipment.item == stock.item { shipment.quantity } else { 0 }
     :internal_return(sent_back) => if sent_back.item == stock.item { sent_back.quantity } else { 0 }
     :assembly(assembly) => if assembly.item == stock.item { assembly.quantity } else { 0 }
+    :outside_return(returned) => if returned.item == stock.item { returned.quantity } else { 0 }
     :outside_sale(_) | :write_off(_) => 0
   }
 }
@@ -124,7 +130,7 @@ pub spec fn Entry.units_received(self, stock: Stock) -> Int {
 pub spec fn Entry.units_given(self, stock: Stock) -> Int {
   if @company != stock.company { return 0 }
   match @movement {
-    :purchase(_) => 0
+    :purchase(_) | :outside_return(_) => 0
     :internal_sale(shipment) => if shipment.item == stock.item { shipment.quantity } else { 0 }
     :internal_return(sent_back) => if sent_back.item == stock.item { sent_back.quantity } else { 0 }
     :assembly(assembly) => units_of(stock.item, assembly.parts)

@@ -152,9 +152,8 @@ pub fn Shelf.draw(edit self, quantity: Quantity, source: Source = :any_layer) ->
       taken.push(layer)
       needed -= layer.quantity
     } else {
-      (part, others) = layer.value.split(needed, layer.quantity)
-      stays = Layer { ..layer, quantity: layer.quantity - needed, value: others }
-      taken.push(Layer { ..layer, quantity: needed, value: part })
+      (part, stays) = layer.split(needed)
+      taken.push(part)
       kept.push(stays)
       rest = stays
       needed = 0

@@ -1,0 +1,145 @@
+// Goods that come back after an outside sale.
+import json
+import keys
+import tasks
+import server/scenarios { TestClient }
+import ./helpers {
+  add_company, add_tax_team, buy, customer_return, held, outcome, profit, pumps, sell, send_back,
+  ship, take_back, with_server,
+}
+import ./layer { Money }
+
+with scenarios
+with Keys, keys.KeyChecks = helpers.test_keys()
+
+// The ids of the entries that every case begins with.
+const shipment_a = 2
+const shipment_b = 3
+const sale_s = 4
+
+// Returns DE's accountant, FR's and the tax team, once January is closed.
+fn january(disposal: Str = "outside_sale") -> (TestClient, TestClient, TestClient) {
+  (de, fr, tax) = (add_company("DE"), add_company("FR"), add_tax_team())
+  _ = buy(de, "01-04", 20, 2000)
+  _ = ship(de, "01-05", "FR", 10, 1500)
+  _ = ship(de, "01-10", "FR", 10, 1800)
+  expect fr.post("/entries", pumps(disposal, "01-20", 12).finish()).int_at("id") == sale_s
+  expect outcome(tax.put("/closed-periods/2027-01-31", "")) == "204"
+  expect_totals(tax, 640, 640)
+  (de, fr, tax)
+}
+
+fn expect_totals(tax: TestClient, in_january: Money, in_february: Money) {
+  expect profit(tax, "01-31") == ["DE in FR: {in_january}"]
+  expect profit(tax, "02-28") == ["DE in FR: {in_february}"]
+}
+
+// Goods in an entry's effect, like "150.00 = 100.00 + DE 50.00".
+fn goods(tax: TestClient, id: Int, field: Str) -> Text {
+  effect = json.parse(tax.get("/entries/{id}/effect").body)
+  breakdown = effect.at(field).at("breakdown")
+  expect breakdown.at("added_cost").decode<Money>() == 0
+  var text = "{effect.at(field).at("book_value").decode<Money>()} = "
+  text.add("{breakdown.at("original_cost").decode<Money>()}")
+  for markup in breakdown.at("markups").items() {
+    text.add(" + {markup.at("booked_by").text()} {markup.at("amount").decode<Money>()}")
+  }
+
+  text
+}
+
+// ## A customer's return
+
+test "the last units that a sale took come back first, to their old places" {
+  with_server(() => {
+    (_, fr, tax) = january()
+    id = take_back(fr, "02-03", sale_s, 3).int_at("id")
+    expect goods(tax, id, "goods_back") == "510.00 = 300.00 + DE 210.00"
+    expect goods(tax, id, "goods_out") == "0.00 = 0.00"
+    expect not tax.get("/entries/{id}/effect").contains("goods_exchanged")
+    expect not tax.get("/entries/{sale_s}/effect").contains("goods_back")
+
+    expect held(fr, "02-02") == ["8 for 1440.00"]
+    expect held(fr, "02-03") == ["1 for 150.00", "8 for 1440.00", "2 for 360.00"]
+    stock = fr.get("/stock")
+    expect [0, 1, 2].map(at => stock.text_at("items.{at}.in_stock_since"))
+      == ["2027-01-05", "2027-01-10", "2027-01-10"]
+    expect_totals(tax, 640, 850)
+  })
+}
+
+test "a customer's return needs an earlier sale of the company's own, with enough still sold" {
+  with_server(() => {
+    (de, fr, tax) = january()
+    _ = take_back(fr, "02-03", sale_s, 3)
+    later = sell(fr, "02-05", 1).int_at("id")
+    for (by, sale, quantity) in [
+      (fr, sale_s, 10),
+      (fr, shipment_a, 1),
+      (de, sale_s, 1),
+      (fr, 999, 1),
+      (fr, later, 1),
+    ] {
+      expect outcome(take_back(by, "02-04", sale, quantity)) == "not_returnable"
+    }
+
+    hoses = customer_return("02-04", sale_s, 1).replace("PUMP", "HOSE")
+    expect outcome(fr.post("/entries", hoses)) == "not_returnable"
+    expect take_back(de, "02-04", sale_s, 10).text_at("error")
+      == "needs 10, with 0 of that item still sold on that date by this company's outside sale 4"
+
+    expect outcome(fr.delete("/entries/{later}")) == "204"
+    expect outcome(take_back(fr, "02-04", sale_s, 9)) == "201"
+    expect_totals(tax, 640, 1300)
+  })
+}
+
+test "a customer's return is worked out again when an earlier entry changes" {
+  with_server(() => {
+    (de, fr, tax) = january()
+    id = take_back(fr, "02-03", sale_s, 3).int_at("id")
+    expect outcome(tax.delete("/closed-periods/2027-01-31")) == "204"
+
+    smaller = pumps("outside_sale", "01-20", 2).finish()
+    expect outcome(fr.put("/entries/{sale_s}", smaller)) == "breaks_later_entry"
+    expect outcome(fr.delete("/entries/{sale_s}")) == "breaks_later_entry"
+    dearer = helpers.shipment("01-10", "FR", 10, 2000)
+    expect outcome(de.put("/entries/{shipment_b}", dearer)) == "204"
+    expect_totals(tax, 800, 1050)
+    expect goods(tax, id, "goods_back") == "550.00 = 300.00 + DE 250.00"
+  })
+}
+
+test "goods that were written off don't come back" {
+  with_server(() => {
+    (_, fr, _) = january("write_off")
+    expect outcome(take_back(fr, "02-05", sale_s, 1)) == "not_returnable"
+    expect outcome(send_back(fr, "02-05", "DE", shipment_a, 3)) == "not_returnable"
+  })
+}
+
+test "a layer that comes back a unit at a time keeps every cent" {
+  with_server(() => {
+    (de, fr, tax) = january()
+    _ = de.post("/entries", valves(helpers.purchase("02-01", 3, 10)))
+    _ = de.post("/entries", valves(helpers.shipment("02-01", "FR", 3, 20)))
+    sale = fr.post("/entries", valves(pumps("outside_sale", "02-01", 3).finish())).int_at("id")
+    for expected in ["6.67 = 3.33 + DE 3.34", "6.67 = 3.34 + DE 3.33", "6.66 = 3.33 + DE 3.33"] {
+      id = fr.post("/entries", valves(customer_return("02-02", sale, 1))).int_at("id")
+      expect goods(tax, id, "goods_back") == expected
+    }
+
+    expect_totals(tax, 640, 650)
+  })
+}
+
+fn valves(body: Str) -> Text { body.replace("PUMP", "VALVE") }
+
+test "when several returns want the same sold units at once, only one gets them" {
+  with_server(() => {
+    (_, fr, tax) = january()
+    outcomes = tasks.map_index(3, _ => outcome(take_back(fr, "02-03", sale_s, 7)))
+    expect outcomes.sorted() == ["201", "not_returnable", "not_returnable"]
+    expect_totals(tax, 640, 1050)
+  })
+}
