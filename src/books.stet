@@ -6,8 +6,8 @@ import ./layer {
 import ./movement {
   Assembly, Entry, Goods, OutsideReturn, Purchase, Return, Shipment, Stock, units_of,
 }
-import ./shelf { Shelf, Source, is_newest_part, keeps_its_share, units_from }
-import ./sold { Sale, Sold }
+import ./shelf { Draw, Shelf, Source, is_newest_part, keeps_its_share, units_from }
+import ./sold { Sale, Sold, Wanted }
 
 // The shelves and the sold goods that some entries need, and not always all of the group's.
 pub type Books { shelves: Map<Stock, Shelf>, sales: Map<Stock, List<Sold>>, changes: List<Change> }
@@ -17,10 +17,11 @@ pub type Change = added(Stock, Layer) | removed(Arrival) | sold(Stock, Sold) | r
 
 // What an entry did.
 pub data Effect {
-  goods_out: Value,            // The goods that it took from its company's stock.
-  markup_booked: Money = 0,    // By the seller in an internal sale.
-  markup_reversed: Money = 0,  // For the seller, in an internal return.
-  goods_back: Value? = none,   // What came back out of outside sales.
+  goods_out: Value,                // The goods that it took from its company's stock.
+  markup_booked: Money = 0,        // By the seller in an internal sale.
+  markup_reversed: Money = 0,      // For the seller, in an internal return.
+  goods_back: Value? = none,       // What came back out of outside sales.
+  goods_exchanged: Value? = none,  // What those sales took instead.
 }
 
 pub Effect is Json { is_saved = true }
@@ -390,11 +391,63 @@ fn Books.take_back(edit self, entry: Entry, sent_back: Return) -> Effect {
     is_returned(old self, self, entry, sent_back, result.markup_reversed)
   }
 
+  (item, quantity) = (sent_back.item, sent_back.quantity)
+  stock = Stock { company: entry.company, item }
   source = Source.shipment(sent_back.shipment, sent_back.to)
-  goods = @draw(entry, sent_back.item, sent_back.quantity, source)
+  wanted = Wanted.shipment(sent_back.shipment, sent_back.to)
+  in_stock = @available(stock, source)
+  if in_stock < quantity {
+    available = min(in_stock + @still_sold(stock, wanted), @available(stock, :any_layer))
+    if available < quantity {
+      fail NotEnough { entry: entry.id, needed: quantity, available }
+    }
+  }
+
+  var goods = List<Layer>(), goods_back: Value? = none, goods_exchanged: Value? = none
+  if in_stock > 0 { goods = @draw(entry, item, min(in_stock, quantity), source) }
+  if in_stock < quantity {
+    (back, exchanged) = @exchange(entry, item, quantity - in_stock, wanted)
+    goods_back = layer.combine(back)
+    goods_exchanged = layer.combine(exchanged)
+    goods.append(back)
+  }
+
   (restored, markup_reversed) = restore(goods, entry, sent_back)
-  @put(sent_back.to, sent_back.item, restored)
-  Effect { goods_out: layer.combine(goods), markup_reversed }
+  @put(sent_back.to, item, restored)
+  Effect { goods_out: layer.combine(goods), markup_reversed, goods_back, goods_exchanged }
+}
+
+pub fn Books.available(self, stock: Stock, source: Source) -> Int {
+  @shelves.get(stock)?.available(source) else 0
+}
+
+fn Books.still_sold(self, stock: Stock, wanted: Wanted) -> Int {
+  goods = @sales.get(stock) else return 0
+  sold.available(goods, wanted)
+}
+
+// Takes goods back out of outside sales, and has each of those take as many from stock. Returns
+// what came back, and what went instead.
+fn Books.exchange(
+  edit self,
+  entry: Entry,
+  item: Str,
+  quantity: Quantity,
+  wanted: Wanted,
+) -> (List<Layer>, List<Layer>) {
+  back = @recall(entry, item, quantity, wanted)
+  gaps = sold.gaps(back)
+  stock = Stock { company: entry.company, item }
+  draws = @shelves.get_or_insert(stock, Shelf()).draw_in_turn(gaps.map(gap => gap.quantity))
+
+  var instead = List<Sold>()
+  for at, draw in draws {
+    note_draw(edit @changes, stock, draw)
+    for taken in draw.taken { instead.push(Sold { sale: gaps[at].sale, layer: taken }) }
+  }
+
+  @hand_over(entry, item, instead)
+  (back.map(each => each.layer), instead.map(each => each.layer))
 }
 
 // Returns the goods as the seller gets them back, and the markup that has come off them.
@@ -548,7 +601,7 @@ fn Books.hand_over(edit self, entry: Entry, item: Str, take goods: List<Sold>) {
 }
 
 fn Books.restock(edit self, entry: Entry, returned: OutsideReturn) -> Effect {
-  back = @recall(entry, returned.item, returned.quantity, returned.sale)
+  back = @recall(entry, returned.item, returned.quantity, :sale(returned.sale))
   goods =
     List.filled_by(back.size, part => Layer { ..back[part].layer, arrival: arrival(entry, part) })
   @put(entry.company, returned.item, goods)
@@ -556,10 +609,16 @@ fn Books.restock(edit self, entry: Entry, returned: OutsideReturn) -> Effect {
 }
 
 // Takes goods back out of the outside sales of the entry's company.
-fn Books.recall(edit self, entry: Entry, item: Str, quantity: Quantity, sale: Int) -> List<Sold> {
+fn Books.recall(
+  edit self,
+  entry: Entry,
+  item: Str,
+  quantity: Quantity,
+  wanted: Wanted,
+) -> List<Sold> {
   stock = Stock { company: entry.company, item }
   edit goods = @sales.get_or_insert(stock, [])
-  recalled = sold.recall(edit goods, quantity, sale) catch e {
+  recalled = sold.recall(edit goods, quantity, wanted) catch e {
     fail NotEnough { entry: entry.id, needed: quantity, available: e.available }
   }
 
@@ -666,7 +725,11 @@ fn Books.draw(
     fail NotEnough { entry: entry.id, needed: quantity, available: e.available }
   }
 
-  for gone in draw.taken { @changes.push(:removed(gone.arrival)) }
-  if draw.rest is some(rest) { @changes.push(:added(stock, rest)) }
+  note_draw(edit @changes, stock, draw)
   draw.taken
+}
+
+fn note_draw(edit changes: List<Change>, stock: Stock, draw: Draw) {
+  for gone in draw.taken { changes.push(:removed(gone.arrival)) }
+  if draw.rest is some(rest) { changes.push(:added(stock, rest)) }
 }

@@ -157,14 +157,17 @@ test "returned goods get their old place in the queue" {
   expect journal.sell("DE", "PUMP", 1) == "100.00 = 100.00 + 0.00"
 }
 
-test "goods that have been sold or assembled can't be returned" {
+test "goods that have been written off or assembled can't be returned, but sold ones can" {
   var journal = Journal {}
-  journal.buy("DE", "PUMP", 3, 300)
-  shipment = journal.ship("DE", "FR", "PUMP", 3, 450)
+  journal.buy("DE", "PUMP", 4, 400)
+  shipment = journal.ship("DE", "FR", "PUMP", 4, 600)
+  journal.buy("FR", "PUMP", 4, 40)
+  _ = journal.post("FR", :write_off(Goods { item: "PUMP", quantity: 1 }))
   _ = journal.sell("FR", "PUMP", 1)
   rework = Assembly { item: "PUMP", quantity: 1, parts: [Goods { item: "PUMP", quantity: 1 }] }
   _ = journal.post("FR", :assembly(rework))
-  expect journal.send_back("FR", "DE", shipment, 2) fails NotEnough { available: 1, .. }
+  expect journal.send_back("FR", "DE", shipment, 3) fails NotEnough { available: 2, .. }
+  expect journal.send_back("FR", "DE", shipment, 2) == 100
 }
 
 type Few = Int where 1 <= it <= 7
@@ -195,6 +198,7 @@ type Step =
   | send_back(Few, Few)
   | assemble(Few, Few)
   | sell(Few)
+  | take_back(Few, Few)
 
 // A few cents over a few units is where rounding matters most.
 test "no layer is ever worth less than nothing" (steps: List<(Bool, Step)>) {
@@ -215,6 +219,7 @@ test "no layer is ever worth less than nothing" (steps: List<(Bool, Step)>) {
         parts: [Goods { item: "PUMP", quantity: used }],
       })
       :sell(quantity) => :outside_sale(Goods { item: "PUMP", quantity })
+      :take_back(quantity, sale) => :outside_return(OutsideReturn { sale, item: "PUMP", quantity })
     }
 
     _ = journal.post(company, movement) catch NotEnough(_) { continue }

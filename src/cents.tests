@@ -15,7 +15,14 @@ with Keys, keys.KeyChecks = helpers.test_keys()
 data Margin { seller: Text, amount: Int, shipment: Int? = none, age_before: Place = (0, 0, 0) }
 data Worth { original: Int = 0, added: Int = 0, margins: List<Margin> = [] }
 data Lot { company: Text, item: Text, age: Place, arrival: Place, quantity: Int, worth: Worth }
-data Outcome { out: Worth = Worth {}, booked: Int = 0, reversed: Int = 0, back: Worth? = none }
+
+data Outcome {
+  out: Worth = Worth {},
+  booked: Int = 0,
+  reversed: Int = 0,
+  back: Worth? = none,
+  exchanged: Worth? = none,
+}
 
 // The lots that a customer still has, in the order that the sale took them.
 data Sale { id: Int, lots: List<Lot> }
@@ -58,17 +65,22 @@ fn together(lots: [Lot]) -> Worth {
   }
 }
 
+fn Lot.shipment(self) -> Int? { @worth.margins.last()?.shipment }
+
 // The lots are in the order that they'll be used.
 type World { lots: List<Lot> = [], sales: List<Sale> = [], outcomes: Map<Int, Outcome> = Map() }
 
-fn World.take_oldest(edit self, step: Step, item: Str, quantity: Int) -> List<Lot> {
+fn World.take_oldest(
+  edit self,
+  step: Step,
+  item: Str,
+  quantity: Int,
+  shipment: Int? = none,
+) -> List<Lot> {
   var taken = List<Lot>(), needed = quantity
   for edit lot in @lots {
     if needed == 0 or lot.company != step.company or lot.item != item { continue }
-    if step.kind is :internal_return and lot.worth.margins.last()?.shipment != step.shipment {
-      continue
-    }
-
+    if shipment is not none and lot.shipment() != shipment { continue }
     part = lot.take_part(needed)
     needed -= part.quantity
     taken.push(part)
@@ -91,8 +103,32 @@ fn World.make(edit self, step: Step, worth: Worth) {
   })
 }
 
-fn World.send(edit self, step: Step) -> Outcome {
-  goods = @take_oldest(step, step.item, step.quantity)
+fn World.send_back(edit self, step: Step) -> Outcome {
+  in_stock = @lots.filter(lot => lot.shipment() == step.shipment).sum(lot => lot.quantity)
+  goods = @take_oldest(step, step.item, min(in_stock, step.quantity), step.shipment)
+  if in_stock >= step.quantity { return @send(step, goods) }
+
+  var back = List<Lot>(), exchanged = List<Lot>(), needed = step.quantity - in_stock
+  for at in reverse 0..@sales.size {
+    before = needed
+    for place in reverse 0..@sales[at].lots.size {
+      edit lot = @sales[at].lots[place]
+      if needed == 0 or lot.shipment() != step.shipment { continue }
+      part = lot.take_part(needed)
+      needed -= part.quantity
+      back.push(part)
+    }
+
+    instead = @take_oldest(step, step.item, before - needed)
+    @sales[at].lots = @sales[at].lots.filter(lot => lot.quantity > 0) + instead
+    exchanged.extend(instead)
+  }
+
+  expect needed == 0
+  Outcome { ..@send(step, goods + back), back: together(back), exchanged: together(exchanged) }
+}
+
+fn World.send(edit self, step: Step, goods: [Lot]) -> Outcome {
   var outcome = Outcome { out: together(goods) }
   for at, sent in goods {
     arrival = (step.day, step.id, at)
@@ -154,7 +190,8 @@ fn World.post(edit self, step: Step) -> Outcome {
       @make(step, Worth { original: step.price })
       Outcome {}
     }
-    :internal_sale | :internal_return => @send(step)
+    :internal_sale => @send(step, @take_oldest(step, step.item, step.quantity))
+    :internal_return => @send_back(step)
     :assembly => {
       var used = List<Lot>()
       for part in step.parts { used.append(@take_oldest(step, part.item, part.quantity)) }
@@ -263,6 +300,7 @@ data Effect is Json {
   markup_booked: Cents,
   markup_reversed: Cents,
   goods_back: Goods?,
+  goods_exchanged: Goods?,
 }
 
 fn expect_same_effects_and_holdings(group: Group) {
@@ -273,6 +311,7 @@ fn expect_same_effects_and_holdings(group: Group) {
       markup_booked: Cents.units(outcome.booked),
       markup_reversed: Cents.units(outcome.reversed),
       goods_back: outcome.back?.goods(),
+      goods_exchanged: outcome.exchanged?.goods(),
     }
   }
 
@@ -285,9 +324,9 @@ fn expect_same_effects_and_holdings(group: Group) {
 
 test "odd cents come out as in the model, in every layer, effect and report" {
   set_time_limit(5m)
-  seed = each(0..12)
+  seed = each(0..20)
   with_server(() => {
-    var group = Group(seed, :odd)
+    var group = Group(seed, :odd, if seed < 12 { :wide } else { :narrow })
     for turn in 1..=180 {
       group.act()
       expect_same_books(group, 1 + turn % last_day)
@@ -296,5 +335,9 @@ test "odd cents come out as in the model, in every layer, effect and report" {
 
     for day in 1..=last_day { expect_same_books(group, day) }
     group.finish()
+    outcomes = world_on(last_day, group.steps).outcomes.values()
+    if seed >= 12 {
+      expect outcomes.count(each => each.exchanged is not none) > 0
+    }
   })
 }

@@ -95,6 +95,7 @@ data EffectView is Json {
   markup_booked: Money,
   markup_reversed: Money,
   goods_back: GoodsView?,
+  goods_exchanged: GoodsView?,
 }
 
 data GoodsView { book_value: Money, breakdown: Breakdown }
@@ -111,5 +112,6 @@ fn show_effect(tax: TaxTeam, edit tx: Tx, id: Int) -> EffectView {
     markup_booked: effect.markup_booked,
     markup_reversed: effect.markup_reversed,
     goods_back: effect.goods_back.map(goods_view),
+    goods_exchanged: effect.goods_exchanged.map(goods_view),
   }
 }

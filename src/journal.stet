@@ -156,7 +156,7 @@ fn refusal(short: NotEnough, entry: Entry) -> error.Error {
   (needed, available) = (short.needed, short.available)
   if entry.movement is :internal_return(sent_back) {
     return error.conflict(
-      "needs {needed}, with {available} in stock on that date that came from that company by shipment {sent_back.shipment}",
+      "needs {needed}, with {available} on that date that can go back to that company against shipment {sent_back.shipment}",
       code: "not_returnable",
     )
   }

@@ -41,10 +41,17 @@ test "a late entry is refused if it takes the goods that a later one needs" {
     _ = ship(de, "01-06", "FR", 1, 130)
     _ = send_back(fr, "01-20", "DE", first, 1)
 
-    expect sell(fr, "01-10", 1).text_at("error") == "entry 4 would be left without its goods"
+    write_off = helpers.pumps("write_off", "01-10", 1).finish()
+    expect fr.post("/entries", write_off).text_at("error")
+      == "entry 4 would be left without its goods"
     expect outcome(sell(de, "01-04", 1)) == "breaks_later_entry"
     expect profit(tax, "01-10") == ["DE in FR: 80.00"]
       and profit(tax, "01-31") == ["DE in FR: 30.00"]
+
+    // A sale leaves the return something to exchange, until it takes the other pump too.
+    expect outcome(sell(fr, "01-10", 2)) == "breaks_later_entry"
+    expect outcome(sell(fr, "01-10", 1)) == "201"
+    expect tax.get("/entries/4/effect").json_at("markup_reversed") == "50.00"
   })
 }
 

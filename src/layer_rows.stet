@@ -83,8 +83,10 @@ pub fn post(edit tx: Tx, entries: [Entry]) -> List<Effect> {
   }
 
   var current_sold = Map<Arrival, SoldRow>()
-  for row in sold_rows.last_of_sales(edit tx, entries) {
+  for row in sold_rows.last_of_sales(edit tx, entries)
+      + sold_rows.last_of_shipments(edit tx, entries, books) {
     sold = row.sold()
+    if current_sold.has(sold.layer.arrival) { continue }
     current_sold[sold.layer.arrival] = row
     books.load_sold(row.goods.stock(), sold)
   }
@@ -115,7 +117,8 @@ pub fn post(edit tx: Tx, entries: [Entry]) -> List<Effect> {
       }
     }
 
-    // Only between entries, since an assembly may replace a row that it has just added.
+    // Only between entries, since an assembly or an exchange may replace a row that it has just
+    // added.
     if unsaved.size > max_unsaved { unsaved.save(edit tx) }
   }
 
@@ -169,13 +172,7 @@ pub fn unpost(edit tx: Tx, ids: [Int]) {
 // A queue may be long, so this returns only enough of its oldest layers to cover all that `entries`
 // take from it. Whatever they add or return meanwhile, no draw can then get past those.
 fn oldest_layers(edit tx: Tx, entries: [Entry]) -> List<LayerRow> {
-  var needed = Map<Stock, Int>()
-  for entry in entries {
-    for goods in entry.movement.goods_out() {
-      needed.get_or_insert(Stock { company: entry.company, item: goods.item }, 0) += goods.quantity
-    }
-  }
-
+  needed = movement.units_out(entries)
   if needed.is_empty() { return [] }
   companies = needed.map((stock, _) => stock.company)
   items = needed.map((stock, _) => stock.item)

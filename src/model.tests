@@ -64,17 +64,17 @@ data Impossible { step: Step }
 // The units that a customer still has, in the order that the sale took them.
 data Sale { id: Int, company: Text, item: Text, units: List<Unit> = [] }
 
+fn Unit.can_go_back(self, step: Step) -> Bool {
+  @company == step.company
+    and @item == step.item
+    and @margins.last() is some(last)
+    and last.shipment == step.shipment
+    and last.seller == step.to
+}
+
 fn take_oldest(edit units: List<Unit>, step: Step, item: Str) -> Unit {
   units.sort_by(unit => (unit.age, unit.arrival))
-  at = units.find_where(unit => {
-    unit.company == step.company
-      and unit.item == item
-      and (step.kind is not :internal_return
-        or (unit.margins.last() is some(last)
-          and last.shipment == step.shipment
-          and last.seller == step.to))
-  })
-
+  at = units.find_where(unit => unit.company == step.company and unit.item == item)
   units.remove(at else fail Impossible { step })
 }
 
@@ -102,10 +102,33 @@ fn make(step: Step, original: Int, parts: [Unit]) -> List<Unit> {
   List.filled(step.quantity, unit)
 }
 
-fn send(edit units: List<Unit>, step: Step) {
+// The units of an internal return. Any that aren't in stock come out of sales, by exchange.
+fn take_returned(edit units: List<Unit>, edit sales: List<Sale>, step: Step) -> List<Unit> {
+  units.sort_by(unit => (unit.age, unit.arrival))
+  var taken = List<Unit>()
+  while taken.size < step.quantity {
+    taken.push(units.remove(units.find_where(unit => unit.can_go_back(step)) else break))
+  }
+
+  for at in reverse 0..sales.size {
+    edit sale = sales[at]
+    before = taken.size
+    while taken.size < step.quantity {
+      last = sale.units.find_last_where(unit => unit.can_go_back(step)) else break
+      taken.push(sale.units.remove(last))
+    }
+
+    sale.take_from(edit units, step, taken.size - before, first: before)
+  }
+
+  if taken.size < step.quantity { fail Impossible { step } }
+  taken
+}
+
+fn send(edit units: List<Unit>, step: Step, goods: [Unit]) {
   var layers = List<Place>()
-  for _ in 0..step.quantity {
-    var unit = take_oldest(edit units, step, step.item)
+  for sent in goods {
+    var unit = sent
     layers.push_unique(unit.arrival)
     unit.company = step.to
     unit.arrival = (step.day, step.id, layers.size)
@@ -128,12 +151,13 @@ fn send(edit units: List<Unit>, step: Step) {
   }
 }
 
-fn Sale.take_from(edit self, edit units: List<Unit>, step: Step, quantity: Int) {
+// `first` keeps these layers apart from those that the step has given other sales.
+fn Sale.take_from(edit self, edit units: List<Unit>, step: Step, quantity: Int, first: Int = 0) {
   var layers = List<Place>()
   for _ in 0..quantity {
     unit = take_oldest(edit units, step, @item)
     layers.push_unique(unit.arrival)
-    @units.push(Unit { ..unit, arrival: (step.day, step.id, layers.size) })
+    @units.push(Unit { ..unit, arrival: (step.day, step.id, first + layers.size) })
   }
 }
 
@@ -150,13 +174,20 @@ fn bring_back(edit units: List<Unit>, edit sales: List<Sale>, step: Step) {
   }
 }
 
-// Returns the units at the end of `day`, in the order that they'll be used.
-fn units_on(day: Int, steps: [Step]) -> List<Unit> {
+// Returns the units at the end of `day`, in the order that they'll be used, and the sales.
+fn books_on(day: Int, steps: [Step]) -> (List<Unit>, List<Sale>) {
   var units = List<Unit>(), sales = List<Sale>()
   for step in steps.filter(each => each.day <= day).sorted_by(each => (each.day, each.id)) {
     match step.kind {
       :purchase => units.append(make(step, step.price, []))
-      :internal_sale | :internal_return => send(edit units, step)
+      :internal_sale => {
+        goods = List.filled_by(step.quantity, _ => take_oldest(edit units, step, step.item))
+        send(edit units, step, goods)
+      }
+      :internal_return => {
+        goods = take_returned(edit units, edit sales, step)
+        send(edit units, step, goods)
+      }
       :assembly => {
         var parts = List<Unit>()
         for part in step.parts {
@@ -175,7 +206,12 @@ fn units_on(day: Int, steps: [Step]) -> List<Unit> {
     }
   }
 
-  units.sorted_by(unit => (unit.company[..], unit.item[..], unit.age, unit.arrival))
+  (units.sorted_by(unit => (unit.company[..], unit.item[..], unit.age, unit.arrival)), sales)
+}
+
+// No refusal depends on an amount, and nor does which units go where.
+fn without_amounts(steps: [Step]) -> List<Step> {
+  steps.map(step => Step { ..step, price: 0, added: 0 })
 }
 
 // The code that a write is refused with, if it would make the journal `steps`. It changes the entry
@@ -183,9 +219,7 @@ fn units_on(day: Int, steps: [Step]) -> List<Unit> {
 fn refusal(steps: [Step], id: Int, days: [Int], closed: [Int]) -> Text? {
   if days.any(day => closed.any(period_end => day <= period_end)) { return "period_closed" }
 
-  // No refusal depends on an amount.
-  free = steps.map(step => Step { ..step, price: 0, added: 0 })
-  _ = units_on(last_day, free) catch Impossible(short) {
+  _ = books_on(last_day, without_amounts(steps)) catch Impossible(short) {
     if short.step.id != id { return "breaks_later_entry" }
     is_return = short.step.kind is :internal_return | :outside_return
     return if is_return { "not_returnable" } else { "not_enough_stock" }
@@ -247,17 +281,47 @@ const kinds: List<Kind> = [
   :outside_return,
 ]
 
+const supplier_kinds: List<Kind> = [:purchase, :internal_sale]
+
+const dealer_kinds: List<Kind> = [
+  :purchase,
+  :outside_sale,
+  :outside_sale,
+  :outside_sale,
+  :internal_return,
+  :internal_return,
+  :internal_return,
+  :outside_return,
+  :outside_return,
+]
+
 pub type Amounts = even | odd
+
+// In a narrow trade, DE mostly supplies FR with one item, and the dates drift forward. So the same
+// goods are sold and brought back many times over.
+pub type Trade = wide | narrow
+
+fn first_busy_day(steps: [Step]) -> Int { min(1 + steps.size / 30, last_day - 2) }
 
 fn random_step(
   edit rng: random.Rng,
   amounts: Amounts,
+  trade: Trade,
   company: Text,
   id: Int,
   steps: [Step],
 ) -> Step {
-  kind = kinds[rng.below(kinds.size)]
-  few = if kind is :purchase { 4 } else if kind is :internal_sale | :outside_sale { 3 } else { 2 }
+  choices = if trade is :wide { 2 } else { 1 }
+  mix = if trade is :wide or rng.below(5) == 0 {
+    kinds
+  } else if company == "DE" {
+    supplier_kinds
+  } else {
+    dealer_kinds
+  }
+
+  kind = mix[rng.below(mix.size)]
+  few = if kind is :purchase { 4 } else if kind is :internal_sale { 3 } else { 2 }
   limit = [12, 100_000, 10_000_000_000_000][rng.below(3)]
   (most, price, added) = match amounts {
     :even => (few, (12 * rng.below(20)) << 16, (12 * rng.below(3)) << 16)
@@ -266,18 +330,21 @@ fn random_step(
 
   step = Step {
     id,
-    day: 1 + rng.below(last_day),
+    day: match trade {
+      :wide => 1 + rng.below(last_day)
+      :narrow => first_busy_day(steps) + rng.below(3)
+    },
     kind,
     company,
-    to: companies.filter(each => each != company)[rng.below(2)],
-    item: items[rng.below(2)],
+    to: companies.filter(each => each != company)[rng.below(choices)],
+    item: items[rng.below(choices)],
     quantity: 1 + rng.below(most),
     price,
     added,
     shipment: 0,
     sale: 0,
     parts: List.filled_by(1 + rng.below(2), _ => Part {
-      item: items[rng.below(2)],
+      item: items[rng.below(choices)],
       quantity: 1 + rng.below(2),
     }),
   }
@@ -293,7 +360,13 @@ fn random_step(
   }
 
   if kind is not :internal_return { return step }
-  received = steps.filter(each => each.kind is :internal_sale and each.to == company)
+  var received = steps.filter(each => each.kind is :internal_sale and each.to == company)
+  if trade is :narrow {
+    // These shipments may need an exchange.
+    sold = books_on(last_day, without_amounts(steps)).1.flat_map(each => each.units)
+    received.retain(each => sold.any(unit => unit.margins.last()?.shipment == each.id))
+  }
+
   sale = rng.choice(received) else return step
   Step {
     ..step,
@@ -305,7 +378,7 @@ fn random_step(
 }
 
 fn expect_same_books(tax: TestClient, steps: [Step], day: Int) {
-  units = units_on(day, steps)
+  (units, _) = books_on(day, steps)
   expect helpers.profit(tax, "01-0{day}") == profit_in(units)
 
   var listed = List<(Text, Text, Int, Int, Int)>()
@@ -338,6 +411,7 @@ const every_outcome: List<Text> = [
 pub type Group {
   rng: random.Rng,
   amounts: Amounts,
+  trade: Trade,
   accountants: List<TestClient>,
   pub tax: TestClient,
   pub steps: List<Step> = [],
@@ -345,10 +419,11 @@ pub type Group {
   outcomes: Set<Text> = Set(),
 }
 
-pub fn Group.new(seed: Int, amounts: Amounts) -> Group {
+pub fn Group.new(seed: Int, amounts: Amounts, trade: Trade) -> Group {
   Group {
     rng: random.new(seed),
     amounts,
+    trade,
     accountants: companies.map(add_company),
     tax: add_tax_team(),
   }
@@ -359,8 +434,8 @@ pub fn Group.accountant(self, company: Str) -> TestClient {
 }
 
 fn Group.record(edit self) {
-  company = companies[@rng.below(3)]
-  step = random_step(edit @rng, @amounts, company, 1 << 40, @steps)
+  company = companies[@rng.below(if @trade is :wide { 3 } else { 2 })]
+  step = random_step(edit @rng, @amounts, @trade, company, 1 << 40, @steps)
   reply = @accountant(step.company).post("/entries", step.body())
   added = Step { ..step, id: if reply.status() == 201 { reply.int_at("id") } else { step.id } }
   @settle(reply, "201", @steps + [added], added.id, [added.day])
@@ -375,7 +450,7 @@ fn Group.change(edit self) {
     return
   }
 
-  other = random_step(edit @rng, @amounts, before.company, before.id, @steps)
+  other = random_step(edit @rng, @amounts, @trade, before.company, before.id, @steps)
   after = match @rng.below(3) {
     0 => Step { ..before, price: other.price }
     1 => Step { ..before, day: other.day }
@@ -405,7 +480,7 @@ fn Group.report(self, day: Int) -> Text {
 }
 
 fn Group.close(edit self) {
-  day = 1 + @rng.below(last_day - 1)
+  day = if @trade is :wide { 1 + @rng.below(last_day - 1) } else { first_busy_day(@steps) }
   expect outcome(@tax.put("/closed-periods/2027-01-0{day}", "")) == "204"
   report = @report(day)
   expect @closed.get_or_insert(day, report) == report
@@ -439,9 +514,9 @@ pub fn Group.finish(self) {
 
 test "the server agrees with the model, whatever order entries are recorded, corrected and closed in" {
   set_time_limit(5m)
-  seed = each(0..16)
+  seed = each(0..24)
   with_server(() => {
-    var group = Group(seed, :even)
+    var group = Group(seed, :even, if seed < 16 { :wide } else { :narrow })
     for turn in 0..150 {
       group.act()
       expect_same_books(group.tax, group.steps, 1 + turn % last_day)

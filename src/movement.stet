@@ -80,6 +80,18 @@ pub fn Movement.goods_out(self) -> List<Goods> {
 // Entries take effect in order of date, and then of id.
 pub data Entry { id: Int, date: Date, company: Text, movement: Movement }
 
+// The units that these entries take from each stock.
+pub fn units_out(entries: [Entry]) -> Map<Stock, Int> {
+  var units = Map<Stock, Int>()
+  for entry in entries {
+    for goods in entry.movement.goods_out() {
+      units.get_or_insert(Stock { company: entry.company, item: goods.item }, 0) += goods.quantity
+    }
+  }
+
+  units
+}
+
 // What one company holds of one item.
 pub data Stock { company: Text, item: Text }
 

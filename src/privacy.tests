@@ -4,7 +4,9 @@ import json
 import keys
 import server/scenarios { TestClient, anonymous }
 import server/two_worlds
-import ./helpers { add_company, buy, held, outcome, pumps, sell, send_back, ship, with_server }
+import ./helpers {
+  add_company, buy, held, outcome, pumps, sell, send_back, ship, take_back, with_server,
+}
 
 with scenarios
 with Keys, keys.KeyChecks = helpers.test_keys()
@@ -76,6 +78,29 @@ test "a seller that gets its goods back can't tell what they were sold on for" {
       () => ship(fr, "01-05", "US", 7, 0.05),
     )
     pass_goods_on(de, fr, us, first, second.int_at("id"))
+  })
+}
+
+test "a buyer that takes back sold goods can't tell what the seller paid" {
+  set_time_limit(10m)
+  two_worlds.run(with_server, worlds => {
+    (de, fr) = (add_company("DE"), add_company("FR"))
+    _ = worlds.secretly_either(
+      owner: de,
+      outsiders: [fr],
+      () => buy(de, "01-05", 13, 100.01),
+      () => buy(de, "01-05", 13, 7777.77),
+    )
+    first = ship(de, "01-05", "FR", 7, 1000).int_at("id")
+    _ = ship(de, "01-05", "FR", 6, 900.01)
+    sale = sell(fr, "01-05", 9).int_at("id")
+    path = "/entries/{take_back(fr, "01-05", sale, 2).int_at("id")}"
+    expect outcome(fr.put(path, helpers.customer_return("01-05", sale, 3))) == "204"
+    expect outcome(send_back(fr, "01-05", "DE", first, 8)) == "not_returnable"
+    expect outcome(send_back(fr, "01-05", "DE", first, 3)) == "201"
+    expect outcome(take_back(fr, "01-05", sale, 7)) == "not_returnable"
+    expect outcome(take_back(fr, "01-05", sale, 3)) == "201"
+    expect not held(fr, "01-05").is_empty()
   })
 }
 

@@ -143,3 +143,125 @@ test "when several returns want the same sold units at once, only one gets them"
     expect_totals(tax, 640, 1050)
   })
 }
+
+// ## A late internal return
+
+fn reversed(tax: TestClient, id: Int) -> Text {
+  tax.get("/entries/{id}/effect").json_at("markup_reversed")
+}
+
+test "a return of units that have been sold exchanges them for the buyer's others" {
+  with_server(() => {
+    (de, fr, tax) = january()
+    refused = send_back(fr, "02-05", "DE", shipment_a, 9)
+    expect outcome(refused) == "not_returnable"
+    expect refused.text_at("error")
+      == "needs 9, with 8 on that date that can go back to that company against shipment 2"
+
+    id = send_back(fr, "02-05", "DE", shipment_a, 3).int_at("id")
+    expect reversed(tax, id) == "150.00"
+    expect goods(tax, id, "goods_out") == "450.00 = 300.00 + DE 150.00"
+    expect goods(tax, id, "goods_back") == "450.00 = 300.00 + DE 150.00"
+    expect goods(tax, id, "goods_exchanged") == "540.00 = 300.00 + DE 240.00"
+    expect held(de, "02-05") == ["3 for 300.00"] and held(fr, "02-05") == ["5 for 900.00"]
+    expect_totals(tax, 640, 400)
+    expect goods(tax, sale_s, "goods_out") == "1860.00 = 1200.00 + DE 660.00"
+
+    // The customer's return finds the sale as the exchange left it.
+    later = take_back(fr, "02-06", sale_s, 6).int_at("id")
+    expect goods(tax, later, "goods_back") == "1050.00 = 600.00 + DE 450.00"
+    expect_totals(tax, 640, 850)
+
+    expect outcome(fr.delete("/entries/{id}")) == "204"
+    expect goods(tax, later, "goods_back") == "960.00 = 600.00 + DE 360.00"
+  })
+}
+
+test "a return takes its shipment's units in stock before it exchanges any" {
+  with_server(() => {
+    (_, fr, tax) = january()
+    _ = take_back(fr, "02-03", sale_s, 3)
+    id = send_back(fr, "02-05", "DE", shipment_a, 4).int_at("id")
+    expect reversed(tax, id) == "200.00"
+    expect goods(tax, id, "goods_out") == "600.00 = 400.00 + DE 200.00"
+    expect goods(tax, id, "goods_back") == "450.00 = 300.00 + DE 150.00"
+    expect goods(tax, id, "goods_exchanged") == "540.00 = 300.00 + DE 240.00"
+    expect held(fr, "02-05") == ["5 for 900.00", "2 for 360.00"]
+    expect_totals(tax, 640, 560)
+
+    plain = tax.get("/entries/{send_back(fr, "02-06", "DE", shipment_b, 1).int_at("id")}/effect")
+    expect not plain.contains("goods_back") and not plain.contains("goods_exchanged")
+  })
+}
+
+test "the latest sale is exchanged first, and takes the oldest of the other units" {
+  with_server(() => {
+    (de, fr, tax) = (add_company("DE"), add_company("FR"), add_tax_team())
+    _ = buy(de, "01-04", 3, 300)
+    shipment = ship(de, "01-05", "FR", 3, 450).int_at("id")
+    sales = ["01-12", "01-10", "01-11"].map(day => sell(fr, day, 1).int_at("id"))
+    _ = buy(fr, "01-13", 1, 10)
+    _ = buy(fr, "01-14", 1, 20)
+    expect outcome(send_back(fr, "01-20", "DE", shipment, 2)) == "201"
+
+    back = sales.map(sale => goods(tax, take_back(fr, "01-21", sale, 1).int_at("id"), "goods_back"))
+    expect back == ["10.00 = 10.00", "150.00 = 100.00 + DE 50.00", "20.00 = 20.00"]
+  })
+}
+
+test "units that were sold on within the group aren't exchanged, whoever sold them outside" {
+  with_server(() => {
+    (de, fr, us) = (add_company("DE"), add_company("FR"), add_company("US"))
+    _ = buy(de, "01-04", 1, 100)
+    first = ship(de, "01-05", "FR", 1, 150).int_at("id")
+    second = ship(fr, "01-06", "US", 1, 170).int_at("id")
+    _ = sell(us, "01-07", 1)
+    for by in [fr, us] {
+      _ = buy(by, "01-08", 1, 10)
+      expect outcome(send_back(by, "01-09", "DE", first, 1)) == "not_returnable"
+    }
+
+    expect outcome(send_back(us, "01-09", "FR", second, 1)) == "201"
+    expect outcome(send_back(fr, "01-09", "DE", first, 1)) == "201"
+    expect held(de, "01-09") == ["1 for 100.00"]
+  })
+}
+
+// Posting several entries loads only some of the sold layers, and has to allow for this.
+test "an exchange that's posted again reaches past the units that customers have brought back" {
+  with_server(() => {
+    (de, fr, tax) = (add_company("DE"), add_company("FR"), add_tax_team())
+    _ = buy(de, "01-04", 3, 300)
+    shipment = ship(de, "01-05", "FR", 3, 450).int_at("id")
+    sales = ["01-10", "01-11", "01-12"].map(day => sell(fr, day, 1).int_at("id"))
+    _ = take_back(fr, "01-20", sales[2], 1)
+    _ = fr.post("/entries", pumps("write_off", "01-21", 1).finish())
+    _ = buy(fr, "01-22", 1, 10)
+    id = send_back(fr, "01-23", "DE", shipment, 1).int_at("id")
+
+    expect outcome(buy(fr, "01-19", 1, 20)) == "201"
+    expect goods(tax, id, "goods_exchanged") == "20.00 = 20.00"
+  })
+}
+
+test "when an exchange and a customer's return want the same sold unit, it comes back once" {
+  with_server(() => {
+    (de, fr, tax) = (add_company("DE"), add_company("FR"), add_tax_team())
+    _ = buy(de, "01-04", 1, 100)
+    shipment = ship(de, "01-05", "FR", 1, 150).int_at("id")
+    sale = sell(fr, "01-06", 1).int_at("id")
+    _ = buy(fr, "01-07", 1, 10)
+    outcomes = simulate(only: [], () => tasks.map_index(2, at => {
+      outcome(
+        if at == 0 {
+          take_back(fr, "01-08", sale, 1)
+        } else {
+          send_back(fr, "01-08", "DE", shipment, 1)
+        }
+      )
+    }))
+
+    expect outcomes == ["201", "201"] and profit(tax, "01-08").is_empty()
+    expect held(de, "01-08") == ["1 for 100.00"] and held(fr, "01-08") == ["1 for 10.00"]
+  })
+}

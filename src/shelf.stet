@@ -46,6 +46,10 @@ pub spec fn units_from(source: Source, layers: [Layer]) -> Int {
   layers.sum(layer => if source.includes(layer) { layer.quantity } else { 0 })
 }
 
+pub fn Shelf.available(self, source: Source) -> Int {
+  @layers.sum(layer => if source.includes(layer) { layer.quantity } else { 0 })
+}
+
 // Whether `after` is `before` without some of its oldest units. Only its first layer may have
 // shrunk.
 pub spec fn is_newest_part(after: [Layer], before: [Layer]) -> Bool {
@@ -116,7 +120,7 @@ pub fn Shelf.draw(edit self, quantity: Quantity, source: Source = :any_layer) ->
     }
   }
 
-  available = @layers.sum(layer => if source.includes(layer) { layer.quantity } else { 0 })
+  available = @available(source)
   if available < quantity { fail Shortage { available } }
 
   var taken = List<Layer>(), kept = List<Layer>(), rest: Layer? = none
@@ -162,4 +166,31 @@ pub fn Shelf.draw(edit self, quantity: Quantity, source: Source = :any_layer) ->
 
   @layers = kept
   Draw { taken, rest }
+}
+
+// Does what a `draw` of each quantity in turn would, but goes along the shelf only once.
+pub fn Shelf.draw_in_turn(edit self, quantities: [Quantity]) -> List<Draw> {
+  var draws = List<Draw>(), gone = 0
+  for quantity in quantities {
+    var draw = Draw { taken: [], rest: none }
+    var needed: Int = quantity
+    while needed > 0 {
+      if @layers[gone].quantity <= needed {
+        draw.taken.push(@layers[gone])
+        needed -= @layers[gone].quantity
+        gone += 1
+      } else {
+        (part, stays) = @layers[gone].split(needed)
+        draw.taken.push(part)
+        draw.rest = stays
+        @layers[gone] = stays
+        needed = 0
+      }
+    }
+
+    draws.push(draw)
+  }
+
+  @layers.remove_range(0, gone)
+  draws
 }

@@ -26,3 +26,16 @@ test "a shelf can be emptied, but not overdrawn" {
   expect shelf.draw(5).rest is none
   expect shelf.layers.is_empty()
 }
+
+type Few = Int where 1 <= it <= 7
+
+test "drawing in turn is the same as one draw after another" (sizes: [Few; 4], wanted: List<Few>) {
+  var shelf = shelf_of(List.filled_by(sizes.size, at => bought(1, at, sizes[at], 10.01)))
+  var plain = copy shelf, quantities = List<Quantity>(), draws = List<Draw>()
+  for quantity in wanted {
+    draws.push(plain.draw(quantity) catch Shortage(_) { continue })
+    quantities.push(quantity)
+  }
+
+  expect shelf.draw_in_turn(quantities) == draws and shelf.layers == plain.layers
+}

@@ -4,6 +4,7 @@ import sql { Row }
 import time { Date }
 import server/db { Tx }
 import ./access
+import ./books { Books }
 import ./layer_rows { LayerRow }
 import ./movement { Entry, Stock }
 import ./sold { Sale, Sold }
@@ -36,8 +37,9 @@ pub fn unpost(edit tx: Tx, ids: [Int]) {
   )
 }
 
-// This has to agree with the order of `sold.recall`.
+// These have to agree with the order of `sold.recall`.
 const last_taken_first: Sql = "arrival_date desc, arrival_entry desc, arrival_part desc"
+const latest_sale_first: Sql = "sale_date desc, sale desc, {last_taken_first}"
 
 // A sale may be large, so this returns only enough of its last layers to cover all that `entries`
 // bring back from it.
@@ -60,4 +62,45 @@ pub fn last_of_sales(edit tx: Tx, entries: [Entry]) -> List<SoldRow> {
       order by {last_taken_first} limit needed.units) sold
     where sold.running - sold.quantity < needed.units
     """)
+}
+
+// Returns enough of each shipment's latest sold layers to cover the exchanges that `entries` make.
+pub fn last_of_shipments(edit tx: Tx, entries: [Entry], books: Books) -> List<SoldRow> {
+  needed = most_exchanged(entries, books)
+  if needed.is_empty() { return [] }
+  tx.all<SoldRow>("""
+    select sold.*
+    from unnest({needed.map(each => each.0)}::bigint[], {needed.map(each => each.1)}::bigint[])
+      as needed (shipment, units)
+    cross join lateral (
+      select *, sum(quantity) over (order by {latest_sale_first} rows unbounded preceding) as running
+      from {access.sold_layers_for_posting()}
+      where until_entry is null and latest_shipment = needed.shipment
+      order by {latest_sale_first} limit needed.units) sold
+    where sold.running - sold.quantity < needed.units
+    """)
+}
+
+// Each shipment that may need an exchange, and how far back among its sold units that could reach.
+// `books` has to have the shipments' layers that are in stock.
+fn most_exchanged(entries: [Entry], books: Books) -> List<(Int, Int)> {
+  var sent = Map<(Stock, Int, Text), Int>(), from_customers = Map<Stock, Int>()
+  for entry in entries {
+    if entry.movement is :internal_return(sent_back) {
+      stock = Stock { company: entry.company, item: sent_back.item }
+      sent.get_or_insert((stock, sent_back.shipment, sent_back.to), 0) += sent_back.quantity
+    } else if entry.movement is :outside_return(returned) {
+      stock = Stock { company: entry.company, item: returned.item }
+      from_customers.get_or_insert(stock, 0) += returned.quantity
+    }
+  }
+
+  if sent.is_empty() { return [] }
+  units_out = movement.units_out(entries)
+  sent.filter_map(((stock, shipment, seller), units) => {
+    // The shipment's units all leave the stock before any are exchanged, and then one other unit
+    // leaves for each that is. Customers may have brought back the latest ones meanwhile.
+    most = min(units, units_out[stock] - books.available(stock, :shipment(shipment, seller)))
+    if most > 0 { (shipment, most + (from_customers.get(stock) else 0)) } else { none }
+  })
 }
