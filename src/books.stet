@@ -13,7 +13,11 @@ import ./sold { Sale, Sold, Wanted }
 pub type Books { shelves: Map<Stock, Shelf>, sales: Map<Stock, List<Sold>>, changes: List<Change> }
 
 // A layer that's partly used is removed, and then added again with what's left.
-pub type Change = added(Stock, Layer) | removed(Arrival) | sold(Stock, Sold) | recalled(Arrival)
+pub type Change =
+  | added(Stock, Layer)
+  | removed(Arrival)
+  | sold(Stock, List<Sold>)
+  | recalled(Arrival)
 
 // What an entry did.
 pub data Effect {
@@ -586,18 +590,19 @@ fn Books.sell(edit self, entry: Entry, goods: Goods) -> Effect {
   taken = @draw(entry, goods.item, goods.quantity)
   sale = Sale { date: entry.date, id: entry.id }
   goods_out = layer.combine(taken)
-  @hand_over(entry, goods.item, List.filled_by(taken.size, at => Sold { sale, layer: taken[at] }))
+  var handed = List<Sold>()
+  handed.reserve(taken.size)
+  for each in take taken { handed.push(Sold { sale, layer: each }) }
+  @hand_over(entry, goods.item, handed)
   Effect { goods_out }
 }
 
 // Records that sales have taken these goods, in this order, from the entry's company.
 fn Books.hand_over(edit self, entry: Entry, item: Str, take goods: List<Sold>) {
   stock = Stock { company: entry.company, item }
-  for part, taken in take goods {
-    new = Sold { sale: taken.sale, layer: Layer { ..taken.layer, arrival: arrival(entry, part) } }
-    @changes.push(:sold(stock, new))
-    @sales.get_or_insert(stock, []).push(new)
-  }
+  for part in 0..goods.size { goods[part].layer.arrival = arrival(entry, part) }
+  @changes.push(:sold(stock, goods))
+  @sales.get_or_insert(stock, []).append(goods)
 }
 
 fn Books.restock(edit self, entry: Entry, returned: OutsideReturn) -> Effect {
@@ -623,7 +628,7 @@ fn Books.recall(
   }
 
   for back in recalled.taken { @changes.push(:recalled(back.layer.arrival)) }
-  if recalled.rest is some(rest) { @changes.push(:sold(stock, rest)) }
+  if recalled.rest is some(rest) { @changes.push(:sold(stock, [rest])) }
   recalled.taken
 }
 
@@ -663,10 +668,8 @@ fn Books.put(edit self, company: Str, item: Str, layers: [Layer]) {
   }
 
   stock = Stock { company, item }
-  for new in layers {
-    @shelves.get_or_insert(stock, Shelf()).put(new)
-    @changes.push(:added(stock, new))
-  }
+  @shelves.get_or_insert(stock, Shelf()).put_all(layers)
+  for new in layers { @changes.push(:added(stock, new)) }
 }
 
 // Takes goods from the stock of the entry's company.

@@ -91,8 +91,12 @@ pub fn post(edit tx: Tx, entries: [Entry]) -> List<Effect> {
     books.load_sold(row.goods.stock(), sold)
   }
 
+  has_returns = entries.any(entry => entry.movement is :internal_return(_) | :outside_return(_))
   var effects = List<Effect>(), unsaved = Unsaved {}
   for entry in entries {
+    // A sale writes two rows for each layer that it takes, so it's saved as it goes. Other entries
+    // aren't, since an assembly or an exchange may replace a row that it has just added.
+    is_sale = entry.movement is :outside_sale(_)
     effects.push(books.post(entry))
     for change in books.take_changes() {
       match change {
@@ -105,21 +109,22 @@ pub fn post(edit tx: Tx, entries: [Entry]) -> List<Effect> {
           row = current.swap_remove(arrival) else panic("a layer is loaded or added before it goes")
           unsaved.put(arrival, row.ended_by(entry))
         }
-        :sold(stock, sold) => {
+        :sold(stock, goods) => for sold in goods {
           row = SoldRow(stock, sold, from: entry)
-          current_sold[sold.layer.arrival] = row
+          if has_returns { current_sold[sold.layer.arrival] = row }
           unsaved.put_sold(sold.layer.arrival, row)
+          if is_sale { unsaved.save_if_full(edit tx) }
         }
         :recalled(arrival) => {
           row = current_sold.swap_remove(arrival) else panic("a layer is sold before it comes back")
           unsaved.put_sold(arrival, SoldRow { ..row, goods: row.goods.ended_by(entry) })
         }
       }
+
+      if is_sale { unsaved.save_if_full(edit tx) }
     }
 
-    // Only between entries, since an assembly or an exchange may replace a row that it has just
-    // added.
-    if unsaved.size > max_unsaved { unsaved.save(edit tx) }
+    unsaved.save_if_full(edit tx)
   }
 
   unsaved.save(edit tx)
@@ -147,6 +152,10 @@ fn Unsaved.put_sold(edit self, arrival: Arrival, take row: SoldRow) {
   key = (arrival, row.goods.from_entry)
   if not @sold.has(key) { @size += 1 + row.goods.markups.value.list.size }
   @sold[key] = row
+}
+
+fn Unsaved.save_if_full(edit self, edit tx: Tx) {
+  if @size > max_unsaved { @save(edit tx) }
 }
 
 // A row that's there already can only be ended.

@@ -28,6 +28,28 @@ pub fn Shelf.put(edit self, take new: Layer) {
   @layers.insert(at, new)
 }
 
+// Each `put` of a returned layer may move the whole shelf along, so past this many it's quicker to
+// sort.
+const most_put_singly = 32
+
+pub fn Shelf.put_all(edit self, new: [Layer]) {
+  claim units_in(@layers) == units_in(old @layers) + units_in(new)
+  claim every measure: Measure {
+    cents_in(@layers, measure) == cents_in(old @layers, measure) + cents_in(new, measure)
+  }
+
+  claim every trace: Trace {
+    traced_in(@layers, trace) == traced_in(old @layers, trace) + traced_in(new, trace)
+  }
+
+  if new.size <= most_put_singly {
+    for each in new { @put(each) }
+  } else {
+    @layers.extend(new)
+    @layers.sort_by(layer => (layer.age, layer.arrival))
+  }
+}
+
 fn goes_before(a: Layer, b: Layer) -> Bool {
   a.age < b.age or (a.age == b.age and a.arrival < b.arrival)
 }

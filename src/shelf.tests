@@ -39,3 +39,13 @@ test "drawing in turn is the same as one draw after another" (sizes: [Few; 4], w
 
   expect shelf.draw_in_turn(quantities) == draws and shelf.layers == plain.layers
 }
+
+test "many layers that are put at once go where they would one at a time" (days: [Few; 40]) {
+  layers = List.filled_by(days.size, at => {
+    Layer { ..bought(9, days.size - at, 1, 10), age: bought(days[at], 1, 1, 10).age }
+  })
+
+  var shelf = shelf_of(layers[..4])
+  shelf.put_all(layers[4..])
+  expect shelf.layers == shelf_of(layers).layers
+}

@@ -1,7 +1,9 @@
 import keys
 import server/scenarios { kill, start }
 import server/test_db
-import ./helpers { add_company, buy, outcome, pumps, run_sql, sell, send_back, ship, with_server }
+import ./helpers {
+  add_company, buy, outcome, pumps, run_sql, sell, send_back, ship, take_back, with_server,
+}
 
 with scenarios
 with Keys, keys.KeyChecks = helpers.test_keys()
@@ -64,5 +66,23 @@ test "the migration gives earlier sales just the layers that posting them does" 
     expect posted.size >= 20
     migrate_again()
     expect all_rows() == posted
+  })
+}
+
+// The older rows are made unreadable, so a return that loaded any of them would fail.
+test "a return loads none of the sales before those that it needs" {
+  with_server(() => {
+    (de, fr) = (add_company("DE"), add_company("FR"))
+    _ = buy(de, "01-04", 9, 900)
+    shipment = ship(de, "01-05", "FR", 9, 1350).int_at("id")
+    older = sell(fr, "01-06", 3).int_at("id")
+    run_sql("update sold_layer set markups = markups #- array['list', '0', 'seller']")
+    expect outcome(send_back(fr, "01-07", "DE", shipment, 3)) == "201"
+
+    recent = sell(fr, "01-08", 3).int_at("id")
+    _ = buy(fr, "01-09", 9, 90)
+    expect outcome(take_back(fr, "01-10", recent, 2)) == "201"
+    expect outcome(send_back(fr, "01-11", "DE", shipment, 3)) == "201"
+    expect take_back(fr, "01-12", older, 1).status() == 500
   })
 }

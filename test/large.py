@@ -94,6 +94,29 @@ with server():
     record(fr, "write_off", "2027-02-23", 101, item="CRATE")
     assert profit("2027-02-23") == 0
 
+    # So do returns out of sales in other batches. One exchange then reaches hundreds of sales, and
+    # one customer's return hundreds of layers.
+    valves = entry("purchase", "2027-02-24", 3 * LAYERS, item="VALVE", cost=1000.01)
+    first = ok(de, "POST", "/entries", valves)["id"]
+    shipment = record(de, "internal_sale", "2027-02-24", 3 * LAYERS, item="VALVE", to="FR", price=2000.03)
+    sales = [record(fr, "outside_sale", "2027-02-25", 3, item="VALVE") for _ in range(LAYERS)]
+    for at in range(100):
+        record(fr, "purchase", "2027-02-25", LAYERS, item="VALVE", cost=at + 0.07)
+    for sale in reversed(sales[-150:]):
+        record(fr, "outside_return", "2027-02-26", 1, item="VALVE", sale=sale)
+        record(fr, "write_off", "2027-02-26", 1, item="VALVE")
+        record(fr, "internal_return", "2027-02-26", 1, item="VALVE", to="DE", shipment=shipment)
+    rest = 3 * LAYERS - 2 * 150
+    with timed("an exchange in most of those sales"):
+        record(fr, "internal_return", "2027-02-27", rest, item="VALVE", to="DE", shipment=shipment)
+    sale = record(de, "outside_sale", "2027-02-27", rest + 150, item="VALVE")
+    with timed("a customer's return of all of those layers"):
+        back = record(de, "outside_return", "2027-02-27", rest + 150, item="VALVE", sale=sale)
+    assert ok(ADMIN, "GET", f"/entries/{back}/effect")["goods_back"] == ok(ADMIN, "GET", f"/entries/{sale}/effect")["goods_out"]
+    last = record(de, "write_off", "2027-02-27", rest + 100, item="VALVE")
+    check_reposts_alike(de, valves, first, last)
+    assert profit("2027-02-27") == 0
+
     # The largest amounts and quantities, in an assembly of many parts with the longest codes. The
     # parts use up most of each company's share of the quota.
     most, units = 9_999_999_999_999.99, 10**12
@@ -107,7 +130,9 @@ with server():
         parts = [{"item": code, "quantity": units} for code in codes]
         record(de, "assembly", "2027-03-02", units, item="RIG", parts=parts, added_cost=most)
     record(de, "internal_sale", "2027-03-03", units, item="RIG", to="FR", price=0)
-    record(fr, "outside_sale", "2027-03-04", units // 2, item="RIG")
+    sale = record(fr, "outside_sale", "2027-03-04", units // 2, item="RIG")
     assert profit("2027-03-04") == -Decimal(str(most)) * (len(codes) + 1) / 2
+    record(fr, "outside_return", "2027-03-05", units // 2, item="RIG", sale=sale)
+    assert profit("2027-03-05") == profit("2027-03-03")
     status, reply = call(de, "POST", "/entries", entry("purchase", "2027-03-05", 1, cost=most, added_cost=most))
     assert (status, reply["code"]) == (409, "journal_full")
