@@ -7,7 +7,9 @@ import ./movement {
   Assembly, Entry, Goods, OutsideReturn, Purchase, Return, Shipment, Stock, units_of,
 }
 import ./shelf { Draw, Shelf, Source, is_newest_part, keeps_its_share, units_from }
-import ./sold { Sale, Sold, Wanted }
+import ./sold {
+  Sale, Sold, Wanted, cents_sold, traced_sold, units_of_sale, units_sold, units_wanted,
+}
 
 // The shelves and the sold goods that some entries need, and not always all of the group's.
 pub type Books { shelves: Map<Stock, Shelf>, sales: Map<Stock, List<Sold>>, changes: List<Change> }
@@ -67,12 +69,53 @@ spec fn Books.units(self, stock: Stock) -> Int { units_in(@layers(stock)) }
 
 spec fn Books.traced(self, stock: Stock, trace: Trace) -> Int { traced_in(@layers(stock), trace) }
 
+spec fn Books.sold(self, stock: Stock) -> [Sold] {
+  goods = @sales.get(stock) else return []
+  goods
+}
+
+// The total that outside customers hold.
+spec fn Books.cents_outside(self, measure: Measure) -> Int {
+  @sales.values().sum(goods => cents_sold(goods, measure))
+}
+
 // If this fails, part of the entry may have been applied, so the books have to be thrown away.
 pub fn Books.post(edit self, entry: Entry) -> Effect {
   claim every measure: Measure {
     if succeeds {
-      @cents(measure) == old @cents(measure) + change(entry, result, measure)
+      @cents(measure)
+        == old @cents(measure) + change(entry, result, measure) + regained(result, measure)
     }
+  }
+
+  // Customers hold what sales have taken, less what has come back out of them.
+  claim every measure: Measure {
+    if succeeds {
+      @cents_outside(measure)
+        == old @cents_outside(measure)
+          - regained(result, measure)
+          + if entry.movement is :outside_sale(_) { result.goods_out.cents(measure) } else { 0 }
+    }
+  }
+
+  // A company's markup booked, less that reversed, is in stock, with customers or written off.
+  claim every company: Text {
+    if succeeds { accounts_for_markup(old self, self, entry, result, company) }
+  }
+
+  // A sale keeps its number of units, even in an exchange, until its customer brings some back.
+  claim if succeeds { moves_sold_units(old self, self, entry) }
+
+  // Goods keep each shipment's markup and their place in the queue, while they're sold and after.
+  claim if succeeds and entry.movement is :outside_sale(_) | :outside_return(_) {
+    keeps_traces(old self, self)
+  }
+
+  // Goods only come out of a sale by a return, and are only exchanged once none are left in stock.
+  claim if succeeds {
+    (result.goods_exchanged is not none) == needs_exchange(old self, entry)
+      and (result.goods_back is not none)
+        == (needs_exchange(old self, entry) or entry.movement is :outside_return(_))
   }
 
   // Each stock gains and loses just the units that the entry names, and the others are left alone.
@@ -89,7 +132,7 @@ pub fn Books.post(edit self, entry: Entry) -> Effect {
   }
 
   // Goods that come in are as old as the entry, unless they're being returned.
-  claim if succeeds and entry.movement is not :internal_return(_) {
+  claim if succeeds and entry.movement is not :internal_return(_) | :outside_return(_) {
     queues_by_date(old self, self, entry)
   }
 
@@ -98,7 +141,7 @@ pub fn Books.post(edit self, entry: Entry) -> Effect {
     if entry.units_given(stock) > old @units(stock) { fails }
   }
 
-  claim if fails and entry.movement is not :internal_return(_) {
+  claim if fails and entry.movement is not :internal_return(_) | :outside_return(_) {
     any stock: Stock { entry.units_given(stock) > old @units(stock) }
   }
 
@@ -113,8 +156,11 @@ pub fn Books.post(edit self, entry: Entry) -> Effect {
   }
 
   // Only an outside sale or a write-off lets cost out of the group's stock, or touches the markup
-  // of a company that isn't the seller.
-  claim if succeeds and entry.movement is not :outside_sale(_) | :write_off(_) {
+  // of a company that isn't the seller. What comes out of a sale, or goes into it instead, counts
+  // as that sale's.
+  claim if succeeds
+      and entry.movement is not :outside_sale(_) | :write_off(_)
+      and result.goods_back is none {
     @cents(:original_cost) >= old @cents(:original_cost)
       and @cents(:added_cost) >= old @cents(:added_cost)
       and every company: Text {
@@ -133,9 +179,15 @@ pub fn Books.post(edit self, entry: Entry) -> Effect {
     is_shipped(old self, self, entry, shipment, result.markup_booked)
   }
 
-  // A return is refused just if too few of its shipment's units are there to be returned.
+  // An internal return is refused just if too few of its shipment's units are in stock or sold, or
+  // the buyer holds too few in all.
   claim if entry.movement is :internal_return(sent_back) {
     fails == (returnable_units(old self, entry, sent_back) < sent_back.quantity)
+  }
+
+  // A customer's return is refused just if too few are still sold by that sale of the company's.
+  claim if entry.movement is :outside_return(returned) {
+    fails == (still_with_customer(old self, entry, returned) < returned.quantity)
   }
 
   claim if succeeds
@@ -184,7 +236,73 @@ spec fn queues_by_date(before: Books, after: Books, entry: Entry) -> Bool {
 
 spec fn returnable_units(books: Books, entry: Entry, sent_back: Return) -> Int {
   stock = Stock { company: entry.company, item: sent_back.item }
-  books.traced(stock, :returnable_units(sent_back.shipment, sent_back.to))
+  trace = Trace.returnable_units(sent_back.shipment, sent_back.to)
+  min(books.traced(stock, trace) + traced_sold(books.sold(stock), trace), books.units(stock))
+}
+
+spec fn needs_exchange(books: Books, entry: Entry) -> Bool {
+  :internal_return(sent_back) = entry.movement else return false
+  stock = Stock { company: entry.company, item: sent_back.item }
+  books.traced(stock, :returnable_units(sent_back.shipment, sent_back.to)) < sent_back.quantity
+}
+
+spec fn still_with_customer(books: Books, entry: Entry, returned: OutsideReturn) -> Int {
+  units_of_sale(books.sold(Stock { company: entry.company, item: returned.item }), returned.sale)
+}
+
+spec fn moves_sold_units(before: Books, after: Books, entry: Entry) -> Bool {
+  every stock: Stock {
+    every id: Int {
+      units_of_sale(after.sold(stock), id) - units_of_sale(before.sold(stock), id)
+        == match entry.movement {
+          :outside_sale(_) => if id == entry.id { entry.units_given(stock) } else { 0 }
+          :outside_return(returned) => if id == returned.sale {
+            -entry.units_received(stock)
+          } else {
+            0
+          }
+          else => 0
+        }
+    }
+  }
+}
+
+spec fn keeps_traces(before: Books, after: Books) -> Bool {
+  every stock: Stock {
+    every trace: Trace {
+      after.traced(stock, trace) + traced_sold(after.sold(stock), trace)
+        == before.traced(stock, trace) + traced_sold(before.sold(stock), trace)
+    }
+  }
+}
+
+spec fn accounts_for_markup(
+  before: Books,
+  after: Books,
+  entry: Entry,
+  effect: Effect,
+  company: Text,
+) -> Bool {
+  markup = Measure.markup_by(company)
+  booked = if is_seller(company, entry) {
+    effect.markup_booked.units - effect.markup_reversed.units
+  } else {
+    0
+  }
+
+  written_off = if entry.movement is :write_off(_) { effect.goods_out.cents(markup) } else { 0 }
+  after.cents(markup) + after.cents_outside(markup) + written_off
+    == before.cents(markup) + before.cents_outside(markup) + booked
+}
+
+// What came back out of outside sales, less what they took instead.
+spec fn regained(effect: Effect, measure: Measure) -> Int {
+  (effect.goods_back?.cents(measure) else 0) - (effect.goods_exchanged?.cents(measure) else 0)
+}
+
+spec fn gain_outside(before: Books, after: Books, company: Text, item: Text, trace: Trace) -> Int {
+  stock = Stock { company, item }
+  traced_sold(after.sold(stock), trace) - traced_sold(before.sold(stock), trace)
 }
 
 spec fn gain(before: Books, after: Books, company: Text, item: Text, trace: Trace) -> Int {
@@ -210,7 +328,8 @@ spec fn is_shipped(
 }
 
 // The units that leave are that shipment's, and `reversed` is all of its markup on them. It's gone
-// from the two companies' stock, and every other shipment's markup is still there.
+// from the two companies' stock and the buyer's sales, and every other shipment's markup is still
+// there. Those in stock go first, and the sales only change if there are too few of them.
 spec fn is_returned(
   before: Books,
   after: Books,
@@ -219,13 +338,19 @@ spec fn is_returned(
   reversed: Money,
 ) -> Bool {
   (seller, buyer, item) = (sent_back.to, entry.company, sent_back.item)
-  gain(before, after, buyer, item, :returnable_units(sent_back.shipment, seller))
-      == -sent_back.quantity
-    and gain(before, after, buyer, item, :returnable_markup(sent_back.shipment, seller))
+  units = Trace.returnable_units(sent_back.shipment, seller)
+  markup = Trace.returnable_markup(sent_back.shipment, seller)
+  stock = Stock { company: buyer, item }
+  from_stock = min(sent_back.quantity, before.traced(stock, units))
+  gain(before, after, buyer, item, units) == -from_stock
+    and gain_outside(before, after, buyer, item, units) == from_stock - sent_back.quantity
+    and (from_stock < sent_back.quantity or after.sold(stock) == before.sold(stock))
+    and gain(before, after, buyer, item, markup) + gain_outside(before, after, buyer, item, markup)
       == -reversed.units
     and every id: Int {
       gain(before, after, seller, item, :markup_on(id))
           + gain(before, after, buyer, item, :markup_on(id))
+          + gain_outside(before, after, buyer, item, :markup_on(id))
         == if id == sent_back.shipment { -reversed.units } else { 0 }
     }
 }
@@ -237,12 +362,12 @@ spec fn is_seller(company: Str, entry: Entry) -> Bool {
 
 spec fn change_at(holder: Str, entry: Entry, effect: Effect, measure: Measure) -> Int {
   moved = effect.goods_out.cents(measure)
-  given = if entry.company == holder { moved } else { 0 }
+  given = if entry.company == holder { moved - regained(effect, measure) } else { 0 }
   received = if entry.receiver() == holder { moved + change(entry, effect, measure) } else { 0 }
   received - given
 }
 
-// The rules: all that an entry may do to the group's totals.
+// The rules: all that an entry may do to the group's totals, apart from what it regains from sales.
 spec fn change(entry: Entry, effect: Effect, measure: Measure) -> Int {
   match entry.movement {
     :purchase(purchase) => match measure {
@@ -267,7 +392,7 @@ spec fn change(entry: Entry, effect: Effect, measure: Measure) -> Int {
       :original_cost | :markup_by(_) => 0
     }
     :outside_sale(_) | :write_off(_) => -effect.goods_out.cents(measure)
-    :outside_return(_) => effect.goods_back?.cents(measure) else 0
+    :outside_return(_) => 0
   }
 }
 
@@ -390,42 +515,110 @@ spec fn is_traced_resale(received: [Layer], sent: [Layer], entry: Entry, price: 
 }
 
 fn Books.take_back(edit self, entry: Entry, sent_back: Return) -> Effect {
+  proved require entry.movement == :internal_return(sent_back)
+  claim if succeeds {
+    moves_units(old self, self, entry) and moves_sold_units(old self, self, entry)
+  }
+
   claim fails == (returnable_units(old self, entry, sent_back) < sent_back.quantity)
   claim if succeeds and sent_back.to != entry.company {
     is_returned(old self, self, entry, sent_back, result.markup_reversed)
   }
 
-  (item, quantity) = (sent_back.item, sent_back.quantity)
-  stock = Stock { company: entry.company, item }
-  source = Source.shipment(sent_back.shipment, sent_back.to)
-  wanted = Wanted.shipment(sent_back.shipment, sent_back.to)
-  in_stock = @available(stock, source)
-  if in_stock < quantity {
-    available = min(in_stock + @still_sold(stock, wanted), @available(stock, :any_layer))
-    if available < quantity {
-      fail NotEnough { entry: entry.id, needed: quantity, available }
-    }
-  }
-
-  var goods = List<Layer>(), goods_back: Value? = none, goods_exchanged: Value? = none
-  if in_stock > 0 { goods = @draw(entry, item, min(in_stock, quantity), source) }
-  if in_stock < quantity {
-    (back, exchanged) = @exchange(entry, item, quantity - in_stock, wanted)
-    goods_back = layer.combine(back)
-    goods_exchanged = layer.combine(exchanged)
-    goods.append(back)
-  }
-
+  (goods, goods_back, goods_exchanged) = @gather(entry, sent_back)
   (restored, markup_reversed) = restore(goods, entry, sent_back)
-  @put(sent_back.to, item, restored)
+  @put(sent_back.to, sent_back.item, restored)
   Effect { goods_out: layer.combine(goods), markup_reversed, goods_back, goods_exchanged }
 }
 
+// Takes a return's goods from stock, and any more by an exchange. It returns them all, and for an
+// exchange, the value of those that came out of sales and of what went instead.
+fn Books.gather(edit self, entry: Entry, sent_back: Return) -> (List<Layer>, Value?, Value?) {
+  spec own = Stock { company: entry.company, item: sent_back.item }
+  spec returnable = Trace.returnable_units(sent_back.shipment, sent_back.to)
+  spec from_stock = min(sent_back.quantity, (old @traced(own, returnable)))
+  claim fails == (returnable_units(old self, entry, sent_back) < sent_back.quantity)
+  claim if succeeds {
+    units_in(result.0) == sent_back.quantity
+      and every held in result.0 { held.value.came_by(sent_back.shipment, sent_back.to) }
+  }
+
+  claim if succeeds {
+    (result.1 is none) == (from_stock == sent_back.quantity)
+      and (result.2 is none) == (from_stock == sent_back.quantity)
+      and (from_stock < sent_back.quantity or @sold(own) == old @sold(own))
+  }
+
+  claim every measure: Measure {
+    if succeeds {
+      net = (result.1?.cents(measure) else 0) - (result.2?.cents(measure) else 0)
+      @cents(measure) == old @cents(measure) - cents_in(result.0, measure) + net
+        and @cents_outside(measure) == old @cents_outside(measure) - net
+        and every holder: Text {
+          @cents_at(holder, measure)
+            == old @cents_at(holder, measure)
+              - if holder == entry.company { cents_in(result.0, measure) - net } else { 0 }
+        }
+    }
+  }
+
+  claim every other: Stock {
+    if other != own {
+      @layers(other) == old @layers(other) and @sold(other) == old @sold(other)
+    }
+  }
+
+  claim if succeeds { @units(own) == old @units(own) - sent_back.quantity }
+  claim if succeeds {
+    @traced(own, returnable) == old @traced(own, returnable) - from_stock
+  }
+
+  claim every id: Int {
+    if succeeds {
+      units_of_sale(@sold(own), id) == units_of_sale(old @sold(own), id)
+    }
+  }
+
+  claim every trace: Trace {
+    if succeeds {
+      @traced(own, trace) + traced_sold(@sold(own), trace) + traced_in(result.0, trace)
+        == old @traced(own, trace) + traced_sold(old @sold(own), trace)
+    }
+  }
+
+  (item, quantity) = (sent_back.item, sent_back.quantity)
+  stock = Stock { company: entry.company, item }
+  source = Source.shipment(sent_back.shipment, sent_back.to)
+  in_stock = @available(stock, source)
+  prove in_stock == @traced(own, returnable) and in_stock <= @units(own)
+  prove traced_sold(@sold(own), returnable) >= 0
+  if in_stock >= quantity { return (@draw(entry, item, quantity, source), none, none) }
+
+  wanted = Wanted.shipment(sent_back.shipment, sent_back.to)
+  available = min(in_stock + @still_sold(stock, wanted), @available(stock, :any_layer))
+  prove available == returnable_units(self, entry, sent_back)
+  if available < quantity {
+    fail NotEnough { entry: entry.id, needed: quantity, available }
+  }
+
+  goods = if in_stock > 0 { @draw(entry, item, in_stock, source) } else { List<Layer>() }
+  prove traced_in(goods, returnable) == in_stock
+  prove @traced(own, returnable) == 0
+  (back, exchanged) = @exchange(entry, item, quantity - in_stock, wanted)
+  prove traced_in(exchanged, returnable) >= 0 and @traced(own, returnable) >= 0
+  (goods_back, goods_exchanged) = (layer.combine(back), layer.combine(exchanged))
+  (goods + back, goods_back, goods_exchanged)
+}
+
 pub fn Books.available(self, stock: Stock, source: Source) -> Int {
+  claim result == units_from(source, @layers(stock))
+
   @shelves.get(stock)?.available(source) else 0
 }
 
 fn Books.still_sold(self, stock: Stock, wanted: Wanted) -> Int {
+  claim result == units_wanted(@sold(stock), wanted)
+
   goods = @sales.get(stock) else return 0
   sold.available(goods, wanted)
 }
@@ -439,6 +632,52 @@ fn Books.exchange(
   quantity: Quantity,
   wanted: Wanted,
 ) -> (List<Layer>, List<Layer>) {
+  spec own = Stock { company: entry.company, item }
+  claim fails == (units_wanted(old @sold(own), wanted) < quantity)
+  claim if succeeds { units_in(result.0) == quantity }
+  claim if succeeds and wanted is :shipment(id, seller) {
+    every back in result.0 { back.value.came_by(id, seller) }
+  }
+
+  claim every measure: Measure {
+    if succeeds {
+      @cents(measure) == old @cents(measure) - cents_in(result.1, measure)
+        and @cents_outside(measure)
+          == old @cents_outside(measure) - cents_in(result.0, measure) + cents_in(result.1, measure)
+        and every holder: Text {
+          @cents_at(holder, measure)
+            == old @cents_at(holder, measure)
+              - if holder == entry.company { cents_in(result.1, measure) } else { 0 }
+        }
+    }
+  }
+
+  claim every each: Stock {
+    if each != own {
+      @layers(each) == old @layers(each) and @sold(each) == old @sold(each)
+    }
+  }
+
+  claim if succeeds {
+    @units(own) == old @units(own) - quantity and is_newest_part(@layers(own), old @layers(own))
+  }
+
+  claim every id: Int {
+    if succeeds {
+      units_of_sale(@sold(own), id) == units_of_sale(old @sold(own), id)
+    }
+  }
+
+  claim every trace: Trace {
+    if succeeds {
+      @traced(own, trace) == old @traced(own, trace) - traced_in(result.1, trace)
+        and traced_sold(@sold(own), trace)
+          == traced_sold(old @sold(own), trace)
+            - traced_in(result.0, trace)
+            + traced_in(result.1, trace)
+    }
+  }
+
   back = @recall(entry, item, quantity, wanted)
   gaps = sold.gaps(back)
   stock = Stock { company: entry.company, item }
@@ -446,8 +685,20 @@ fn Books.exchange(
 
   var instead = List<Sold>()
   for at, draw in draws {
+    invariant every measure: Measure {
+      cents_sold(instead, measure) == shelf.cents_drawn(draws[..at], measure)
+    }
+
+    invariant every trace: Trace {
+      traced_sold(instead, trace) == shelf.traced_drawn(draws[..at], trace)
+    }
+
+    invariant every id: Int {
+      units_of_sale(instead, id) == sold.units_missing(gaps[..at], id)
+    }
+
     note_draw(edit @changes, stock, draw)
-    for taken in draw.taken { instead.push(Sold { sale: gaps[at].sale, layer: taken }) }
+    instead.append(sold.by_sale(gaps[at].sale, draw.taken))
   }
 
   @hand_over(entry, item, instead)
@@ -587,25 +838,53 @@ fn Books.assemble(edit self, entry: Entry, assembly: Assembly) -> Effect {
 }
 
 fn Books.sell(edit self, entry: Entry, goods: Goods) -> Effect {
+  proved require entry.movement == :outside_sale(goods)
+  claim if succeeds {
+    moves_units(old self, self, entry)
+      and moves_sold_units(old self, self, entry)
+      and keeps_traces(old self, self)
+  }
+
   taken = @draw(entry, goods.item, goods.quantity)
   sale = Sale { date: entry.date, id: entry.id }
   goods_out = layer.combine(taken)
-  var handed = List<Sold>()
-  handed.reserve(taken.size)
-  for each in take taken { handed.push(Sold { sale, layer: each }) }
-  @hand_over(entry, goods.item, handed)
+  @hand_over(entry, goods.item, sold.by_sale(sale, taken))
   Effect { goods_out }
 }
 
 // Records that sales have taken these goods, in this order, from the entry's company.
 fn Books.hand_over(edit self, entry: Entry, item: Str, take goods: List<Sold>) {
+  claim every measure: Measure {
+    @cents_outside(measure) == old @cents_outside(measure) + cents_sold(old goods, measure)
+  }
+
+  claim every stock: Stock {
+    if stock.company == entry.company and stock.item == item {
+      sold.is_divided(@sold(stock), old @sold(stock), old goods)
+    } else {
+      @sold(stock) == old @sold(stock)
+    }
+  }
+
   stock = Stock { company: entry.company, item }
-  for part in 0..goods.size { goods[part].layer.arrival = arrival(entry, part) }
+  for part in 0..goods.size {
+    invariant goods.size == (old goods).size and sold.is_divided(old goods, goods, [])
+
+    goods[part].layer.arrival = arrival(entry, part)
+  }
+
   @changes.push(:sold(stock, goods))
   @sales.get_or_insert(stock, []).append(goods)
 }
 
 fn Books.restock(edit self, entry: Entry, returned: OutsideReturn) -> Effect {
+  proved require entry.movement == :outside_return(returned)
+  claim if succeeds {
+    moves_units(old self, self, entry)
+      and moves_sold_units(old self, self, entry)
+      and keeps_traces(old self, self)
+  }
+
   back = @recall(entry, returned.item, returned.quantity, :sale(returned.sale))
   goods =
     List.filled_by(back.size, part => Layer { ..back[part].layer, arrival: arrival(entry, part) })
@@ -621,6 +900,25 @@ fn Books.recall(
   quantity: Quantity,
   wanted: Wanted,
 ) -> List<Sold> {
+  claim if succeeds {
+    units_sold(result) == quantity and every back in result { wanted.includes(back) }
+  }
+
+  claim every measure: Measure {
+    if succeeds {
+      @cents_outside(measure) == old @cents_outside(measure) - cents_sold(result, measure)
+    }
+  }
+
+  claim every stock: Stock {
+    if stock.company == entry.company and stock.item == item {
+      fails == (units_wanted(old @sold(stock), wanted) < quantity)
+        and if succeeds { sold.is_divided(old @sold(stock), result, @sold(stock)) }
+    } else {
+      @sold(stock) == old @sold(stock)
+    }
+  }
+
   stock = Stock { company: entry.company, item }
   edit goods = @sales.get_or_insert(stock, [])
   recalled = sold.recall(edit goods, quantity, wanted) catch e {

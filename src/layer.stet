@@ -273,6 +273,15 @@ pub fn Value.split(self, part: Int, whole: Int) -> (Value, Value) {
 // Returns `units` of the layer, and the others.
 pub fn Layer.split(self, units: Quantity) -> (Layer, Layer) {
   require units < @quantity
+  claim result.0.quantity == units and result.1.quantity == @quantity - units
+  claim result.0.arrival == result.1.arrival == @arrival and result.0.age == result.1.age == @age
+  claim every measure: Measure {
+    result.0.value.cents(measure) + result.1.value.cents(measure) == @value.cents(measure)
+  }
+
+  claim every trace: Trace {
+    result.0.traced(trace) + result.1.traced(trace) == @traced(trace)
+  }
 
   (part, others) = @value.split(units, @quantity)
   (

@@ -90,7 +90,7 @@ pub spec fn keeps_its_share(after: [Layer], before: [Layer]) -> Bool {
     or (after.size <= before.size and is_share(after[0], before[before.size - after.size]))
 }
 
-spec fn is_share(part: Layer, whole: Layer) -> Bool {
+pub spec fn is_share(part: Layer, whole: Layer) -> Bool {
   part == whole or part.value.is_share_of(whole.value, part.quantity, whole.quantity)
 }
 
@@ -190,13 +190,55 @@ pub fn Shelf.draw(edit self, quantity: Quantity, source: Source = :any_layer) ->
   Draw { taken, rest }
 }
 
+pub spec fn cents_drawn(draws: [Draw], measure: Measure) -> Int {
+  draws.sum(draw => cents_in(draw.taken, measure))
+}
+
+pub spec fn traced_drawn(draws: [Draw], trace: Trace) -> Int {
+  draws.sum(draw => traced_in(draw.taken, trace))
+}
+
+// Whether all that was in `before` is in one of the draws, in the one that's under way, or `left`.
+spec fn is_drawn(before: [Layer], draws: [Draw], taken: [Layer], left: [Layer]) -> Bool {
+  (every measure: Measure {
+    cents_drawn(draws, measure) + cents_in(taken, measure) + cents_in(left, measure)
+      == cents_in(before, measure)
+  })
+    and every trace: Trace {
+      traced_drawn(draws, trace) + traced_in(taken, trace) + traced_in(left, trace)
+        == traced_in(before, trace)
+    }
+}
+
 // Does what a `draw` of each quantity in turn would, but goes along the shelf only once.
 pub fn Shelf.draw_in_turn(edit self, quantities: [Quantity]) -> List<Draw> {
+  claim result.size == quantities.size
+  claim every turn, draw in result { units_in(draw.taken) == quantities[turn] }
+  claim units_in(@layers) == units_in(old @layers) - quantities.sum()
+  claim is_drawn(old @layers, result, [], @layers)
+  claim is_newest_part(@layers, old @layers)
+
   var draws = List<Draw>(), gone = 0
-  for quantity in quantities {
+  for turn, quantity in quantities {
+    invariant draws.size == turn and 0 <= gone <= @layers.size
+    invariant every at, draw in draws { units_in(draw.taken) == quantities[at] }
+    invariant units_in(@layers[gone..]) == units_in(old @layers) - quantities[..turn].sum()
+    invariant is_drawn(old @layers, draws, [], @layers[gone..])
+    invariant is_oldest_first(@layers) and @layers.size == (old @layers).size
+    invariant is_newest_part(@layers[gone..], old @layers)
+
     var draw = Draw { taken: [], rest: none }
     var needed: Int = quantity
     while needed > 0 {
+      invariant needed >= 0
+        and units_in(draw.taken) + needed == quantity
+        and 0 <= gone <= @layers.size
+      invariant units_in(@layers[gone..]) + units_in(draw.taken)
+        == units_in(old @layers) - quantities[..turn].sum()
+      invariant is_drawn(old @layers, draws, draw.taken, @layers[gone..])
+      invariant is_oldest_first(@layers) and @layers.size == (old @layers).size
+      invariant is_newest_part(@layers[gone..], old @layers)
+
       if @layers[gone].quantity <= needed {
         draw.taken.push(@layers[gone])
         needed -= @layers[gone].quantity
