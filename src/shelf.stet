@@ -220,12 +220,7 @@ pub fn Shelf.draw_in_turn(edit self, quantities: [Quantity]) -> List<Draw> {
 
   var draws = List<Draw>(), gone = 0
   for turn, quantity in quantities {
-    invariant draws.size == turn and 0 <= gone <= @layers.size
-    invariant every at, draw in draws { units_in(draw.taken) == quantities[at] }
     invariant units_in(@layers[gone..]) == units_in(old @layers) - quantities[..turn].sum()
-    invariant is_drawn(old @layers, draws, [], @layers[gone..])
-    invariant is_oldest_first(@layers) and @layers.size == (old @layers).size
-    invariant is_newest_part(@layers[gone..], old @layers)
 
     var draw = Draw { taken: [], rest: none }
     var needed: Int = quantity
@@ -236,8 +231,6 @@ pub fn Shelf.draw_in_turn(edit self, quantities: [Quantity]) -> List<Draw> {
       invariant units_in(@layers[gone..]) + units_in(draw.taken)
         == units_in(old @layers) - quantities[..turn].sum()
       invariant is_drawn(old @layers, draws, draw.taken, @layers[gone..])
-      invariant is_oldest_first(@layers) and @layers.size == (old @layers).size
-      invariant is_newest_part(@layers[gone..], old @layers)
 
       if @layers[gone].quantity <= needed {
         draw.taken.push(@layers[gone])

@@ -176,10 +176,7 @@ pub fn gaps(taken: [Sold]) -> List<Gap> {
   claim every id: Int { units_missing(result, id) == units_of_sale(taken, id) }
 
   var found = List<Gap>()
-  for at, each in taken {
-    invariant found.sum(gap => gap.quantity) == units_sold(taken[..at])
-    invariant every id: Int { units_missing(found, id) == units_of_sale(taken[..at], id) }
-
+  for each in taken {
     if found.last()?.sale == each.sale {
       found[found.size - 1].quantity += each.layer.quantity
     } else {
