@@ -67,7 +67,7 @@ None.
 - Every company's writes wait while a correction's later entries are worked out again, which takes
   about a minute for 200,000. Any accountant can cause that, and only closing periods limits it.
 - A write that needs over 5 minutes or 1 GiB fails, and changes nothing. Drawing on about a million
-  layers takes that much memory.
+  layers takes that much memory. An exchange in 100,000 sales took half of it.
 - Dates may be in the future, for entries and for closings.
 - Two entries may have the same `reference`, as the lines of one invoice do.
 - A write whose token was revoked or replaced while it was arriving gets 401. An entry or a closing

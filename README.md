@@ -17,6 +17,10 @@ That starts a development database. For your own, set `DATABASE_URL` and run the
 It listens on `HOST` and `PORT`, which are 127.0.0.1 and 8080 by default. If it's called by a
 domain name, list that in `HOSTS`.
 
+To upgrade from a build that has no `outside_return`, stop all of its copies first, since they don't
+keep track of sold goods. The first start then works those out for earlier sales, which took 7
+seconds for 300,000. The older build won't start on that database again.
+
 ## An example
 
 This needs curl and jq. DE buys ten pumps for 1,000 and sells them to FR for 1,500. FR sells four to
@@ -53,7 +57,7 @@ or `admin`. The admin may do all that the tax team may.
 | `GET /entries/:id/history` | All | Every version, and who made it. An accountant sees their company's |
 | `GET /stock?date=&company=&item=` | All | Layers, in the order they'll be used. With no `date`, it counts future entries too. An accountant sees their company's, without the `breakdown` into costs and markups |
 | `GET /profit-in-stock?period_end=` | Tax | The profit to remove at the end of that day |
-| `GET /entries/:id/effect` | Tax | The markup that an entry booked or reversed, and the goods it took out. For an outside sale or a write-off, their markups are what it released |
+| `GET /entries/:id/effect` | Tax | The markup that an entry booked or reversed, and the goods it took out. For an outside sale or a write-off, their markups are what it released. A return out of a sale has more, below |
 | `PUT /closed-periods/:period_end`, `DELETE â€¦` | Tax | Closes every date through that one, or reopens the latest period |
 | `GET /closed-periods`, `GET /companies` | All | Lists them |
 | `PUT /companies/:code` | Admin | Adds or renames a company: `{"name"}` |
@@ -72,6 +76,19 @@ freight, duty or labor.
 | `internal_return` | `to`, and `shipment`, which is the internal sale's id | The company that sends the goods back |
 | `assembly` | `parts`, as in `[{"item":"MOTOR","quantity":2}]`, and `added_cost` | The maker. `item` and `quantity` are what's made |
 | `outside_sale`, `write_off` | None | The holder |
+| `outside_return` | `sale`, which is the outside sale's id | The company that made the sale |
+
+An `outside_return` brings back the last units that its sale took, with the costs and markups that
+they left with, to their old place in the queue. Its effect has them as `goods_back`.
+
+An `internal_return` first takes its shipment's units in stock. For any more it makes an exchange:
+it takes them back out of the buyer's outside sales, latest first, and each of those sales takes as
+many of the buyer's oldest other units instead. Its effect then has `goods_back`, for what came out
+of the sales, and `goods_exchanged`, for what they took instead. A sale's own effect stays as it
+was.
+
+**Units that were written off, assembled or sold on within the group aren't exchanged.** If too few
+of the shipment's units are left, or the buyer holds too few in all, the return is `not_returnable`.
 
 Entries can be recorded late, and corrected, until their period is closed. The later ones that
 depend on them are worked out again. Writers take turns, so while tens of thousands are being worked
@@ -89,15 +106,23 @@ A list has `items`, and a `next` to pass as `?after=`. An error is `{"error": "â
 - Each stock gains and loses just the units that the entry names, and other stocks are left alone.
   The goods' costs and markups leave the company that records the entry, and reach the one that gets
   the goods, with each markup in its own company's name. No cent appears or vanishes.
-- An entry is refused if, and only if, its company holds too few. For a return, that's too few of
-  that shipment's units.
+- An entry is refused if, and only if, its company holds too few. An internal return is also refused
+  if too few of its shipment's units are in stock or sold to outsiders. A customer's return is
+  refused just if too few of that item are still sold by that sale of that company's.
 - Except in a return, goods join a stock's queue by the entry's date, and the oldest units go first.
   For an assembly that uses the very item it makes, that's only tested.
 - A purchase or an assembly changes no company's markup. An internal sale changes only the seller's,
-  by the price less the goods' book value, and a return only the seller's. So only an outside sale
-  or a write-off releases markup, and it releases just what's in the goods that it takes.
-- A return takes only goods that came by the shipment it names, and takes all of that shipment's
-  markup off them. Their costs and every other shipment's markup stay in stock.
+  by the price less the goods' book value, and a return from stock only the seller's. So only an
+  outside sale or a write-off releases markup, and it releases just what's in the goods that it
+  takes, then or in an exchange.
+- Every entry keeps a company's markup booked, less that reversed, equal to its markup in stock, in
+  goods written off and in goods still with outside customers.
+- An internal return takes only goods that came by the shipment it names, those in stock first, and
+  takes all of that shipment's markup off them. Their costs stay in stock, and every other
+  shipment's markup stays in stock or with the buyer's customers.
+- A customer's return takes just its quantity out of the sale that it names, and an exchange leaves
+  every sale with as many units as it had. The stock gains just the costs and markups that the sales
+  lose, so nothing comes back twice.
 
 **Proved of single steps,** though it's only tested that posting passes their answers on unchanged:
 - A layer that's partly used has each cost and markup shared within a cent of its exact proportion,
@@ -105,26 +130,34 @@ A list has `items`, and a `next` to pass as `?after=`. An error is `{"error": "â
 - A shipment's price and added cost are spread by units. The buyer's book values, then and after a
   split, don't depend on the seller's costs or markups.
 - Returned goods get their old place in the queue.
+- Goods come back from the latest sale first, and within a sale the last taken first. Each is a
+  layer that was sold, or a share of one. An exchange takes the oldest stock instead. Which of its
+  sales gets which of that stock is only tested.
 
 **Proved of every route:** no entry is written unless the same transaction has taken the journal's
-lock, and then found the entry's dates open, both old and new. Layers, closings and the quota are
-only written under that lock too. That covers a route that's added later, if it reaches those tables
-by the functions that src/access.stet has now. The proof sees which functions are called, and not
-what their SQL does, so it's only tested that the lock locks and that the check finds a closed
-period.
+lock, and then found the entry's dates open, both old and new. Layers, sold goods, closings and the
+quota are only written under that lock too. That covers a route that's added later, if it reaches
+those tables by the functions that src/access.stet has now. The proof sees which functions are
+called, and not what their SQL does, so it's only tested that the lock locks and that the check
+finds a closed period.
 
 **Checked at run time:** the database refuses a layer whose book value doesn't add up, any change to
 an entry's history, and any change to a closed period's entries or to the quantities, values and
 holders of its layers. Arithmetic is checked for overflow.
 
 **Only tested:**
-- Saving and loading layers, posting late and corrected entries again, and the report's sums. Random
-  journals, with closings, are compared with two models. One follows every unit. The other rounds
-  odd cents, and checks every layer, effect and report. Each refusal's code is checked too.
+- Saving and loading layers and sold goods, posting late and corrected entries again, and the
+  report's sums. Random journals, with closings, are compared with two models. One follows every
+  unit. The other rounds odd cents, and checks every layer, effect and report. Each refusal's code
+  is checked too.
+- That a return changes no stock or report before its own date, and can't name a later sale.
+- That the upgrade gives earlier sales the same goods as posting them does, and that a return loads
+  no more sales than it needs. Its speed after years of sales was only measured by hand.
 - A closing that races a write, at 60 points in each kind of write, and between two real servers.
 - Who may call each route, and whose rows it reaches.
 - That a token which is revoked while a write is arriving can't make that write, or get a new token.
 - That an accountant's replies and refusals are the same whatever another company paid or charged a
-  third, even close to the quota. Timing isn't compared, and NOTES.md has one exception, for freight.
+  third, even close to the quota. Timing isn't compared, and NOTES.md has one exception, for
+  freight.
 - That the quota keeps sums from overflowing, and retries and crashes.
 - The memory that a correction takes, by slow/wide_reposts.py, which has to be run by hand.
