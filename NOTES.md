@@ -2,7 +2,13 @@
 
 ## Open questions about the spec
 
-None.
+- Should the company that gets goods see more of that entry's effect? The ticket lets accountants
+  read the effect of any entry that they can see, but some of its amounts are the other company's
+  costs or markups. Rule 7 was kept, so these are left out, and the rest of the reply is sent:
+  - A shipment's buyer doesn't get `goods_out` or `markup_booked`, the seller's cost and markup.
+  - A company that returns goods doesn't get `markup_reversed`, the seller's markup.
+  - The seller that gets them back doesn't get `goods_exchanged`, the cost of the buyer's other
+    goods. That holds even if it supplied those too.
 
 ## Rules that must always hold
 
@@ -22,6 +28,9 @@ None.
    on every date, a company's markup booked, less that reversed, equals its markup in stock, in goods
    written off and in goods still with outside customers, to the cent.
 9. A return changes no stock or report for a date before its own.
+10. Every amount that an accountant gets in an effect is the one that the tax team gets, to the cent.
+    One that they may not see is left out, and is never sent as zero.
+11. The tax team and the admin get all of every effect.
 
 ## Other rules
 
@@ -42,9 +51,12 @@ None.
 - Units that were written off or assembled can't be returned or exchanged. If they've been sold on
   within the group, they have to come back by a return first.
 - A sale's own effect stays as it was, whatever comes back out of it.
+- A seller sees the buyer's book value of the goods that are returned to it, since that's their price
+  and freight. From `goods_back` it can tell how many of them had been sold to outsiders.
 - Years of earlier sales don't slow the return of recent goods.
 - Freight on a shipment survives a return, as an added cost. So if goods are sold on and then come
-  all the way back, the first seller can work out the later freight from its book value.
+  all the way back, the first seller can work out the later freight from its book value, or from the
+  return's effect.
 - Each shipment's markup stays apart, so goods that are sold back and forth get slower with every
   trip. After 700 sales from a pool of 500, each took half a second.
 - An internal sale's price and added cost are spread evenly over its units, whatever each one cost.
