@@ -72,6 +72,9 @@ pub Reader is verbs.Caller<Credential> {
 
 pub fn Reader.sees_markups(self) -> Bool { @company is none }
 
+// Whether they may know that company's book values, and the markups that it has booked.
+pub fn Reader.sees_books_of(self, company: Str) -> Bool { @company is none or @company == company }
+
 // A constraint makes sure that accountants have a company, and that nobody else does.
 data Account is Row { id: Int, company: Text? }
 
@@ -176,7 +179,10 @@ EntryStocks is tables.Shared { name = "entry_stock" }
 pub type Effects {}
 Effects is tables.Shared { name = "effect" }
 
-pub fn effects(_: TaxTeam) -> sql.Rows<Effects> { Effects.rows().read_only() }
+// A row has other companies' costs and markups, so an accountant mustn't be sent it whole.
+pub fn visible_effects(reader: Reader) -> sql.Rows<Effects> {
+  Effects.rows().read_only().where("entry in (select id from {visible_entries(reader)})")
+}
 
 pub type Layers {}
 Layers is tables.Shared { name = "layer" }

@@ -2,16 +2,18 @@
 import error
 import format
 import json { Json }
+import sql { Row }
 import time { Date }
 import server/db { Page, Tx }
 import server/http { Created }
 import server/owned
 import server/verbs { Verbs }
-import ./access { Accountant, Credential, Reader, TaxTeam }
+import ./access { Accountant, Credential, Reader }
+import ./books { Effect }
 import ./breakdown { Breakdown }
 import ./code { Code }
 import ./companies
-import ./journal { Draft, EffectRow, EntryRow }
+import ./journal { Draft, EntryRow }
 import ./layer { Money, Value }
 import ./movement { Day, Movement }
 
@@ -90,28 +92,58 @@ fn list_entries(
 }
 
 // For an outside sale or a write-off, the markups in `goods_out` are the ones that it released.
+// An amount that the reader may not see is none, and so is left out.
 data EffectView is Json {
-  goods_out: GoodsView,
-  markup_booked: Money,
-  markup_reversed: Money,
+  goods_out: GoodsView?,
+  markup_booked: Money?,
+  markup_reversed: Money?,
   goods_back: GoodsView?,
   goods_exchanged: GoodsView?,
 }
 
-data GoodsView { book_value: Money, breakdown: Breakdown }
+data GoodsView { book_value: Money, breakdown: Breakdown? }
 
-fn goods_view(value: Value) -> GoodsView {
-  GoodsView { book_value: value.book_value, breakdown: Breakdown(value) }
+fn goods_view(value: Value, reader: Reader) -> GoodsView {
+  GoodsView {
+    book_value: value.book_value,
+    breakdown: if reader.sees_markups() { Breakdown(value) } else { none },
+  }
 }
 
-fn show_effect(tax: TaxTeam, edit tx: Tx, id: Int) -> EffectView {
-  row = error.found(tx.one<EffectRow>("select * from {access.effects(tax)} where entry = {id}"))
-  effect = row.effect.value
+// `company` is the one that recorded the entry.
+data Posted is Row { company: Text, movement: json.AsText<Movement>, effect: json.AsText<Effect> }
+
+fn show_effect(reader: Reader, edit tx: Tx, id: Int) -> EffectView {
+  // It's one statement, so a correction can't come between the entry and its effect.
+  posted = error.found(tx.one<Posted>("""
+    select entry.company, entry.movement, effect.effect
+    from {access.visible_entries(reader)} entry
+    join {access.visible_effects(reader)} effect on effect.entry = entry.id
+    where entry.id = {id}
+    """))
+  effect_view(posted.effect.value, posted.company, posted.movement.value, reader)
+}
+
+fn effect_view(effect: Effect, company: Str, movement: Movement, reader: Reader) -> EffectView {
+  // A shipment's goods are valued at the seller's cost, which its markup would give away too.
+  // Returned goods are valued at their price and freight, which their seller knows. What went to
+  // customers in their place may have come from anyone.
+  is_own = reader.sees_books_of(company)
+  sees_goods = is_own or movement is :internal_return(_)
+
+  // A return is recorded by the buyer, but the markup that it reverses is the seller's.
+  sees_reversed = match movement {
+    :internal_return(sent_back) => reader.sees_books_of(sent_back.to)
+    else => true
+  }
+
+  goods_back = if sees_goods { effect.goods_back } else { none }
+  goods_exchanged = if is_own { effect.goods_exchanged } else { none }
   EffectView {
-    goods_out: goods_view(effect.goods_out),
-    markup_booked: effect.markup_booked,
-    markup_reversed: effect.markup_reversed,
-    goods_back: effect.goods_back.map(goods_view),
-    goods_exchanged: effect.goods_exchanged.map(goods_view),
+    goods_out: if sees_goods { goods_view(effect.goods_out, reader) } else { none },
+    markup_booked: if sees_goods { effect.markup_booked } else { none },
+    markup_reversed: if sees_reversed { effect.markup_reversed } else { none },
+    goods_back: goods_back.map(value => goods_view(value, reader)),
+    goods_exchanged: goods_exchanged.map(value => goods_view(value, reader)),
   }
 }

@@ -160,6 +160,6 @@ test "the tax team sees the markup that each entry booked, reversed or released"
     expect tax.get("/entries/3/effect").json_at("markup_reversed") == "30.00"
     expect tax.get("/entries/4/effect").json_at("goods_out.breakdown.markups")
       == `[{"booked_by":"DE","amount":60.00}]`
-    expect fr.get("/entries/4/effect").status() == 403
+    expect fr.get("/entries/4/effect").json_at("goods_out") == `{"book_value":260.00}`
   })
 }

@@ -102,7 +102,6 @@ fn set_up_pair(name: Str) -> Customer {
       "PUT /companies/*",
       "PUT DELETE /closed-periods/*",
       "/profit-in-stock",
-      "/entries/:id/effect",
     ],
   }
 }
