@@ -303,6 +303,50 @@ data Effect is Json {
   goods_exchanged: Goods?,
 }
 
+data Valued { book_value: Cents }
+
+fn Worth.valued(self) -> Valued { Valued { book_value: Cents.units(@total()) } }
+
+data Ledger is Json {
+  goods_out: Valued? = none,
+  markup_booked: Cents? = none,
+  markup_reversed: Cents? = none,
+  goods_back: Valued? = none,
+  goods_exchanged: Valued? = none,
+}
+
+// What that company's accountant gets of an effect, or none if they can't see the entry.
+fn Outcome.for_ledger(self, step: Step, company: Str) -> Ledger? {
+  whole = Ledger {
+    goods_out: @out.valued(),
+    markup_booked: Cents.units(@booked),
+    markup_reversed: Cents.units(@reversed),
+    goods_back: @back?.valued(),
+    goods_exchanged: @exchanged?.valued(),
+  }
+
+  match step.kind {
+    :internal_return if company == step.company => Ledger { ..whole, markup_reversed: none }
+    :internal_return if company == step.to => Ledger { ..whole, goods_exchanged: none }
+    :internal_sale if company == step.to => Ledger { markup_reversed: whole.markup_reversed }
+    else => if company == step.company { whole } else { none }
+  }
+}
+
+fn expect_same_ledgers(group: Group) {
+  world = world_on(last_day, group.steps)
+  for step in group.steps {
+    outcome = world.outcomes.get(step.id) else panic("every step is posted")
+    for company in companies {
+      reply = group.accountant(company).get("/entries/{step.id}/effect")
+      match outcome.for_ledger(step, company) {
+        some(ledger) => expect reply.body == json.encode(ledger)
+        none => expect reply.status() == 404
+      }
+    }
+  }
+}
+
 fn expect_same_effects_and_holdings(group: Group) {
   world = world_on(last_day, group.steps)
   for id, outcome in world.outcomes {
@@ -334,6 +378,7 @@ test "odd cents come out as in the model, in every layer, effect and report" {
     }
 
     for day in 1..=last_day { expect_same_books(group, day) }
+    expect_same_ledgers(group)
     group.finish()
     outcomes = world_on(last_day, group.steps).outcomes.values()
     if seed >= 12 {

@@ -104,6 +104,25 @@ test "a buyer that takes back sold goods can't tell what the seller paid" {
   })
 }
 
+test "a seller whose goods are exchanged can't tell what the buyer paid for the others" {
+  set_time_limit(10m)
+  two_worlds.run(with_server, worlds => {
+    (de, fr) = (add_company("DE"), add_company("FR"))
+    _ = buy(de, "01-05", 13, 100.01)
+    first = ship(de, "01-05", "FR", 7, 1000).int_at("id")
+    _ = worlds.secretly_either(
+      owner: fr,
+      outsiders: [de],
+      () => buy(fr, "01-05", 11, 100.01),
+      () => buy(fr, "01-05", 11, 7777.77),
+    )
+    expect outcome(sell(fr, "01-05", 5)) == "201"
+    sent_back = send_back(fr, "01-05", "DE", first, 6).int_at("id")
+    expect de.get("/entries/{sent_back}/effect").contains("goods_back")
+    expect outcome(de.delete("/entries/{sell(de, "01-06", 9).int_at("id")}")) == "204"
+  })
+}
+
 test "a company that's close to its quota can't tell what another has recorded" {
   set_time_limit(10m)
   two_worlds.run(with_server, worlds => {
