@@ -60,7 +60,7 @@ pub Accountant is verbs.Caller<Credential> {
 }
 
 // Anyone who's signed in. An accountant is limited to their company, and the others aren't.
-pub check Reader { company: Text? }
+pub check Reader { pub readonly company: Text? }
 
 pub Reader is verbs.Caller<Credential> {
   checks = []

@@ -125,6 +125,40 @@ fn show_effect(reader: Reader, edit tx: Tx, id: Int) -> EffectView {
 }
 
 fn effect_view(effect: Effect, company: Str, movement: Movement, reader: Reader) -> EffectView {
+  // Whoever reads it, each amount that's there is the one in the books.
+  claim is_true_to(result.goods_out, effect.goods_out)
+    and is_true_to(result.goods_back, effect.goods_back)
+    and is_true_to(result.goods_exchanged, effect.goods_exchanged)
+  claim result.markup_booked is none or result.markup_booked == effect.markup_booked
+  claim result.markup_reversed is none or result.markup_reversed == effect.markup_reversed
+
+  // The tax team gets every amount. So does the entry's company, but for the markup on its return.
+  claim if reader.company is none or reader.company == company {
+    result.goods_out is not none
+      and result.markup_booked is not none
+      and (result.goods_back is none) == (effect.goods_back is none)
+      and (result.goods_exchanged is none) == (effect.goods_exchanged is none)
+  }
+
+  claim (result.markup_reversed is not none)
+    == (reader.company is none
+      or movement is not :internal_return(_)
+      or reader.company == movement.counterparty())
+
+  // Only the tax team gets breakdowns, which have other companies' costs and markups.
+  claim every shown in [result.goods_out, result.goods_back, result.goods_exchanged] {
+    shown is none or (shown?.breakdown is none) == (reader.company is not none)
+  }
+
+  // Of another company's book values, an accountant only gets those of goods that it returns.
+  claim if reader.company is some(own) and own != company {
+    result.goods_exchanged is none
+      and (movement is :internal_return(_)
+        or (result.goods_out is none
+          and result.goods_back is none
+          and result.markup_booked is none))
+  }
+
   // A shipment's goods are valued at the seller's cost, which its markup would give away too.
   // Returned goods are valued at their price and freight, which their seller knows. What went to
   // customers in their place may have come from anyone.
@@ -146,4 +180,8 @@ fn effect_view(effect: Effect, company: Str, movement: Movement, reader: Reader)
     goods_back: goods_back.map(value => goods_view(value, reader)),
     goods_exchanged: goods_exchanged.map(value => goods_view(value, reader)),
   }
+}
+
+spec fn is_true_to(shown: GoodsView?, value: Value?) -> Bool {
+  shown is none or shown?.book_value == value?.book_value
 }
