@@ -129,7 +129,14 @@ with server():
     with timed(f"an assembly of {len(codes)} parts"):
         parts = [{"item": code, "quantity": units} for code in codes]
         record(de, "assembly", "2027-03-02", units, item="RIG", parts=parts, added_cost=most)
-    record(de, "internal_sale", "2027-03-03", units, item="RIG", to="FR", price=0)
+    shipment = record(de, "internal_sale", "2027-03-03", units, item="RIG", to="FR", price=0)
+    with timed("the effect of shipping it, for each company"):
+        assert ok(de, "GET", f"/entries/{shipment}/effect") == {
+            "goods_out": {"book_value": Decimal(str(most)) * (len(codes) // 3 + 1)},
+            "markup_booked": -Decimal(str(most)) * (len(codes) // 3 + 1),
+            "markup_reversed": 0,
+        }
+        assert ok(fr, "GET", f"/entries/{shipment}/effect") == {"markup_reversed": 0}
     sale = record(fr, "outside_sale", "2027-03-04", units // 2, item="RIG")
     assert profit("2027-03-04") == -Decimal(str(most)) * (len(codes) + 1) / 2
     record(fr, "outside_return", "2027-03-05", units // 2, item="RIG", sale=sale)
