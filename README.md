@@ -57,7 +57,7 @@ or `admin`. The admin may do all that the tax team may.
 | `GET /entries/:id/history` | All | Every version, and who made it. An accountant sees their company's |
 | `GET /stock?date=&company=&item=` | All | Layers, in the order they'll be used. With no `date`, it counts future entries too. An accountant sees their company's, without the `breakdown` into costs and markups |
 | `GET /profit-in-stock?period_end=` | Tax | The profit to remove at the end of that day |
-| `GET /entries/:id/effect` | Tax | The markup that an entry booked or reversed, and the goods it took out. For an outside sale or a write-off, their markups are what it released. A return out of a sale has more, below |
+| `GET /entries/:id/effect` | All | The markup that an entry booked or reversed, and the goods it took out. For an outside sale or a write-off, their markups are what it released. A return out of a sale has more, and an accountant gets less, below |
 | `PUT /closed-periods/:period_end`, `DELETE â€¦` | Tax | Closes every date through that one, or reopens the latest period |
 | `GET /closed-periods`, `GET /companies` | All | Lists them |
 | `PUT /companies/:code` | Admin | Adds or renames a company: `{"name"}` |
@@ -89,6 +89,25 @@ was.
 
 **Units that were written off, assembled or sold on within the group aren't exchanged.** If too few
 of the shipment's units are left, or the buyer holds too few in all, the return is `not_returnable`.
+
+An accountant can read the effect of any entry that they can see, even in a closed period, and gets
+404 for any other. It's as the books stand now, so a late entry or a correction may change it. They
+get the tax team's amounts, but goods have only a `book_value`, with no `breakdown`. In the example,
+FR's sale has:
+
+    {"goods_out":{"book_value":600.00},"markup_booked":0.00,"markup_reversed":0.00}
+
+Between two companies, an amount that would show the other's costs or markups is left out:
+
+| Entry | Accountant | Gets | Doesn't get |
+|-|-|-|-|
+| `internal_sale` | The seller's | `goods_out`, `markup_booked`, `markup_reversed` (0) | |
+| `internal_sale` | The buyer's | `markup_reversed` (0). Their ledger needs the entry's own `price` and `added_cost` | `goods_out`, `markup_booked` |
+| `internal_return` | The seller's | `goods_out`, `markup_booked` (0), `markup_reversed`, any `goods_back` | `goods_exchanged` |
+| `internal_return` | The buyer's | `goods_out`, `markup_booked` (0), any `goods_back` and `goods_exchanged` | `markup_reversed` |
+
+A return's goods are at the buyer's book value, so the seller's stock gains `goods_out` less
+`markup_reversed`.
 
 Entries can be recorded late, and corrected, until their period is closed. The later ones that
 depend on them are worked out again. Writers take turns, so while tens of thousands are being worked
@@ -134,6 +153,15 @@ A list has `items`, and a `next` to pass as `?after=`. An error is `{"error": "â
   layer that was sold, or a share of one. An exchange takes the oldest stock instead. Which of its
   sales gets which of that stock is only tested.
 
+**Proved of making the reply from an entry's effect,** though finding the effect, and who may read
+that entry at all, are only tested:
+- Every book value, and the markup booked or reversed, is sent to the cent or else left out. So an
+  accountant's amounts are the tax team's.
+- The tax team gets them all, with breakdowns. So does the company that recorded the entry, but for
+  breakdowns and the markup that its return reversed. Of accountants, only the seller's get that.
+- Another company's accountant never gets `goods_exchanged`, and gets no other book value or
+  `markup_booked` unless the entry is an internal return. That they do get those is only tested.
+
 **Proved of every route:** no entry is written unless the same transaction has taken the journal's
 lock, and then found the entry's dates open, both old and new. Layers, sold goods, closings and the
 quota are only written under that lock too. That covers a route that's added later, if it reaches
@@ -148,8 +176,8 @@ holders of its layers. Arithmetic is checked for overflow.
 **Only tested:**
 - Saving and loading layers and sold goods, posting late and corrected entries again, and the
   report's sums. Random journals, with closings, are compared with two models. One follows every
-  unit. The other rounds odd cents, and checks every layer, effect and report. Each refusal's code
-  is checked too.
+  unit. The other rounds odd cents, and checks every layer, effect and report, and what each
+  accountant gets of each effect. Each refusal's code is checked too.
 - That a return changes no stock or report before its own date, and can't name a later sale.
 - That the upgrade gives earlier sales the same goods as posting them does, and that a return loads
   no more sales than it needs. Its speed after years of sales was only measured by hand.

@@ -150,7 +150,7 @@ fn effect_view(effect: Effect, company: Str, movement: Movement, reader: Reader)
     shown is none or (shown?.breakdown is none) == (reader.company is not none)
   }
 
-  // Of another company's book values, an accountant only gets those of goods that it returns.
+  // Of another company's book values, an accountant only gets those of goods in a return.
   claim if reader.company is some(own) and own != company {
     result.goods_exchanged is none
       and (movement is :internal_return(_)
