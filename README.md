@@ -120,20 +120,25 @@ A list has `items`, and a `next` to pass as `?after=`. An error is `{"error": "â
 
 ## What's proved, and what isn't
 
-**Proved,** of posting an entry in memory. A stock is what one company holds of one item.
+To post an entry is to work out what it does to the goods. A stock is what one company holds of one
+item, and a layer is a batch of its units that came in together.
+
+**Proved of posting one entry.** Loading the right layers beforehand, saving the result and adding
+up the report are only tested.
 - A layer's book value is its original cost plus its added costs and markups, to the cent.
 - Each stock gains and loses just the units that the entry names, and other stocks are left alone.
   The goods' costs and markups leave the company that records the entry, and reach the one that gets
   the goods, with each markup in its own company's name. No cent appears or vanishes.
-- An entry is refused if, and only if, its company holds too few. An internal return is also refused
-  if too few of its shipment's units are in stock or sold to outsiders. A customer's return is
-  refused just if too few of that item are still sold by that sale of that company's.
+- An entry is refused for lack of goods in these cases, and in no others:
+  - Its company holds fewer units than it takes.
+  - It's an internal return, and too few of its shipment's units are in stock or sold to outsiders.
+  - It's a customer's return of more units than that sale's customer still has.
 - Except in a return, goods join a stock's queue by the entry's date, and the oldest units go first.
   For an assembly that uses the very item it makes, that's only tested.
 - A purchase or an assembly changes no company's markup. An internal sale changes only the seller's,
-  by the price less the goods' book value, and a return from stock only the seller's. So only an
-  outside sale or a write-off releases markup, and it releases just what's in the goods that it
-  takes, then or in an exchange.
+  by the price less the goods' book value. An internal return with no exchange changes only the
+  seller's too. So only an outside sale or a write-off releases markup, and it releases just what's
+  in the goods that it takes. Goods that a sale takes in an exchange count as that sale's.
 - Every entry keeps a company's markup booked, less that reversed, equal to its markup in stock, in
   goods written off and in goods still with outside customers.
 - An internal return takes only goods that came by the shipment it names, those in stock first, and
@@ -143,24 +148,27 @@ A list has `items`, and a `next` to pass as `?after=`. An error is `{"error": "â
   every sale with as many units as it had. The stock gains just the costs and markups that the sales
   lose, so nothing comes back twice.
 
-**Proved of single steps,** though it's only tested that posting passes their answers on unchanged:
+**Proved of single steps within posting.** It's only tested that each step is given the right goods,
+and that its answer is used unchanged.
 - A layer that's partly used has each cost and markup shared within a cent of its exact proportion,
   and rounding never turns a profit into a loss or the reverse.
 - A shipment's price and added cost are spread by units. The buyer's book values, then and after a
   split, don't depend on the seller's costs or markups.
 - Returned goods get their old place in the queue.
-- Goods come back from the latest sale first, and within a sale the last taken first. Each is a
-  layer that was sold, or a share of one. An exchange takes the oldest stock instead. Which of its
-  sales gets which of that stock is only tested.
+- Sold goods come back from the latest sale first, and within a sale the last taken first. Each is a
+  layer that was sold, or a share of one. That goes by the order that was noted when they were sold,
+  and noting it correctly is only tested.
+- In an exchange, the sales get the buyer's oldest stock. Which sale gets which of it is only tested.
 
-**Proved of making the reply from an entry's effect,** though finding the effect, and who may read
-that entry at all, are only tested:
-- Every book value, and the markup booked or reversed, is sent to the cent or else left out. So an
+**Proved of the reply to `GET /entries/:id/effect`.** Finding the effect, who may read it at all, and
+the figures inside a `breakdown` are only tested.
+- Each book value, and the markup booked or reversed, is either sent to the cent or left out. So an
   accountant's amounts are the tax team's.
-- The tax team gets them all, with breakdowns. So does the company that recorded the entry, but for
-  breakdowns and the markup that its return reversed. Of accountants, only the seller's get that.
-- Another company's accountant never gets `goods_exchanged`, and gets no other book value or
-  `markup_booked` unless the entry is an internal return. That they do get those is only tested.
+- The tax team gets every amount, with breakdowns. An accountant never gets a breakdown.
+- The company that recorded an entry gets every amount, except an internal return's
+  `markup_reversed`. That goes to the seller's accountants, and to no others.
+- The other company never gets `goods_exchanged`. It gets `goods_out`, `goods_back` and
+  `markup_booked` only if the entry is an internal return. That it does get them then is only tested.
 
 **Proved of every route:** no entry is written unless the same transaction has taken the journal's
 lock, and then found the entry's dates open, both old and new. Layers, sold goods, closings and the
