@@ -65,3 +65,84 @@ README.md or NOTES.md names each of these. They were tried, and could hurt a use
   during a repost, reads behind one, and two admins who revoke each other at once.
 - A shipment of 100,000 layers, whose correction took 19 s, and assemblies of up to 8,500 lines.
 - README.md's example.
+
+## 2027-01-09, of 83a24f6
+
+A second look at the same code, where the first didn't go. One bug, of speed again, but on a
+factory's ordinary books. No wrong amount or lost entry was found.
+
+### Bug: under a year of assemblies, one part's price can't be corrected
+
+**Input.** DE ships FR 300 kinds of part, and FR builds 1,000 machines a month from them. No period
+has been closed yet. With the helpers in test/service.py, on an empty database, it takes 15 minutes
+to record.
+
+    de, fr = map(add_company, ["DE", "FR"])
+    parts = [{"item": f"P{n}", "quantity": 1} for n in range(300)]
+    def ship(item, price):
+        return entry("internal_sale", "2027-01-02", 20000, item=item, to="FR", price=price)
+    for part in parts:
+        ok(de, "POST", "/entries", entry("purchase", "2027-01-01", 20000, item=part["item"], cost=200000))
+        last = ok(de, "POST", "/entries", ship(part["item"], 240000))["id"]
+    for n in range(12000):
+        ok(fr, "POST", "/entries", entry("assembly", f"2027-{n // 1000 + 1:02}-15", 1, item="RIG", parts=parts))
+        if n == 999:
+            ok(de, "PUT", f"/entries/{last}", ship("P299", 260000))
+    call(de, "PUT", f"/entries/{last}", ship("P299", 250000))
+
+Raise that helper's timeout of 300 s to see the reply.
+
+**Right answer.** 204, and the profit on December 31 goes from 12,020,000.00 to 12,010,000.00.
+README.md says that an entry can be corrected until its period is closed. NOTES.md gives about a
+minute for 200,000 later entries, and this has 12,000. A plain Python model splits every part's
+layer for every machine in 5 s.
+
+**What it did.** After 301 s it answered 503, "it may have been done, so check before you try
+again". The profit stayed 12,020,000.00, so the wrong price stays in the report. A third company's
+purchase got 503 meanwhile. The correction in January, under just 1,000 assemblies, took 33 s.
+
+Unlike the last review's bug, no goods are sold back and forth, and no layer has over one markup.
+NOTES.md has the limit of five minutes, but doesn't warn that assemblies reach it this soon.
+
+### For the owner to decide
+
+README.md or NOTES.md gives the rule behind each of the first five. All were tried.
+
+1. **A return can keep a real purchase or shipment out of the books.** FR got 10 from DE on January
+   4, sold 10 on the 6th, bought 100 on the 7th, assembled 10 on the 8th, and returned DE's 10 on the
+   9th. Its late purchase of 1, dated the 2nd, was then refused with `breaks_later_entry`, though it
+   only adds stock and FR held 80. So was a late shipment from US, which can't see the return. Once
+   FR had deleted the return, the purchase went in, but the return was refused. Both happened, and
+   the books can't hold both. This is the last review's sixth gap, reached by an innocent entry.
+2. **Ordinary corrections take longer than NOTES.md says.** In a mixed journal of 120,000 entries,
+   correcting the first purchase took 87 to 96 s, and every other write had to wait. A purchase that
+   was 17 days late took 2 to 4 s.
+3. **A seller can change or delete a shipment, and its buyer gets no record of it.** DE changed a
+   price from 75 to 7,500, and then deleted the shipment. The buyer gets 404 for its history, so
+   nothing tells them why their ledger no longer agrees.
+4. **A seller can find out how many units its buyer has used.** US had sold 4 of a shipment of 7.
+   DE's correction to 3 was refused, and to 4 was accepted. Rule 7 only covers costs and markups.
+5. **A sale can't be corrected to use goods that were recorded later on its day.** US held 10, sold
+   them, and then recorded that day's purchase of 10. Correcting the sale to 12 got "needs 12, with
+   10 in stock on that date".
+6. **A misnamed filter is ignored.** `GET /stock?period_end=2027-01-31`, with the report's name for
+   the date, answers 200 with the latest stock. It listed goods that were bought in February.
+
+### What was tried, and held
+
+- That mixed journal, of five companies and 300 items, with assemblies and both returns. Writes and
+  reads stayed quick. A correction and its undoing gave back the same stock and profit.
+- Codes such as `NULL`, `1E5` and `-`, pages of one row, another caller's or list's `after`, and
+  amounts with exponents, quotes or spare zeros.
+- An idempotency key after a refusal, after a closing, with another body and from another account.
+  A client that gave up during a repost, and sent it again, got one entry.
+- 60 writers who retried behind a repost. Each write was recorded once, and reads waited up to 5 s.
+- The database's connections cut during a repost. A dump and a restore, and then a database with
+  another date style, time zone and default isolation level, with eight racing sellers.
+- Reposts of 240 exchanges in 100,000 sales (28 s), and of 3,000 sales and returns from a shipment
+  of 50,000 layers (7 s). A page of 100 assemblies of 8,000 parts, and one of 500 layers with 200
+  markups each.
+- Listing 200,000 layers, which took 35 s with a `date` and 4 s without.
+
+To save time, the runs of 60,000 or more like entries were put in the journal by SQL, and then posted
+by the program, through a late entry.
