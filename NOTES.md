@@ -2,13 +2,7 @@
 
 ## Open questions about the spec
 
-- Should the company that gets goods see more of that entry's effect? The ticket lets accountants
-  read the effect of any entry that they can see, but some of its amounts are the other company's
-  costs or markups. Rule 7 was kept, so these are left out, and the rest of the reply is sent:
-  - A shipment's buyer doesn't get `goods_out` or `markup_booked`, the seller's cost and markup.
-  - A company that returns goods doesn't get `markup_reversed`, the seller's markup.
-  - The seller that gets them back doesn't get `goods_exchanged`, the cost of the buyer's other
-    goods. That holds even if it supplied those too.
+None.
 
 ## Rules that must always hold
 
@@ -31,6 +25,10 @@
 10. Every amount that an accountant gets in an effect is the one that the tax team gets, to the cent.
     One that they may not see is left out, and is never sent as zero.
 11. The tax team and the admin get all of every effect.
+12. However a correction is worked out, every stock, effect and report is, to the cent, what
+    recording the corrected entries in order would give. That includes books that an older build
+    wrote.
+13. A write that's refused, or that fails, changes nothing.
 
 ## Other rules
 
@@ -39,7 +37,7 @@
 - Goods belong to the buyer from the date of the internal sale, with no step for transit or
   acceptance. They queue there by that date, and not by how old they were at the seller.
 - Entries of one day take effect in the order that they were first recorded. A correction keeps its
-  entry's place.
+  entry's place, so it can't use goods that were recorded later on that day.
 - Returned goods get their old place in the queue, behind any that are still there from the same
   layer. Parts of one layer that come back in one entry queue in the order that they come back.
 - A customer's return brings back the last units that its sale took, on the return's date. They can
@@ -53,6 +51,7 @@
 - A sale's own effect stays as it was, whatever comes back out of it.
 - A seller sees the buyer's book value of the goods that are returned to it, since that's their price
   and freight. From `goods_back` it can tell how many of them had been sold to outsiders.
+- A seller doesn't get a return's `goods_exchanged`, even if it supplied those goods too.
 - Years of earlier sales don't slow the return of recent goods.
 - Freight on a shipment survives a return, as an added cost. So if goods are sold on and then come
   all the way back, the first seller can work out the later freight from its book value, or from the
@@ -67,6 +66,9 @@
 - An outside sale has no price, since the profit to remove doesn't depend on it.
 - An entry, correction or deletion is refused if it would leave any later entry without its goods,
   even another company's.
+- So a seller can find out, from which corrections are refused, how many of a shipment's units its
+  buyer has used.
+- A buyer gets no record when a seller corrects or deletes a shipment.
 - The report leaves out a line that comes to zero. It includes a company's markup in goods that
   have come back to it by a sale.
 - An item needs no setting up. Its code means the same thing in every company. Codes of items and
