@@ -81,14 +81,18 @@ pub fn held(by: TestClient, day: Str) -> List<Text> {
 }
 
 // ## Entries
-// These are all for the item PUMP, on a day of 2027 such as "01-31".
+// These are on a day of 2027 such as "01-31". Those that take no item are for PUMP.
 
-pub fn pumps(kind: Str, day: Str, quantity: Int) -> json.Writer {
+pub fn goods(kind: Str, day: Str, item: Str, quantity: Int) -> json.Writer {
   json.object()
     .put("type", kind)
     .put("date", "2027-{day}")
-    .put("item", "PUMP")
+    .put("item", item)
     .put("quantity", quantity)
+}
+
+pub fn pumps(kind: Str, day: Str, quantity: Int) -> json.Writer {
+  goods(kind, day, "PUMP", quantity)
 }
 
 pub fn purchase(day: Str, quantity: Int, cost: Money) -> Text {
@@ -124,4 +128,12 @@ pub fn take_back(by: TestClient, day: Str, sale: Int, quantity: Int) -> Reply {
 
 pub fn sell(by: TestClient, day: Str, quantity: Int) -> Reply {
   by.post("/entries", pumps("outside_sale", day, quantity).finish())
+}
+
+data Part is json.Json { item: Text, quantity: Int }
+
+// Makes one `item` out of these quantities of others.
+pub fn assembly(day: Str, item: Str, parts: [(Text, Int)]) -> json.Writer {
+  goods("assembly", day, item, 1)
+    .put("parts", parts.map(part => Part { item: part.0, quantity: part.1 }))
 }

@@ -222,3 +222,31 @@ test "no correction posts anything again if it leaves the date, the goods and th
 fn with_reference(fields: Str, reference: Str) -> Text {
   "\{{fields},\"date\":\"2027-01-04\",\"item\":\"PUMP\",\"reference\":\"{reference}\"}"
 }
+
+// With one more pump ahead of them, the last of the returned ones would have been assembled.
+test "a late entry that a return can't bear is told whose return it is, and there's a way round" {
+  with_server(() => {
+    (de, fr, us, tax) = (add_company("DE"), add_company("FR"), add_company("US"), add_tax_team())
+    _ = buy(de, "01-01", 10, 1000)
+    _ = ship(de, "01-04", "FR", 10, 1500)
+    _ = sell(fr, "01-06", 10)
+    _ = buy(fr, "01-07", 100, 12_000)
+    _ = fr.post("/entries", helpers.assembly("01-08", "SKID", [("PUMP", 10)]).finish())
+    expect send_back(fr, "01-09", "DE", 2, 10).int_at("id") == 6
+    _ = buy(us, "01-01", 1, 90)
+
+    for reply in [buy(fr, "01-02", 1, 110), ship(us, "01-02", "FR", 1, 95)] {
+      expect outcome(reply) == "breaks_later_entry"
+      expect reply.text_at("error")
+        == "entry 6 (internal_return, recorded by FR) would be left without its goods"
+    }
+
+    fewer = helpers.pumps("internal_return", "01-09", 9).put("to", "DE").put("shipment", 2)
+    expect outcome(fr.put("/entries/6", fewer.finish())) == "204"
+    expect outcome(buy(fr, "01-02", 1, 110)) == "201"
+    expect outcome(ship(fr, "01-09", "DE", 1, 150)) == "201"
+    expect profit(tax, "01-31") == ["DE in FR: 50.00", "FR in DE: 30.00"]
+    expect held(de, "01-31") == ["9 for 900.00", "1 for 150.00"]
+    expect held(fr, "01-31") == ["81 for 9720.00", "1 for 1230.00"]
+  })
+}
