@@ -214,15 +214,27 @@ fn without_amounts(steps: [Step]) -> List<Step> {
   steps.map(step => Step { ..step, price: 0, added: 0 })
 }
 
-// The code that a write is refused with, if it would make the journal `steps`. It changes the entry
-// `id`, whose dates before and after are `days`.
-fn refusal(steps: [Step], id: Int, days: [Int], closed: [Int]) -> Text? {
-  if days.any(day => closed.any(period_end => day <= period_end)) { return "period_closed" }
+data Refusal { code: Text, message: Text? = none }
+
+// How a write is refused, if it would make the journal `steps`. It changes the entry `id`, whose
+// dates before and after are `days`.
+fn refusal(steps: [Step], id: Int, days: [Int], closed: [Int]) -> Refusal? {
+  if days.any(day => closed.any(period_end => day <= period_end)) {
+    return Refusal { code: "period_closed" }
+  }
 
   _ = books_on(last_day, without_amounts(steps)) catch Impossible(short) {
-    if short.step.id != id { return "breaks_later_entry" }
-    is_return = short.step.kind is :internal_return | :outside_return
-    return if is_return { "not_returnable" } else { "not_enough_stock" }
+    step = short.step
+    if step.id != id {
+      later = "entry {step.id} ({step.kind.name}, recorded by {step.company})"
+      return Refusal {
+        code: "breaks_later_entry",
+        message: "{later} would be left without its goods",
+      }
+    }
+
+    is_return = step.kind is :internal_return | :outside_return
+    return Refusal { code: if is_return { "not_returnable" } else { "not_enough_stock" } }
   }
 
   none
@@ -469,8 +481,13 @@ fn Group.settle(
   id: Int,
   days: [Int],
 ) {
-  expected = refusal(next, id, days, @closed.keys()) else success
+  refused = refusal(next, id, days, @closed.keys())
+  expected = refused?.code else success
   expect outcome(reply) == expected
+  if refused?.message is some(message) {
+    expect reply.body == json.object().put("error", message).put("code", expected).finish()
+  }
+
   @outcomes.add(expected)
   if expected == success { @steps = next }
 }
