@@ -90,6 +90,13 @@ was.
 **Units that were written off, assembled or sold on within the group aren't exchanged.** If too few
 of the shipment's units are left, or the buyer holds too few in all, the return is `not_returnable`.
 
+So a recorded return can keep a true purchase or shipment out of the books. Goods that are recorded
+late go ahead of newer ones, and that may put one of the returned units into an assembly or a
+write-off. The late entry then gets `breaks_later_entry`, even if it's a third company's. To get
+round that, the company that recorded the return corrects it to the units that can be returned, and
+records the rest as an internal sale back to the seller. That sale books a markup of its own, and
+doesn't reverse the seller's.
+
 An accountant can read the effect of any entry that they can see, even in a closed period, and gets
 404 for any other. It's as the books stand now, so a late entry or a correction may change it. They
 get the tax team's amounts, but goods have only a `book_value`, with no `breakdown`. In the example,
@@ -116,7 +123,10 @@ retry by the same account within a day can't record an entry twice.
 
 A list has `items`, and a `next` to pass as `?after=`. An error is `{"error": "…"}`, and an entry's
 409 has one of these as its `code`: `not_enough_stock`, `not_returnable`, `breaks_later_entry`,
-`period_closed` or `journal_full`. NOTES.md has the limits behind the last.
+`period_closed` or `journal_full`. NOTES.md has the limits behind the last. A `breaks_later_entry`
+gives the later entry's id, its type and the company that recorded it, and nothing else about it:
+
+    entry 6 (internal_return, recorded by FR) would be left without its goods
 
 ## What's proved, and what isn't
 

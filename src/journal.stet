@@ -42,7 +42,7 @@ pub fn record(edit tx: Tx, accountant: Accountant, draft: Draft) -> Int {
   added = insert_row(edit tx, accountant, draft)
   history.add(edit tx, accountant, :recorded, added)
   dependents.link(edit tx, added.entry())
-  repost(edit tx, dependents.of(edit tx, [added.id]), changed: added.entry())
+  repost(edit tx, dependents.of(edit tx, [added.id]), changed: added.id)
   added.id
 }
 
@@ -61,7 +61,7 @@ pub fn correct(edit tx: Tx, accountant: Accountant, id: Int, draft: Draft) {
   // It may have moved to other stocks or another date, so what followed it before is affected too.
   followed_it = dependents.of(edit tx, [id])
   dependents.link(edit tx, corrected.entry())
-  repost(edit tx, dependents.of(edit tx, followed_it), changed: corrected.entry())
+  repost(edit tx, dependents.of(edit tx, followed_it), changed: id)
 }
 
 pub fn delete(edit tx: Tx, accountant: Accountant, id: Int) {
@@ -71,7 +71,7 @@ pub fn delete(edit tx: Tx, accountant: Accountant, id: Int) {
   followed_it = dependents.of(edit tx, [id])
   delete_row(edit tx, accountant, deleted)
   history.add(edit tx, accountant, :deleted, deleted)
-  repost(edit tx, followed_it, changed: deleted.entry())
+  repost(edit tx, followed_it, changed: id)
 }
 
 fn find_changeable(edit tx: Tx, accountant: Accountant, id: Int) -> EntryRow {
@@ -112,15 +112,17 @@ fn delete_row(edit tx: Tx, accountant: Accountant, before: EntryRow) {
 const batch_size = 250
 
 // `ids` is in order of posting. One whose entry has been deleted is only undone.
-fn repost(edit tx: Tx, ids: [Int], changed: Entry) {
+fn repost(edit tx: Tx, ids: [Int], changed: Int) {
   layer_rows.unpost(edit tx, ids)
   tx.execute("delete from {access.effects_for_posting()} where entry = any({ids})")
   for batch in ids.chunks(batch_size) {
     rows = tx.all<EntryRow>(
       "select * from {access.entries_for_posting()} where id = any({batch}) order by date, id"
     )
-    post(edit tx, rows.map(each => each.entry())) catch NotEnough(short) {
-      fail refusal(short, changed)
+    entries = rows.map(each => each.entry())
+    post(edit tx, entries) catch NotEnough(short) {
+      entry = entries.first_where(each => each.id == short.entry) else panic("it was being posted")
+      fail if entry.id == changed { refusal(short, entry) } else { breaks_later(entry) }
     }
   }
 }
@@ -144,15 +146,16 @@ pub fn lock(edit tx: Tx) {
   tx.execute("select set_config('enable_seqscan', 'off', true), set_config('jit', 'off', true)")
 }
 
-fn refusal(short: NotEnough, entry: Entry) -> error.Error {
-  // A later entry may be another company's, so its quantities aren't shown.
-  if short.entry != entry.id {
-    return error.conflict(
-      "entry {short.entry} would be left without its goods",
-      code: "breaks_later_entry",
-    )
-  }
+// It may be another company's, so its date, goods and amounts aren't shown.
+fn breaks_later(later: Entry) -> error.Error {
+  error.with_sentence(
+    error.conflict("entry {later.id} would be left without its goods", code: "breaks_later_entry"),
+    `entry {id} ({type}, recorded by {company}) would be left without its goods`,
+    [("id", "{later.id}"), ("type", later.movement.type_name()), ("company", later.company)],
+  )
+}
 
+fn refusal(short: NotEnough, entry: Entry) -> error.Error {
   (needed, available) = (short.needed, short.available)
   if entry.movement is :internal_return(sent_back) {
     return error.conflict(

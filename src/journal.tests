@@ -43,7 +43,7 @@ test "a late entry is refused if it takes the goods that a later one needs" {
 
     write_off = helpers.pumps("write_off", "01-10", 1).finish()
     expect fr.post("/entries", write_off).text_at("error")
-      == "entry 4 would be left without its goods"
+      == "entry 4 (internal_return, recorded by FR) would be left without its goods"
     expect outcome(sell(de, "01-04", 1)) == "breaks_later_entry"
     expect profit(tax, "01-10") == ["DE in FR: 80.00"]
       and profit(tax, "01-31") == ["DE in FR: 30.00"]

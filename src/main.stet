@@ -2,6 +2,8 @@
 // stock. Any number of copies can share the database. NOTES.md lists the rules that must hold.
 
 import cores
+import error
+import json
 import keys
 import settings
 import system
@@ -64,6 +66,14 @@ fn add_routes(edit router: http.Router<Credential>) {
   router.health("/healthz", () => true)
 }
 
+// An error's own message is logged, so it can't have text such as a company's code. A sentence can.
+fn error_reply(request: http.Request, e: error.Error) -> http.Response {
+  (sentence, values) = e.sentence() else return http.json_errors(request, e)
+  var message = sentence
+  for (name, value) in values { message = message.replace("\{{name}}", value) }
+  http.json(e.status, json.object().put("error", message).put("code", e.client_code()).finish())
+}
+
 // HOSTS lists the names that the server answers to, and DATABASE_URL names the database.
 pub fn main() {
   system.private_file_modes()  // so that this machine's other users can't read what it saves
@@ -97,7 +107,7 @@ pub fn main() {
         port,
         http_config,
         request => access.sign_in(request, admin_token),
-        http.json_errors,
+        error_reply,
         add_routes,
       )
     }

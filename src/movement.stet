@@ -47,6 +47,19 @@ pub Movement is Json {
   is_saved = true
 }
 
+// Its `type` in the API.
+pub fn Movement.type_name(self) -> Text {
+  match self {
+    :purchase(_) => "purchase"
+    :internal_sale(_) => "internal_sale"
+    :internal_return(_) => "internal_return"
+    :assembly(_) => "assembly"
+    :outside_sale(_) => "outside_sale"
+    :write_off(_) => "write_off"
+    :outside_return(_) => "outside_return"
+  }
+}
+
 // The company that the goods go to.
 pub fn Movement.counterparty(self) -> Text? {
   match self {
