@@ -1,0 +1,73 @@
+// How far ahead an entry or a closing may be dated.
+import json
+import keys
+import server/scenarios { Reply, move_clock }
+import ./helpers { add_company, add_tax_team, buy, held, outcome, run_sql, with_server }
+
+with scenarios
+with Keys, keys.KeyChecks = helpers.test_keys()
+
+fn dated(kind: Str, date: Str) -> json.Writer {
+  json.object().put("type", kind).put("date", date).put("item", "PUMP").put("quantity", 10)
+}
+
+fn purchase(date: Str) -> Text { dated("purchase", date).put("cost", 100).finish() }
+
+// The field that a 400 names, or else the status.
+fn verdict(reply: Reply) -> Text {
+  if reply.status() == 400 { reply.text_at("field") } else { outcome(reply) }
+}
+
+test "an entry, a correction or a closing with a mistyped year is refused" {
+  with_server(() => {
+    move_clock(24h * -51)  // to 2027-01-09
+    (fr, tax) = (add_company("FR"), add_tax_team())
+    expect verdict(fr.post("/entries", purchase("2028-01-10"))) == "201"
+    expect verdict(fr.post("/entries", purchase("2028-01-11"))) == "date"
+    expect verdict(fr.put("/entries/1", purchase("9027-01-10"))) == "date"
+    expect fr.get("/entries").int_at("items.size") == 1
+    expect fr.get("/entries/1").text_at("date") == "2028-01-10"
+
+    expect verdict(tax.put("/closed-periods/2028-01-11", "")) == "period_end"
+    expect tax.get("/closed-periods").int_at("items.size") == 0
+    for read in ["/profit-in-stock?period_end", "/stock?date", "/entries?through"] {
+      expect tax.get("{read}=9999-12-31").status() == 200
+    }
+  })
+}
+
+// An older build took any date. This leaves the sale that's entry 2, and a closing, as it would
+// have.
+fn mistype_years() {
+  run_sql("update entry set date = '9027-01-10' where id = 2")
+  run_sql("update entry_stock set date = '9027-01-10' where entry = 2")
+  run_sql("update layer set until_date = '9027-01-10' where until_entry = 2")
+  run_sql(
+    "update sold_layer set sale_date = '9027-01-10', arrival_date = '9027-01-10', from_date = '9027-01-10'"
+  )
+  run_sql("insert into closed_period (period_end) values ('9027-01-31')")
+}
+
+test "what's already dated too far ahead still counts, and can be put right" {
+  is_deleted = each(false, true)
+  with_server(() => {
+    (fr, tax) = (add_company("FR"), add_tax_team())
+    _ = buy(fr, "01-04", 10, 100)
+    _ = helpers.sell(fr, "01-20", 10)
+    mistype_years()
+
+    expect verdict(buy(fr, "01-05", 1, 1)) == "period_closed"
+    expect verdict(tax.delete("/closed-periods/9027-01-31")) == "204"
+    expect verdict(helpers.sell(fr, "01-12", 1)) == "breaks_later_entry"
+    expect verdict(fr.put("/entries/1", helpers.purchase("01-04", 10, 120))) == "204"
+    expect fr.get("/entries/2/effect").json_at("goods_out.book_value") == "120.00"
+
+    if is_deleted {
+      expect verdict(fr.delete("/entries/2")) == "204"
+      expect fr.get("/stock").int_at("items.0.quantity") == 10
+    } else {
+      expect verdict(fr.put("/entries/2", dated("outside_sale", "2027-01-10").finish())) == "204"
+      expect held(fr, "01-31").is_empty()
+    }
+  })
+}
