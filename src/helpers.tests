@@ -130,7 +130,7 @@ pub fn sell(by: TestClient, day: Str, quantity: Int) -> Reply {
   by.post("/entries", pumps("outside_sale", day, quantity).finish())
 }
 
-data Part is json.Json { item: Text, quantity: Int }
+pub data Part is json.Json { item: Text, quantity: Int }
 
 // Makes one `item` out of these quantities of others.
 pub fn assembly(day: Str, item: Str, parts: [(Text, Int)]) -> json.Writer {

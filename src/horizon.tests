@@ -1,8 +1,9 @@
 // How far ahead an entry or a closing may be dated.
 import json
 import keys
+import time
 import server/scenarios { Reply, move_clock }
-import ./helpers { add_company, add_tax_team, buy, held, outcome, run_sql, with_server }
+import ./helpers { Part, add_company, add_tax_team, buy, held, outcome, run_sql, with_server }
 
 with scenarios
 with Keys, keys.KeyChecks = helpers.test_keys()
@@ -69,5 +70,53 @@ test "what's already dated too far ahead still counts, and can be put right" {
       expect verdict(fr.put("/entries/2", dated("outside_sale", "2027-01-10").finish())) == "204"
       expect held(fr, "01-31").is_empty()
     }
+  })
+}
+
+// DE's entries of each kind. Entry 2 is a shipment to DE, and entry 3 is DE's sale.
+fn one_of_each(date: Str) -> List<Text> {
+  [
+    purchase(date),
+    dated("internal_sale", date).put("to", "FR").put("price", 1).finish(),
+    dated("internal_return", date).put("to", "FR").put("shipment", 2).finish(),
+    dated("assembly", date).put("parts", [Part { item: "PUMP", quantity: 1 }]).finish(),
+    dated("outside_sale", date).finish(),
+    dated("write_off", date).finish(),
+    dated("outside_return", date).put("sale", 3).finish(),
+  ]
+}
+
+test "every write takes dates up to 366 days after today in UTC, and no later" {
+  set_time_limit(2m)
+  (now, last, too_late) = each(
+    ("2027-01-09T00:00:00Z", "2028-01-10", "2028-01-11"),
+    ("2027-01-09T23:59:00Z", "2028-01-10", "2028-01-11"),
+    ("2027-02-28T12:00:00Z", "2028-02-29", "2028-03-01"),
+    ("2027-12-31T12:00:00Z", "2028-12-31", "2029-01-01"),
+  )
+  with_server(() => {
+    (de, fr, tax) = (add_company("DE"), add_company("FR"), add_tax_team())
+    _ = buy(fr, "01-04", 1000, 1000)
+    _ = helpers.ship(fr, "01-04", "DE", 1000, 1000)
+    _ = helpers.sell(de, "01-04", 100)
+    path = "/entries/{buy(de, "01-04", 1, 1).int_at("id")}"
+    move_clock((time.parse(now) else panic("that's a time")) - Clock.now())
+
+    for date in [too_late, "9999-12-31"] {
+      before = tax.get("/entries").body
+      for body in one_of_each(date) {
+        expect verdict(de.post("/entries", body)) == "date"
+          and verdict(de.put(path, body)) == "date"
+      }
+
+      expect verdict(tax.put("/closed-periods/{date}", "")) == "period_end"
+      expect tax.get("/entries").body == before
+    }
+
+    for body in one_of_each(last) {
+      expect verdict(de.post("/entries", body)) == "201" and verdict(de.put(path, body)) == "204"
+    }
+
+    expect verdict(tax.put("/closed-periods/{last}", "")) == "204"
   })
 }
