@@ -82,7 +82,7 @@ None.
   about a minute for 200,000. Any accountant can cause that, and only closing periods limits it.
 - A write that needs over 5 minutes or 1 GiB fails, and changes nothing. Drawing on about a million
   layers takes that much memory. An exchange in 100,000 sales took half of it.
-- Dates may be in the future, for entries and for closings.
+- A correction's new date is held to the 366 days even if it's the date that the entry already has.
 - Two entries may have the same `reference`, as the lines of one invoice do.
 - A write whose token was revoked or replaced while it was arriving gets 401. An entry or a closing
   that has already arrived may still finish.

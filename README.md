@@ -121,6 +121,10 @@ depend on them are worked out again. Writers take turns, so while tens of thousa
 out, another write may get 503 and should be sent again. Send an `Idempotency-Key` header, so that a
 retry by the same account within a day can't record an entry twice.
 
+An entry, a correction or a closing that's dated more than 366 days after today, in UTC, gets 400,
+with `date` or `period_end` as its `field`. One that's already recorded still counts, and can be
+deleted, corrected to an allowed date, or reopened. Reads may ask for any date.
+
 A list has `items`, and a `next` to pass as `?after=`. An error is `{"error": "…"}`, and an entry's
 409 has one of these as its `code`: `not_enough_stock`, `not_returnable`, `breaks_later_entry`,
 `period_closed` or `journal_full`. NOTES.md has the limits behind the last. A `breaks_later_entry`

@@ -13,6 +13,7 @@ import ./books { Effect }
 import ./breakdown { Breakdown }
 import ./code { Code }
 import ./companies
+import ./horizon
 import ./journal { Draft, EntryRow }
 import ./layer { Money, Value }
 import ./movement { Day, Movement }
@@ -49,6 +50,7 @@ fn correct(accountant: Accountant, edit tx: Tx, id: Int, new: NewEntry) {
 fn delete(accountant: Accountant, edit tx: Tx, id: Int) { journal.delete(edit tx, accountant, id) }
 
 fn checked_draft(edit tx: Tx, accountant: Accountant, new: NewEntry) -> Draft {
+  horizon.check_date("date", new.date)
   if new.movement.value.counterparty() is some(to) {
     companies.check_exists(edit tx, "to", to)
     error.check(to != accountant.company, "a company can't send goods to itself")

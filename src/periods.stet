@@ -8,6 +8,7 @@ import server/http { SignedIn }
 import server/owned
 import server/verbs { Verbs }
 import ./access { Credential, TaxTeam }
+import ./horizon
 import ./journal
 import ./movement { Day }
 
@@ -25,6 +26,7 @@ fn list_closed(_: SignedIn<Credential>, paging: owned.Wanted<100>) -> Page<Close
 
 // This closes every earlier date too.
 fn close(tax: TaxTeam, edit tx: Tx, period_end: Day) {
+  horizon.check_date("period_end", period_end)
   journal.lock(edit tx)
   tx.execute("""
     insert into {access.editable_closed_periods(tax)} (period_end) values ({period_end})
