@@ -125,10 +125,14 @@ An entry, a correction or a closing that's dated more than 366 days after today,
 with `date` or `period_end` as its `field`. One that's already recorded still counts, and can be
 deleted, corrected to an allowed date, or reopened. Reads may ask for any date.
 
-A list has `items`, and a `next` to pass as `?after=`. An error is `{"error": "…"}`, and an entry's
-409 has one of these as its `code`: `not_enough_stock`, `not_returnable`, `breaks_later_entry`,
-`period_closed` or `journal_full`. NOTES.md has the limits behind the last. A `breaks_later_entry`
-gives the later entry's id, its type and the company that recorded it, and nothing else about it:
+A list has `items`, and a `next` to pass as `?after=`, and `?limit=` makes its pages shorter. Every
+route but `/healthz` refuses a query name that it doesn't take, as it does an unknown field in a
+body. That's a 400, with the `code` `unknown_name` and that name as its `field`.
+
+An error is `{"error": "…"}`, and an entry's 409 has one of these as its `code`: `not_enough_stock`,
+`not_returnable`, `breaks_later_entry`, `period_closed` or `journal_full`. NOTES.md has the limits
+behind the last. A `breaks_later_entry` gives the later entry's id, its type and the company that
+recorded it, and nothing else about it:
 
     entry 6 (internal_return, recorded by FR) would be left without its goods
 

@@ -11,6 +11,7 @@ import server/db { Tx }
 import server/http { SignedIn }
 import server/tables
 import server/verbs
+import ./query_names
 
 // ## Callers
 
@@ -22,14 +23,18 @@ pub Role is Row
 // What a caller signed in with. ADMIN_TOKEN has no hash, since it isn't stored.
 pub type Credential { account: Int, token_hash: [u8; 32]? }
 
+// A query's names are checked as its caller is admitted, so that a 401 or a 403 comes first.
+pub data Given { request: http.Request }
+
 pub check Admin { credential: Credential }
 
 pub Admin is verbs.Caller<Credential> {
   checks = ["admin"]
   role = Int(Role.admin)
 
-  fn admit(take by: SignedIn<Credential>, _given: (), edit tx: Tx) -> Admin {
+  fn admit(take by: SignedIn<Credential>, given: Given, edit tx: Tx) -> Admin {
     _ = account_of(edit tx, by.id)
+    query_names.check_known(given.request)
     Admin { credential: by.id }
   }
 }
@@ -41,8 +46,9 @@ pub TaxTeam is verbs.Caller<Credential> {
   checks = ["tax"]
   role = Int(Role.tax)
 
-  fn admit(take by: SignedIn<Credential>, _given: (), edit tx: Tx) -> TaxTeam {
+  fn admit(take by: SignedIn<Credential>, given: Given, edit tx: Tx) -> TaxTeam {
     _ = account_of(edit tx, by.id)
+    query_names.check_known(given.request)
     TaxTeam {}
   }
 }
@@ -52,9 +58,10 @@ pub check Accountant { pub readonly account: Int, pub readonly company: Text }
 pub Accountant is verbs.Caller<Credential> {
   checks = ["accountant"]
 
-  fn admit(take by: SignedIn<Credential>, _given: (), edit tx: Tx) -> Accountant {
+  fn admit(take by: SignedIn<Credential>, given: Given, edit tx: Tx) -> Accountant {
     account = account_of(edit tx, by.id)
     company = account.company else fail error.forbidden("only an accountant may do that")
+    query_names.check_known(given.request)
     Accountant { account: account.id, company }
   }
 }
@@ -65,8 +72,10 @@ pub check Reader { pub readonly company: Text? }
 pub Reader is verbs.Caller<Credential> {
   checks = []
 
-  fn admit(take by: SignedIn<Credential>, _given: (), edit tx: Tx) -> Reader {
-    Reader { company: account_of(edit tx, by.id).company }
+  fn admit(take by: SignedIn<Credential>, given: Given, edit tx: Tx) -> Reader {
+    account = account_of(edit tx, by.id)
+    query_names.check_known(given.request)
+    Reader { company: account.company }
   }
 }
 

@@ -11,6 +11,7 @@ import ./access { Credential, TaxTeam }
 import ./horizon
 import ./journal
 import ./movement { Day }
+import ./query_names
 
 pub fn add_routes(edit router: http.Router<Credential>) {
   router.read("GET /closed-periods", list_closed)
@@ -20,7 +21,8 @@ pub fn add_routes(edit router: http.Router<Credential>) {
 
 data ClosedPeriod is Json, Row { period_end: Date, closed_at: Moment }
 
-fn list_closed(_: SignedIn<Credential>, paging: owned.Wanted<100>) -> Page<ClosedPeriod> {
+fn list_closed(_: SignedIn<Credential>, request: http.Request, paging: owned.Wanted<100>) -> Page<ClosedPeriod> {
+  query_names.check_known(request)
   db.page<ClosedPeriod>(access.closed_periods(), "period_end desc", paging.page())
 }
 
