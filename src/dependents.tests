@@ -1,0 +1,66 @@
+import keys
+import server/scenarios { TestClient }
+import server/test_db
+import ./helpers { add_company, add_tax_team, assembly, goods, outcome, profit, with_server }
+import ./layer { Money }
+
+with scenarios
+with Keys, keys.KeyChecks = helpers.test_keys()
+
+const parts: List<(Text, Int)> = [("P0", 1), ("P1", 1), ("P2", 1)]
+
+fn shipment(item: Str, price: Money) -> Text {
+  goods("internal_sale", "01-02", item, 20).put("to", "FR").put("price", price).finish()
+}
+
+// Entry 6 ships P2, and entries 7 to 18 are the assemblies.
+fn build_rigs(de: TestClient, fr: TestClient) {
+  for (item, _) in parts {
+    _ = de.post("/entries", goods("purchase", "01-01", item, 20).put("cost", 200).finish())
+    _ = de.post("/entries", shipment(item, 240))
+  }
+
+  for month in 1..=12 {
+    expect outcome(fr.post("/entries", assembly("{month.zero_pad(2)}-15", "RIG", parts).finish()))
+      == "201"
+  }
+}
+
+// The items whose layers were written by the latest change to an entry.
+fn items_written() -> List<Text> {
+  rows = test_db.rows("""
+    select distinct item from layer
+    where xmin = (select xmin from revision order by id desc limit 1) order by 1
+    """)
+  rows.map(row => row[0] else panic("a layer has an item"))
+}
+
+test "correcting one part's price leaves the layers of the other parts alone" {
+  with_server(() => {
+    (de, fr, tax) = (add_company("DE"), add_company("FR"), add_tax_team())
+    build_rigs(de, fr)
+    expect profit(tax, "12-31") == ["DE in FR: 120.00"]
+
+    expect outcome(de.put("/entries/6", shipment("P2", 250))) == "204"
+    expect profit(tax, "12-31") == ["DE in FR: 130.00"]
+    expect tax.get("/entries/18/effect").json_at("goods_out.book_value") == "36.50"
+    expect items_written() == ["P2", "RIG"]
+  })
+}
+
+test "correcting an assembly leaves the layers of the parts that it takes as before alone" {
+  with_server(() => {
+    (de, fr) = (add_company("DE"), add_company("FR"))
+    build_rigs(de, fr)
+
+    with_labor = assembly("01-15", "RIG", parts).put("added_cost", 5).finish()
+    expect outcome(fr.put("/entries/7", with_labor)) == "204"
+    expect fr.get("/entries/7/effect").json_at("goods_out.book_value") == "36.00"
+    expect items_written() == ["RIG"]
+
+    with_spare = assembly("01-15", "RIG", [("P2", 1), ("P1", 2), ("P0", 1)]).finish()
+    expect outcome(fr.put("/entries/7", with_spare)) == "204"
+    expect fr.get("/entries/7/effect").json_at("goods_out.book_value") == "48.00"
+    expect items_written() == ["P1", "RIG"]
+  })
+}
