@@ -386,3 +386,44 @@ test "odd cents come out as in the model, in every layer, effect and report" {
     }
   })
 }
+
+// The items that a change to the journal names, and those that they're ever made into.
+fn items_reached(before: [Step], after: [Step]) -> Set<Text> {
+  var reached = Set<Text>()
+  for step in before + after {
+    if before.has(step) and after.has(step) { continue }
+    reached.add(step.item)
+    if step.kind is :assembly { reached.extend(step.parts.map(part => part.item)) }
+  }
+
+  loop {
+    made = after.first_where(step => {
+      step.kind is :assembly
+        and not reached.has(step.item)
+        and step.parts.any(part => reached.has(part.item))
+    }) else return reached
+
+    reached.add(made.item)
+  }
+}
+
+test "in a factory, a write gives the model's books, and leaves alone the items that it can't reach" {
+  set_time_limit(5m)
+  seed = each(0..12)
+  with_server(() => {
+    var group = Group(seed, :odd, :factory)
+    for turn in 1..=300 {
+      before = copy group.steps
+      group.act()
+      if Set.of(group.steps) != Set.of(before) {
+        expect items_reached(before, group.steps).has_all(Set.of(helpers.items_written()))
+      }
+
+      expect_same_books(group, 1 + turn % last_day)
+      if turn % 60 == 0 { expect_same_effects_and_holdings(group) }
+    }
+
+    for day in 1..=last_day { expect_same_books(group, day) }
+    expect group.steps.count(step => step.kind is :assembly) >= 15
+  })
+}

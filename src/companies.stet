@@ -35,7 +35,11 @@ fn put_company(admin: Admin, edit tx: Tx, company: Code, details: Details) {
 
 data Company is Json, Row { code: Text, name: Text }
 
-fn list_companies(_: SignedIn<Credential>, request: http.Request, paging: owned.Wanted<100>) -> Page<Company> {
+fn list_companies(
+  _: SignedIn<Credential>,
+  request: http.Request,
+  paging: owned.Wanted<100>,
+) -> Page<Company> {
   query_names.check_known(request)
   db.page<Company>(access.companies(), "code", paging.page())
 }

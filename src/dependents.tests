@@ -1,7 +1,8 @@
 import keys
 import server/scenarios { TestClient }
-import server/test_db
-import ./helpers { add_company, add_tax_team, assembly, goods, outcome, profit, with_server }
+import ./helpers {
+  add_company, add_tax_team, assembly, goods, items_written, outcome, profit, with_server,
+}
 import ./layer { Money }
 
 with scenarios
@@ -24,15 +25,6 @@ fn build_rigs(de: TestClient, fr: TestClient) {
     expect outcome(fr.post("/entries", assembly("{month.zero_pad(2)}-15", "RIG", parts).finish()))
       == "201"
   }
-}
-
-// The items whose layers were written by the latest change to an entry.
-fn items_written() -> List<Text> {
-  rows = test_db.rows("""
-    select distinct item from layer
-    where xmin = (select xmin from revision order by id desc limit 1) order by 1
-    """)
-  rows.map(row => row[0] else panic("a layer has an item"))
 }
 
 test "correcting one part's price leaves the layers of the other parts alone" {

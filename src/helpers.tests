@@ -47,6 +47,15 @@ pub fn run_sql(statement: sql.Statement) {
   }
 }
 
+// The items whose layers were written by the latest change to an entry.
+pub fn items_written() -> List<Text> {
+  rows = test_db.rows("""
+    select distinct item from layer
+    where xmin = (select xmin from revision order by id desc limit 1) order by 1
+    """)
+  rows.map(row => row[0] else panic("a layer has an item"))
+}
+
 // A request whose connection to the database stalled can leave its transaction open for 30 s, and a
 // repeat of it is told to retry after waiting for 10 s. Postgres times that wait by the real clock,
 // so whether it runs out in a test depends on the machine. This does as a client would.

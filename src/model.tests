@@ -12,7 +12,7 @@ with scenarios
 with Keys, keys.KeyChecks = helpers.test_keys()
 
 pub const companies: List<Text> = ["DE", "FR", "US"]
-const items: List<Text> = ["HOSE", "PUMP"]
+const items: List<Text> = ["HOSE", "PUMP", "SEAL", "SKID", "RIG"]
 pub const last_day = 6
 
 // ## The model
@@ -307,11 +307,14 @@ const dealer_kinds: List<Kind> = [
   :outside_return,
 ]
 
+const factory_kinds: List<Kind> = [:purchase, :assembly, :assembly]
+
 pub type Amounts = even | odd
 
 // In a narrow trade, DE mostly supplies FR with one item, and the dates drift forward. So the same
-// goods are sold and brought back many times over.
-pub type Trade = wide | narrow
+// goods are sold and brought back many times over. A factory has more items and more assemblies,
+// whose parts mostly have nothing else to do with each other.
+pub type Trade = wide | narrow | factory
 
 fn first_busy_day(steps: [Step]) -> Int { min(1 + steps.size / 30, last_day - 2) }
 
@@ -324,7 +327,9 @@ fn random_step(
   steps: [Step],
 ) -> Step {
   choices = if trade is :wide { 2 } else { 1 }
-  mix = if trade is :wide or rng.below(5) == 0 {
+  mix = if trade is :factory {
+    if rng.below(2) == 0 { kinds } else { factory_kinds }
+  } else if trade is :wide or rng.below(5) == 0 {
     kinds
   } else if company == "DE" {
     supplier_kinds
@@ -340,23 +345,25 @@ fn random_step(
     :odd => (2 * few - 1, rng.below(limit), rng.below(2) * rng.below(limit))
   }
 
+  item_choices = if trade is :factory { items.size } else { choices }
+  is_product = trade is :factory and kind is :assembly and rng.below(4) > 0
   step = Step {
     id,
     day: match trade {
-      :wide => 1 + rng.below(last_day)
+      :wide | :factory => 1 + rng.below(last_day)
       :narrow => first_busy_day(steps) + rng.below(3)
     },
     kind,
     company,
     to: companies.filter(each => each != company)[rng.below(choices)],
-    item: items[rng.below(choices)],
+    item: items[if is_product { 3 + rng.below(2) } else { rng.below(item_choices) }],
     quantity: 1 + rng.below(most),
     price,
     added,
     shipment: 0,
     sale: 0,
-    parts: List.filled_by(1 + rng.below(2), _ => Part {
-      item: items[rng.below(choices)],
+    parts: List.filled_by(1 + rng.below(if trade is :factory { 4 } else { 2 }), _ => Part {
+      item: items[rng.below(item_choices)],
       quantity: 1 + rng.below(2),
     }),
   }
@@ -463,10 +470,13 @@ fn Group.change(edit self) {
   }
 
   other = random_step(edit @rng, @amounts, @trade, before.company, before.id, @steps)
-  after = match @rng.below(3) {
+  after = match @rng.below(if @trade is :factory { 6 } else { 3 }) {
     0 => Step { ..before, price: other.price }
     1 => Step { ..before, day: other.day }
-    else => other
+    2 => other
+    3 => Step { ..before, added: other.added, parts: before.parts.reversed() }
+    4 => Step { ..before, parts: other.parts[..1] + before.parts[1..] }
+    else => Step { ..before, item: other.item }
   }
 
   reply = accountant.put(path, after.body())
@@ -497,7 +507,7 @@ fn Group.report(self, day: Int) -> Text {
 }
 
 fn Group.close(edit self) {
-  day = if @trade is :wide { 1 + @rng.below(last_day - 1) } else { first_busy_day(@steps) }
+  day = if @trade is not :narrow { 1 + @rng.below(last_day - 1) } else { first_busy_day(@steps) }
   expect outcome(@tax.put("/closed-periods/2027-01-0{day}", "")) == "204"
   report = @report(day)
   expect @closed.get_or_insert(day, report) == report

@@ -21,7 +21,11 @@ pub fn add_routes(edit router: http.Router<Credential>) {
 
 data ClosedPeriod is Json, Row { period_end: Date, closed_at: Moment }
 
-fn list_closed(_: SignedIn<Credential>, request: http.Request, paging: owned.Wanted<100>) -> Page<ClosedPeriod> {
+fn list_closed(
+  _: SignedIn<Credential>,
+  request: http.Request,
+  paging: owned.Wanted<100>,
+) -> Page<ClosedPeriod> {
   query_names.check_known(request)
   db.page<ClosedPeriod>(access.closed_periods(), "period_end desc", paging.page())
 }
