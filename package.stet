@@ -7,8 +7,9 @@ limits src/main.stet
 
   // One file says which rows a statement can reach. Plain SQL can reach any (stet doc POSTGRES).
   only src/access may use server/tables
-  only src/journal may use src/access.journal_state, src/access.entries_for_posting, src/access.effects_for_posting
-  only src/journal may use src/layer_rows.post, src/layer_rows.unpost, src/dependents.stet
+  only src/journal may use src/access.journal_state, src/access.effects_for_posting
+  only src/journal, src/dependents may use src/access.entries_for_posting
+  only src/journal may use src/layer_rows.post, src/layer_rows.unpost, src/dependents.link, src/dependents.of, src/dependents.of_correction
   only src/dependents may use src/access.entry_stocks_for_posting
   only src/layer_rows may use src/access.layers_for_posting
   only src/layer_rows may use src/sold_rows.stet

@@ -207,6 +207,26 @@ pub fn Books.post(edit self, entry: Entry) -> Effect {
   }
 }
 
+// Posts an entry that draws on `shelves` in place of the books' own for those stocks, which it
+// mustn't add to. What it does to them is dropped, and so isn't among the changes to save.
+pub fn Books.post_using(edit self, entry: Entry, take shelves: Map<Stock, Shelf>) -> Effect {
+  var lent = Set<Arrival>()
+  for stock, edit shelf in shelves {
+    for each in shelf.layers { lent.add(each.arrival) }
+    swap(edit @shelves.get_or_insert(stock, Shelf()), edit shelf)
+  }
+
+  effect = @post(entry)
+  @changes.retain(change => match change {
+    :added(_, new) => not lent.has(new.arrival)
+    :removed(gone) => not lent.has(gone)
+    :sold(_, _) | :recalled(_) => true
+  })
+
+  for stock, shelf in take shelves { @shelves[stock] = shelf }
+  effect
+}
+
 spec fn moves_units(before: Books, after: Books, entry: Entry) -> Bool {
   every stock: Stock {
     after.units(stock)

@@ -11,7 +11,7 @@ import server/db { Tx }
 import server/row
 import ./access { Accountant }
 import ./books { Effect, NotEnough }
-import ./dependents
+import ./dependents { Affected }
 import ./history
 import ./layer_rows
 import ./movement { Entry, Movement }
@@ -42,7 +42,7 @@ pub fn record(edit tx: Tx, accountant: Accountant, draft: Draft) -> Int {
   added = insert_row(edit tx, accountant, draft)
   history.add(edit tx, accountant, :recorded, added)
   dependents.link(edit tx, added.entry())
-  repost(edit tx, dependents.of(edit tx, [added.id]), changed: added.id)
+  repost(edit tx, dependents.of(edit tx, added.entry()), changed: added.id)
   added.id
 }
 
@@ -58,20 +58,17 @@ pub fn correct(edit tx: Tx, accountant: Accountant, id: Int, draft: Draft) {
   // Nothing depends on the reference.
   if corrected.entry() == before.entry() { return }
 
-  // It may have moved to other stocks or another date, so what followed it before is affected too.
-  followed_it = dependents.of(edit tx, [id])
   dependents.link(edit tx, corrected.entry())
-  repost(edit tx, dependents.of(edit tx, followed_it), changed: id)
+  repost(edit tx, dependents.of_correction(edit tx, before.entry(), corrected.entry()), changed: id)
 }
 
 pub fn delete(edit tx: Tx, accountant: Accountant, id: Int) {
   lock(edit tx)
   deleted = find_changeable(edit tx, accountant, id)
   quota.add(edit tx, accountant, -deleted.movement.value.amount())
-  followed_it = dependents.of(edit tx, [id])
   delete_row(edit tx, accountant, deleted)
   history.add(edit tx, accountant, :deleted, deleted)
-  repost(edit tx, followed_it, changed: id)
+  repost(edit tx, dependents.of(edit tx, deleted.entry()), changed: id)
 }
 
 fn find_changeable(edit tx: Tx, accountant: Accountant, id: Int) -> EntryRow {
@@ -111,24 +108,24 @@ fn delete_row(edit tx: Tx, accountant: Accountant, before: EntryRow) {
 // This limits the memory that a long run of entries takes.
 const batch_size = 250
 
-// `ids` is in order of posting. One whose entry has been deleted is only undone.
-fn repost(edit tx: Tx, ids: [Int], changed: Int) {
-  layer_rows.unpost(edit tx, ids)
-  tx.execute("delete from {access.effects_for_posting()} where entry = any({ids})")
-  for batch in ids.chunks(batch_size) {
+// An entry that has been deleted is only undone.
+fn repost(edit tx: Tx, affected: Affected, changed: Int) {
+  layer_rows.unpost(edit tx, affected)
+  tx.execute("delete from {access.effects_for_posting()} where entry = any({affected.ids})")
+  for batch in affected.ids.chunks(batch_size) {
     rows = tx.all<EntryRow>(
       "select * from {access.entries_for_posting()} where id = any({batch}) order by date, id"
     )
     entries = rows.map(each => each.entry())
-    post(edit tx, entries) catch NotEnough(short) {
+    post(edit tx, entries, affected) catch NotEnough(short) {
       entry = entries.first_where(each => each.id == short.entry) else panic("it was being posted")
       fail if entry.id == changed { refusal(short, entry) } else { breaks_later(entry) }
     }
   }
 }
 
-fn post(edit tx: Tx, entries: [Entry]) {
-  effects = layer_rows.post(edit tx, entries)
+fn post(edit tx: Tx, entries: [Entry], affected: Affected) {
+  effects = layer_rows.post(edit tx, entries, affected)
   rows = List.filled_by(entries.size, at => EffectRow {
     entry: entries[at].id,
     effect: json.AsText(effects[at]),

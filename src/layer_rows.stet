@@ -6,8 +6,10 @@ import time { Date }
 import server/db { Tx }
 import ./access
 import ./books { Books, Effect }
+import ./dependents { Affected }
 import ./layer { Arrival, Layer, Markup, Money, Quantity, Value }
 import ./movement { Entry, Stock }
+import ./shelf { Shelf }
 import ./sold_rows { SoldRow }
 
 pub data LayerRow is Row {
@@ -72,10 +74,10 @@ fn LayerRow.ended_by(take self, entry: Entry) -> LayerRow {
 }
 
 // Posts `entries` in order, and returns their effects. They have to come after all of the entries
-// that have been posted to the same stocks.
-pub fn post(edit tx: Tx, entries: [Entry]) -> List<Effect> {
+// that have been posted to the affected stocks. Nothing is written for any other stock.
+pub fn post(edit tx: Tx, entries: [Entry], affected: Affected) -> List<Effect> {
   var books = Books(), current = Map<Arrival, LayerRow>()
-  for row in oldest_layers(edit tx, entries) + returnable_layers(edit tx, entries) {
+  for row in oldest_layers(edit tx, entries, affected) + returnable_layers(edit tx, entries) {
     layer = row.layer()
     if current.has(layer.arrival) { continue }
     current[layer.arrival] = row
@@ -97,7 +99,7 @@ pub fn post(edit tx: Tx, entries: [Entry]) -> List<Effect> {
     // A sale writes two rows for each layer that it takes, so it's saved as it goes. Other entries
     // aren't, since an assembly or an exchange may replace a row that it has just added.
     is_sale = entry.movement is :outside_sale(_)
-    effects.push(books.post(entry))
+    effects.push(books.post_using(entry, unaffected_parts(edit tx, entry, affected)))
     for change in books.take_changes() {
       match change {
         :added(stock, layer) => {
@@ -168,20 +170,48 @@ fn Unsaved.save(edit self, edit tx: Tx) {
   self = Unsaved {}
 }
 
-// Undoes `post`. With each entry, `ids` has to have all of the later ones on the same stocks.
-pub fn unpost(edit tx: Tx, ids: [Int]) {
+// Undoes what the entries did to the affected stocks.
+pub fn unpost(edit tx: Tx, affected: Affected) {
   layers = access.layers_for_posting()
-  tx.execute("delete from {layers} where from_entry = any({ids})")
-  tx.execute(
-    "update {layers} set until_date = null, until_entry = null where until_entry = any({ids})"
-  )
-  sold_rows.unpost(edit tx, ids)
+  first = affected.first_place()
+  tx.execute("""
+    delete from {layers}
+    where from_entry = any({affected.ids}) and (from_date, from_entry) >= {first}
+    """)
+  tx.execute("""
+    update {layers} set until_date = null, until_entry = null
+    where until_entry = any({affected.ids}) and (until_date, until_entry) >= {first}
+    """)
+  sold_rows.unpost(edit tx, affected.ids)
+}
+
+// For each of an assembly's parts that isn't affected, the layers that it drew on, as it found
+// them. Those are the rows that it still ends, apart from any that it made by naming a part twice.
+fn unaffected_parts(edit tx: Tx, entry: Entry, affected: Affected) -> Map<Stock, Shelf> {
+  :assembly(assembly) = entry.movement else return Map()
+  if assembly.parts.all(
+    part => affected.has(Stock { company: entry.company, item: part.item }, entry)
+  ) {
+    return Map()
+  }
+
+  rows = tx.all<LayerRow>("""
+    select * from {access.layers_for_posting()}
+    where until_entry = {entry.id} and from_entry <> {entry.id}
+    order by {queue_order}
+    """)
+
+  var shelves = Map<Stock, Shelf>()
+  for row in rows { shelves.get_or_insert(row.stock(), Shelf()).put(row.layer()) }
+  shelves
 }
 
 // A queue may be long, so this returns only enough of its oldest layers to cover all that `entries`
 // take from it. Whatever they add or return meanwhile, no draw can then get past those.
-fn oldest_layers(edit tx: Tx, entries: [Entry]) -> List<LayerRow> {
-  needed = movement.units_out(entries)
+fn oldest_layers(edit tx: Tx, entries: [Entry], affected: Affected) -> List<LayerRow> {
+  last = entries.last() else return []
+  var needed = movement.units_out(entries)
+  needed.retain((stock, _) => affected.has(stock, last))
   if needed.is_empty() { return [] }
   companies = needed.map((stock, _) => stock.company)
   items = needed.map((stock, _) => stock.item)

@@ -307,7 +307,7 @@ const dealer_kinds: List<Kind> = [
   :outside_return,
 ]
 
-const factory_kinds: List<Kind> = [:purchase, :assembly, :assembly]
+const factory_kinds: List<Kind> = [:purchase, :assembly]
 
 pub type Amounts = even | odd
 
@@ -338,7 +338,8 @@ fn random_step(
   }
 
   kind = mix[rng.below(mix.size)]
-  few = if kind is :purchase { 4 } else if kind is :internal_sale { 3 } else { 2 }
+  bought = if trade is :factory { 10 } else { 4 }
+  few = if kind is :purchase { bought } else if kind is :internal_sale { 3 } else { 2 }
   limit = [12, 100_000, 10_000_000_000_000][rng.below(3)]
   (most, price, added) = match amounts {
     :even => (few, (12 * rng.below(20)) << 16, (12 * rng.below(3)) << 16)
