@@ -44,6 +44,15 @@ pub fn Affected.has(self, stock: Stock, entry: Entry) -> Bool {
   @since.get(stock) is some(first) and first <= place_of(entry)
 }
 
+// The parts that an assembly takes just as it did before. Any other entry has none.
+pub fn Affected.parts_left_out(self, entry: Entry) -> List<Stock> {
+  :assembly(assembly) = entry.movement else return []
+  assembly.parts.filter_map(part => {
+    stock = Stock { company: entry.company, item: part.item }
+    if @has(stock, entry) { none } else { stock }
+  })
+}
+
 pub type FirstPlace {}
 
 // For a row with a `company` and an `item`, this is the date and the entry from which its stock is

@@ -94,12 +94,19 @@ pub fn post(edit tx: Tx, entries: [Entry], affected: Affected) -> List<Effect> {
   }
 
   has_returns = entries.any(entry => entry.movement is :internal_return(_) | :outside_return(_))
-  var effects = List<Effect>(), unsaved = Unsaved {}
+  var effects = List<Effect>(), unsaved = Unsaved {}, unaffected = UnaffectedParts {}
   for entry in entries {
+    parts = affected.parts_left_out(entry)
+    if parts.is_empty() {
+      effects.push(books.post(entry))
+    } else {
+      unaffected.load(edit tx, entry.id, parts)
+      effects.push(books.post_using(entry, edit unaffected.shelves))
+    }
+
     // A sale writes two rows for each layer that it takes, so it's saved as it goes. Other entries
     // aren't, since an assembly or an exchange may replace a row that it has just added.
     is_sale = entry.movement is :outside_sale(_)
-    effects.push(books.post_using(entry, unaffected_parts(edit tx, entry, affected)))
     for change in books.take_changes() {
       match change {
         :added(stock, layer) => {
@@ -185,25 +192,36 @@ pub fn unpost(edit tx: Tx, affected: Affected) {
   sold_rows.unpost(edit tx, affected.ids)
 }
 
-// For each of an assembly's parts that isn't affected, the layers that it drew on, as it found
-// them. Those are the rows that it still ends, apart from any that it made by naming a part twice.
-fn unaffected_parts(edit tx: Tx, entry: Entry, affected: Affected) -> Map<Stock, Shelf> {
-  :assembly(assembly) = entry.movement else return Map()
-  if assembly.parts.all(
-    part => affected.has(Stock { company: entry.company, item: part.item }, entry)
-  ) {
-    return Map()
+// The layers that one assembly draws on, of the parts that aren't affected. Once it's posted, these
+// are what it has left of them.
+type UnaffectedParts { assembly: Int = 0, shelves: Map<Stock, Shelf> = Map() }
+
+// They're the rows that the assembly still ends, apart from any that it made by naming a part
+// twice.
+fn UnaffectedParts.load(edit self, edit tx: Tx, assembly: Int, parts: [Stock]) {
+  layers = access.layers_for_posting()
+
+  // In a run of like assemblies, most are what the last one left, and needn't be read.
+  var known: List<Int> = [assembly], carried = Set<Text>()
+  if parts.any(part => @shelves.has(part)) {
+    known.push(@assembly)
+    carried.extend(
+      tx.all<Text>(
+        "select item from {layers} where until_entry = {assembly} and from_entry = {@assembly}"
+      )
+    )
   }
 
   rows = tx.all<LayerRow>("""
-    select * from {access.layers_for_posting()}
-    where until_entry = {entry.id} and from_entry <> {entry.id}
+    select * from {layers} where until_entry = {assembly} and from_entry <> all({known})
     order by {queue_order}
     """)
 
-  var shelves = Map<Stock, Shelf>()
-  for row in rows { shelves.get_or_insert(row.stock(), Shelf()).put(row.layer()) }
-  shelves
+  @assembly = assembly
+  @shelves.retain((stock, _) => carried.has(stock.item))
+  for row in rows {
+    @shelves.get_or_insert(row.stock(), Shelf()).put(row.layer())
+  }
 }
 
 // A queue may be long, so this returns only enough of its oldest layers to cover all that `entries`
