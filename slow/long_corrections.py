@@ -6,6 +6,7 @@ It takes minutes to record them, so the gate leaves it out. To run it:
     stet build && PORT=8080 PROGRAM=tmp/main DATA=$(mktemp -d) kit/bin/with-database slow/long_corrections.py assemblies
 """
 import pathlib
+import random
 import sys
 import time
 from decimal import Decimal
@@ -49,5 +50,22 @@ def assemblies():
     assert goods["breakdown"]["markups"] == [{"booked_by": "DE", "amount": Decimal("600.50")}]
 
 
+def back_and_forth():
+    """DE and FR take turns at 700 sales from a pool of 500 units."""
+    tokens = {code: add_company(code) for code in ["DE", "FR"]}
+    first = record(tokens["DE"], entry("purchase", "2027-01-01", 500, cost=5000))
+    random.seed(1)
+    held = {"DE": 500, "FR": 0}
+    for seller, buyer in [("DE", "FR"), ("FR", "DE")] * 350:
+        units = random.randint(max(1, held[seller] // 2), held[seller])
+        held[seller] -= units
+        held[buyer] += units
+        record(tokens[seller], entry("internal_sale", "2027-01-02", units, to=buyer, price=units * random.randint(10, 14)))
+    assert profit("2027-01-31") == 941
+
+    correct(tokens["DE"], first, entry("purchase", "2027-01-01", 500, cost=4000), within=120)
+    assert profit("2027-01-31") == 1941
+
+
 with server():
-    {case.__name__: case for case in [assemblies]}[sys.argv[1]]()
+    {case.__name__: case for case in [assemblies, back_and_forth]}[sys.argv[1]]()

@@ -56,6 +56,15 @@ pub fn items_written() -> List<Text> {
   rows.map(row => row[0] else panic("a layer has an item"))
 }
 
+// The most markups that Postgres has to parse and add up to save any one layer.
+pub fn most_markups_in_json() -> Int {
+  rows = test_db.rows("""
+    select coalesce(max(jsonb_array_length(markups -> 'list')), 0)
+    from (select markups from layer union all select markups from sold_layer) saved
+    """)
+  rows[0][0]?.to_int() else panic("it's a number")
+}
+
 // A request whose connection to the database stalled can leave its transaction open for 30 s, and a
 // repeat of it is told to retry after waiting for 10 s. Postgres times that wait by the real clock,
 // so whether it runs out in a test depends on the machine. This does as a client would.
