@@ -427,3 +427,20 @@ test "in a factory, a write gives the model's books, and leaves alone the items 
     expect group.steps.count(step => step.kind is :assembly) >= 15
   })
 }
+
+test "in a pool, every shipment's markup is the model's, and the database only adds up a few" {
+  set_time_limit(5m)
+  seed = each(0..6)
+  with_server(() => {
+    var group = Group(seed, :odd, :pool)
+    for turn in 1..=240 {
+      group.act()
+      expect helpers.most_markups_in_json() <= 10
+      if turn % 5 == 0 { expect_same_books(group, 1 + turn % last_day) }
+    }
+
+    for day in 1..=last_day { expect_same_books(group, day) }
+    expect_same_effects_and_holdings(group)
+    expect world_on(last_day, group.steps).lots.any(lot => lot.worth.margins.size > 10)
+  })
+}

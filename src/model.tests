@@ -308,13 +308,15 @@ const dealer_kinds: List<Kind> = [
 ]
 
 const factory_kinds: List<Kind> = [:purchase, :assembly]
+const pool_kinds: List<Kind> = [:internal_sale]
 
 pub type Amounts = even | odd
 
 // In a narrow trade, DE mostly supplies FR with one item, and the dates drift forward. So the same
 // goods are sold and brought back many times over. A factory has more items and more assemblies,
-// whose parts mostly have nothing else to do with each other.
-pub type Trade = wide | narrow | factory
+// whose parts mostly have nothing else to do with each other. In a pool, DE and FR mostly sell the
+// same few units back and forth.
+pub type Trade = wide | narrow | factory | pool
 
 fn first_busy_day(steps: [Step]) -> Int { min(1 + steps.size / 30, last_day - 2) }
 
@@ -329,6 +331,8 @@ fn random_step(
   choices = if trade is :wide { 2 } else { 1 }
   mix = if trade is :factory {
     if rng.below(2) == 0 { kinds } else { factory_kinds }
+  } else if trade is :pool {
+    if steps.is_empty() or rng.below(4) == 0 { kinds } else { pool_kinds }
   } else if trade is :wide or rng.below(5) == 0 {
     kinds
   } else if company == "DE" {
@@ -339,7 +343,8 @@ fn random_step(
 
   kind = mix[rng.below(mix.size)]
   bought = if trade is :factory { 10 } else { 4 }
-  few = if kind is :purchase { bought } else if kind is :internal_sale { 3 } else { 2 }
+  shipped = if trade is :pool { 8 } else { 3 }
+  few = if kind is :purchase { bought } else if kind is :internal_sale { shipped } else { 2 }
   limit = [12, 100_000, 10_000_000_000_000][rng.below(3)]
   (most, price, added) = match amounts {
     :even => (few, (12 * rng.below(20)) << 16, (12 * rng.below(3)) << 16)
@@ -353,6 +358,7 @@ fn random_step(
     day: match trade {
       :wide | :factory => 1 + rng.below(last_day)
       :narrow => first_busy_day(steps) + rng.below(3)
+      :pool => first_busy_day(steps) + if rng.below(8) == 0 { 0 } else { 1 }
     },
     kind,
     company,
@@ -508,7 +514,12 @@ fn Group.report(self, day: Int) -> Text {
 }
 
 fn Group.close(edit self) {
-  day = if @trade is not :narrow { 1 + @rng.below(last_day - 1) } else { first_busy_day(@steps) }
+  day = if @trade is :wide | :factory {
+    1 + @rng.below(last_day - 1)
+  } else {
+    first_busy_day(@steps)
+  }
+
   expect outcome(@tax.put("/closed-periods/2027-01-0{day}", "")) == "204"
   report = @report(day)
   expect @closed.get_or_insert(day, report) == report
