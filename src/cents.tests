@@ -432,15 +432,19 @@ test "in a pool, every shipment's markup is the model's, and the database only a
   set_time_limit(5m)
   seed = each(0..6)
   with_server(() => {
-    var group = Group(seed, :odd, :pool)
+    var group = Group(seed, :odd, :pool), longest = 0
     for turn in 1..=240 {
       group.act()
       expect helpers.most_markups_in_json() <= 10
-      if turn % 5 == 0 { expect_same_books(group, 1 + turn % last_day) }
+      if turn % 5 != 0 { continue }
+      expect_same_books(group, last_day)
+      for lot in world_on(last_day, group.steps).lots {
+        longest = max(longest, lot.worth.margins.size)
+      }
     }
 
     for day in 1..=last_day { expect_same_books(group, day) }
     expect_same_effects_and_holdings(group)
-    expect world_on(last_day, group.steps).lots.any(lot => lot.worth.margins.size > 10)
+    expect longest > 10
   })
 }

@@ -245,5 +245,11 @@ pub Migrations is db.Schema {
           where until_entry is null and latest_shipment is not null
         """,
     ).block_rollback(),
+
+    // An older build would take a packed layer's totals for its markups, so it mustn't start.
+    db.step(
+      "pack_markups",
+      "comment on column layer.markups is 'If this has packed, its list has totals, and then the latest markup.'",
+    ).block_rollback(),
   ]
 }

@@ -309,18 +309,28 @@ pub fn combine(layers: [Layer]) -> Value {
   total
 }
 
+// Returns one markup for each company.
+pub fn by_company(markups: [Markup]) -> List<Markup> {
+  var totals = List<Markup>()
+  add_by_company(edit totals, markups)
+  totals
+}
+
+fn add_by_company(edit totals: List<Markup>, markups: [Markup]) {
+  for markup in markups {
+    match totals.find_where(each => each.seller == markup.seller) {
+      some(at) => totals[at].amount += markup.amount
+      none => totals.push(Markup { seller: markup.seller, amount: markup.amount })
+    }
+  }
+}
+
 fn Value.absorb(edit self, other: Value) {
   claim every measure: Measure {
     @cents(measure) == old @cents(measure) + other.cents(measure)
   }
 
-  for markup in other.markups {
-    match @markups.find_where(each => each.seller == markup.seller) {
-      some(at) => @markups[at].amount += markup.amount
-      none => @markups.push(Markup { seller: markup.seller, amount: markup.amount })
-    }
-  }
-
+  add_by_company(edit @markups, other.markups)
   @original_cost += other.original_cost
   @added_cost += other.added_cost
   @book_value += other.book_value

@@ -7,8 +7,9 @@ import server/db { Tx }
 import ./access
 import ./books { Books, Effect }
 import ./dependents { Affected }
-import ./layer { Arrival, Layer, Markup, Money, Quantity, Value }
+import ./layer { Arrival, Layer, Money, Quantity, Value }
 import ./movement { Entry, Stock }
+import ./saved_markups { Markups }
 import ./shelf { Shelf }
 import ./sold_rows { SoldRow }
 
@@ -32,9 +33,6 @@ pub data LayerRow is Row {
   until_entry: Int? = none,
 }
 
-pub data Markups { list: List<Markup> }
-Markups is json.Json { is_saved = true }
-
 // This has to agree with the order of a Shelf.
 const queue_order: Sql = "age_date, age_entry, age_part, arrival_date, arrival_entry, arrival_part"
 
@@ -51,7 +49,7 @@ pub fn LayerRow.new(stock: Stock, layer: Layer, from: Entry) -> LayerRow {
     quantity: layer.quantity,
     original_cost: layer.value.original_cost,
     added_cost: layer.value.added_cost,
-    markups: json.AsText(Markups { list: layer.value.markups }),
+    markups: json.AsText(Markups(layer.value.markups)),
     book_value: layer.value.book_value,
     from_date: from.date,
     from_entry: from.id,
@@ -63,7 +61,7 @@ pub fn LayerRow.layer(self) -> Layer {
     arrival: Arrival { date: @arrival_date, entry: @arrival_entry, part: @arrival_part },
     age: Arrival { date: @age_date, entry: @age_entry, part: @age_part },
     quantity: @quantity,
-    value: Value(@original_cost, @added_cost, @markups.value.list),
+    value: Value(@original_cost, @added_cost, @markups.value.unpacked()),
   }
 }
 
@@ -153,13 +151,13 @@ const max_unsaved = 200_000
 
 fn Unsaved.put(edit self, arrival: Arrival, take row: LayerRow) {
   key = (arrival, row.from_entry)
-  if not @rows.has(key) { @size += 1 + row.markups.value.list.size }
+  if not @rows.has(key) { @size += 1 + row.markups.value.size() }
   @rows[key] = row
 }
 
 fn Unsaved.put_sold(edit self, arrival: Arrival, take row: SoldRow) {
   key = (arrival, row.goods.from_entry)
-  if not @sold.has(key) { @size += 1 + row.goods.markups.value.list.size }
+  if not @sold.has(key) { @size += 1 + row.goods.markups.value.size() }
   @sold[key] = row
 }
 

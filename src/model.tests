@@ -343,8 +343,7 @@ fn random_step(
 
   kind = mix[rng.below(mix.size)]
   bought = if trade is :factory { 10 } else { 4 }
-  shipped = if trade is :pool { 8 } else { 3 }
-  few = if kind is :purchase { bought } else if kind is :internal_sale { shipped } else { 2 }
+  few = if kind is :purchase { bought } else if kind is :internal_sale { 3 } else { 2 }
   limit = [12, 100_000, 10_000_000_000_000][rng.below(3)]
   (most, price, added) = match amounts {
     :even => (few, (12 * rng.below(20)) << 16, (12 * rng.below(3)) << 16)
@@ -373,6 +372,11 @@ fn random_step(
       item: items[rng.below(item_choices)],
       quantity: 1 + rng.below(2),
     }),
+  }
+
+  if trade is :pool and kind is :internal_sale {
+    held = books_on(step.day, without_amounts(steps)).0.count(unit => unit.company == company)
+    return Step { ..step, quantity: max(1, held - rng.below(2)) }
   }
 
   if kind is :outside_return {

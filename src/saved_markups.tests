@@ -1,5 +1,8 @@
 import keys
+import sql
+import server/db
 import server/scenarios
+import server/test_db
 import ./helpers { add_company, add_tax_team, buy, outcome, profit, send_back, ship, with_server }
 
 with scenarios
@@ -25,5 +28,50 @@ test "a purchase is corrected under many sales back and forth, and each can stil
     }
 
     expect helpers.held(de, "01-31") == ["5 for 40.00"]
+  })
+}
+
+data SavedRow is sql.Row { place: Text, markups: json.AsText<Markups> }
+
+// Leaves every row as an older build would have, with each of its markups in the JSON.
+fn unpack_all() {
+  with db.Pool = db.new_pool(), db.Db = test_db.of_scene() {
+    db.transaction(tx => {
+      for row in tx.all<SavedRow>("select ctid::text as place, markups from layer") {
+        plain = json.AsText(Markups { list: row.markups.value.unpacked() })
+        tx.execute("update layer set markups = {plain} where ctid::text = {row.place}")
+      }
+
+      for row in tx.all<SavedRow>("select ctid::text as place, markups from sold_layer") {
+        plain = json.AsText(Markups { list: row.markups.value.unpacked() })
+        tx.execute("update sold_layer set markups = {plain} where ctid::text = {row.place}")
+      }
+    })
+  }
+}
+
+test "a long list of markups comes back from a sale, even if an older build saved it" {
+  is_older = each(false, true)
+  with_server(() => {
+    (de, fr, tax) = (add_company("DE"), add_company("FR"), add_tax_team())
+    _ = buy(de, "01-01", 5, 50)
+    for _ in 0..6 {
+      _ = ship(de, "01-02", "FR", 5, 70)
+      _ = ship(fr, "01-02", "DE", 5, 60)
+    }
+
+    sale = helpers.sell(de, "01-03", 4).int_at("id")
+    _ = buy(de, "01-03", 1, 7)
+    if is_older { unpack_all() }
+    expect helpers.most_markups_in_json() == if is_older { 12 } else { 10 }
+    expect outcome(tax.put("/closed-periods/2027-01-03", "")) == "204"
+
+    expect outcome(send_back(de, "01-04", "FR", 13, 2)) == "201"
+    expect outcome(helpers.take_back(de, "01-04", sale, 2)) == "201"
+    expect profit(tax, "01-03") == ["DE in DE: 14.00", "FR in DE: -12.00"]
+    expect profit(tax, "01-04")
+      == ["DE in DE: 14.00", "DE in FR: 28.00", "FR in DE: -12.00", "FR in FR: -20.00"]
+    expect tax.get("/stock?company=DE").int_at("items.0.breakdown.markups.size") == 12
+    expect tax.get("/stock?company=FR").int_at("items.1.breakdown.markups.10.shipment") == 12
   })
 }
