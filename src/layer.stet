@@ -311,12 +311,20 @@ pub fn combine(layers: [Layer]) -> Value {
 
 // Returns one markup for each company.
 pub fn by_company(markups: [Markup]) -> List<Markup> {
+  claim every company: Text { booked_by(result, company) == booked_by(markups, company) }
+
   var totals = List<Markup>()
   add_by_company(edit totals, markups)
   totals
 }
 
 fn add_by_company(edit totals: List<Markup>, markups: [Markup]) {
+  claim totals.sum(each => each.amount)
+    == (old totals).sum(each => each.amount) + markups.sum(each => each.amount)
+  claim every company: Text {
+    booked_by(totals, company) == booked_by(old totals, company) + booked_by(markups, company)
+  }
+
   for markup in markups {
     match totals.find_where(each => each.seller == markup.seller) {
       some(at) => totals[at].amount += markup.amount

@@ -3,7 +3,7 @@
 import bytes { Bytes }
 import json { Json }
 import time { Date }
-import ./layer { Arrival, Markup, Money, Origin }
+import ./layer { Arrival, Markup, Money, Origin, booked_by }
 
 // The database reads `list`, for each company's total and for the latest shipment. If the markups
 // are in `packed`, then `list` has only the totals of the earlier ones, and then the latest.
@@ -18,25 +18,57 @@ data Packed is Bytes { seller_at: Int, amount: Money, origin: (Int, Date, Int, I
 const most_repeats = 8
 
 pub fn Markups.new(markups: [Markup]) -> Markups {
+  // Each shipment's markup stays apart, and reads back as it was.
+  claim result.unpacked() == markups
+
+  // Reading them back can't panic.
+  claim if result.packed is some(saved) {
+    bytes.try_decode<List<Packed>>(saved) is some(all)
+      and every each in all { 0 <= each.seller_at < result.list.size }
+  }
+
+  // What the database reads says the same as they do.
+  claim every company: Text {
+    booked_by(result.list, company) == booked_by(markups, company)
+  }
+
+  claim result.list.last() == markups.last()
+
   if markups.size <= most_repeats { return Markups { list: markups } }
 
   var list = layer.by_company(markups[..markups.size - 1])
   if markups.size <= list.size + most_repeats { return Markups { list: markups } }
 
   list.push(markups[markups.size - 1])
-  Markups { packed: bytes.encode(markups.map(markup => pack(markup, list))), list }
+  packed = markups.map(markup => pack(markup, list))
+  prove every at, each in packed {
+    0 <= each.seller_at < list.size and each.unpack(list) == markups[at]
+  }
+
+  Markups { packed: bytes.encode(packed), list }
 }
 
 pub fn Markups.unpacked(self) -> List<Markup> {
   packed = @packed else return @list
   all = bytes.try_decode<List<Packed>>(packed) else panic("only Markups.new packs them")
-  all.map(each => each.unpack(@list))
+  unpack_all(all, @list)
+}
+
+fn unpack_all(packed: [Packed], list: [Markup]) -> List<Markup> {
+  require packed.all(each => 0 <= each.seller_at < list.size)
+  claim never panics
+  claim result.size == packed.size
+  claim every at, each in packed { result[at] == each.unpack(list) }
+
+  packed.map(each => each.unpack(list))
 }
 
 // Roughly how many plain markups would take as much memory.
 pub fn Markups.size(self) -> Int { @list.size + (@packed?.size else 0) / 64 }
 
 fn pack(markup: Markup, list: [Markup]) -> Packed {
+  claim 0 <= result.seller_at < list.size and result.unpack(list) == markup
+
   Packed {
     seller_at: list.find_where(each => each.seller == markup.seller)
       else panic("every seller is listed"),

@@ -34,7 +34,7 @@ test "a purchase is corrected under many sales back and forth, and each can stil
 data SavedRow is sql.Row { place: Text, markups: json.AsText<Markups> }
 
 // Leaves every row as an older build would have, with each of its markups in the JSON.
-fn unpack_all() {
+fn save_as_older_build() {
   with db.Pool = db.new_pool(), db.Db = test_db.of_scene() {
     db.transaction(tx => {
       for row in tx.all<SavedRow>("select ctid::text as place, markups from layer") {
@@ -62,7 +62,7 @@ test "a long list of markups comes back from a sale, even if an older build save
 
     sale = helpers.sell(de, "01-03", 4).int_at("id")
     _ = buy(de, "01-03", 1, 7)
-    if is_older { unpack_all() }
+    if is_older { save_as_older_build() }
     expect helpers.most_markups_in_json() == if is_older { 12 } else { 10 }
     expect outcome(tax.put("/closed-periods/2027-01-03", "")) == "204"
 
