@@ -143,6 +143,7 @@ fn entries_between(
   starts = stocks.map(stock => since[stock])
 
   // `offset 0` keeps Postgres from making that a hash join, which reads every link in every round.
+  // The order has it choose the stocks' index, even in a plan that's made while the table is small.
   tx.all<Reached>("""
     select id, date, company, counterparty, movement ->> 'item' as item
     from {access.entries_for_posting()}
@@ -158,6 +159,6 @@ fn entries_between(
         where link.company = stretch.company and link.item = stretch.item
           and (link.date, link.entry) >= (stretch.from_date, stretch.from_entry)
           and (link.date, link.entry) < (stretch.until_date, stretch.until_entry)
-        offset 0) link))
+        order by link.date, link.entry offset 0) link))
     """)
 }
