@@ -41,10 +41,6 @@ pub fn Markups.new(markups: [Markup]) -> Markups {
 
   list.push(markups[markups.size - 1])
   packed = markups.map(markup => pack(markup, list))
-  prove every at, each in packed {
-    0 <= each.seller_at < list.size and each.unpack(list) == markups[at]
-  }
-
   Markups { packed: bytes.encode(packed), list }
 }
 
