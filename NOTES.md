@@ -57,7 +57,7 @@ None.
   all the way back, the first seller can work out the later freight from its book value, or from the
   return's effect.
 - Each shipment's markup stays apart, so goods that are sold back and forth get slower with every
-  trip. After 700 sales from a pool of 500, each took half a second.
+  trip. After 700 sales from a pool of 500, the next took 0.4 s, and after 1,500 it took 1.3 s.
 - An internal sale's price and added cost are spread evenly over its units, whatever each one cost.
 - An assembly makes one layer, dated that day, with one markup for each company in its parts.
 - A share is rounded to the nearest cent of a running total, and the units that stay, in stock or
@@ -78,8 +78,8 @@ None.
 - The journal's amounts have a quota of 10^16, and each company gets an equal share. An entry that
   would take its company over that is refused with `journal_full`, and so is a new company that
   would leave another over its share.
-- Every company's writes wait while a correction's later entries are worked out again, which takes
-  about a minute for 200,000. Any accountant can cause that, and only closing periods limits it.
+- Every company's writes wait while a correction's later entries are worked out again, and README.md
+  has the times. Any accountant can cause that, and only closing periods limits it.
 - A write that needs over 5 minutes or 1 GiB fails, and changes nothing. Drawing on about a million
   layers takes that much memory. An exchange in 100,000 sales took half of it.
 - A correction's new date is held to the 366 days even if it's the date that the entry already has.

@@ -17,9 +17,9 @@ That starts a development database. For your own, set `DATABASE_URL` and run the
 It listens on `HOST` and `PORT`, which are 127.0.0.1 and 8080 by default. If it's called by a
 domain name, list that in `HOSTS`.
 
-To upgrade from a build that has no `outside_return`, stop all of its copies first, since they don't
-keep track of sold goods. The first start then works those out for earlier sales, which took 7
-seconds for 300,000. The older build won't start on that database again.
+To upgrade, stop all copies of the older build first, since they may misread what this one saves.
+They won't start on that database again. If that build has no `outside_return`, the first start
+works out the goods of its earlier sales, which took 7 seconds for 300,000.
 
 ## An example
 
@@ -117,9 +117,7 @@ A return's goods are at the buyer's book value, so the seller's stock gains `goo
 `markup_reversed`.
 
 Entries can be recorded late, and corrected, until their period is closed. The later ones that
-depend on them are worked out again. Writers take turns, so while tens of thousands are being worked
-out, another write may get 503 and should be sent again. Send an `Idempotency-Key` header, so that a
-retry by the same account within a day can't record an entry twice.
+depend on them are worked out again, which can take a while, as the next section says.
 
 An entry, a correction or a closing that's dated more than 366 days after today, in UTC, gets 400,
 with `date` or `period_end` as its `field`. One that's already recorded still counts, and can be
@@ -135,6 +133,31 @@ behind the last. A `breaks_later_entry` gives the later entry's id, its type and
 recorded it, and nothing else about it:
 
     entry 6 (internal_return, recorded by FR) would be left without its goods
+
+## How long a correction takes
+
+A write that needs over five minutes fails with 503, and changes nothing. These times were measured
+on four cores, with Postgres 15 on the same machine. A deletion or a late entry takes about as long.
+The sizes in the last column are worked out from them, and are smaller on a slower machine.
+
+| What's changed | The entries after it | It took | It fails from about |
+|-|-|-|-|
+| The first purchase | 120,000 of mixed kinds, for five companies and 300 items | 50 to 60 s | 600,000 entries |
+| One part's price | 12,000 assemblies of 300 parts | 15 to 21 s | 170,000 assemblies |
+| All 300 parts, by a late assembly | The same | 221 s | 16,000 assemblies |
+| The cost of a pool of 500 units | 700 sales back and forth | 41 to 51 s | 1,500 sales, at which it did fail |
+
+Writers take turns, so every company's writes wait meanwhile, and get 503 too. Both kinds of 503 may
+have the same words and headers, so **tell them apart by how long the reply took:**
+- **After seconds,** usually five, the write was waiting for its turn or for the database. Send it
+  again, with the same `Idempotency-Key` header each time, so that a retry by the same account
+  within a day can't record an entry twice.
+- **After five minutes,** the write itself was too large. Don't send it again: it will only fail
+  again, and stop everyone's writes for another five minutes. Read the entry back, in case it was
+  saved at the last moment. Otherwise it needs a faster database, or fewer entries after it.
+
+So have a client wait for over five minutes before it gives up. A write that needs over 1 GiB gets
+500, and will fail again too.
 
 ## What's proved, and what isn't
 
@@ -178,6 +201,12 @@ and that its answer is used unchanged.
   and noting it correctly is only tested.
 - In an exchange, the sales get the buyer's oldest stock. Which sale gets which of it is only tested.
 
+**Proved of packing a layer's markups,** which is how a long list of them is saved. Their trip
+through JSON and the database is only tested.
+- They unpack just as they were, so each shipment's markup stays apart.
+- What's left for the database to read has the same total for each company, and the same latest
+  markup.
+
 **Proved of the reply to `GET /entries/:id/effect`.** Finding the effect, who may read it at all, and
 the figures inside a `breakdown` are only tested.
 - Each book value, and the markup booked or reversed, is either sent to the cent or left out. So an
@@ -197,13 +226,18 @@ finds a closed period.
 
 **Checked at run time:** the database refuses a layer whose book value doesn't add up, any change to
 an entry's history, and any change to a closed period's entries or to the quantities, values and
-holders of its layers. Arithmetic is checked for overflow.
+holders of its layers. If a layer's markups are packed, it adds up each company's total. Arithmetic
+is checked for overflow.
 
 **Only tested:**
 - Saving and loading layers and sold goods, posting late and corrected entries again, and the
   report's sums. Random journals, with closings, are compared with two models. One follows every
   unit. The other rounds odd cents, and checks every layer, effect and report, and what each
-  accountant gets of each effect. Each refusal's code is checked too.
+  accountant gets of each effect. Each refusal's code is checked too, and the whole of a
+  `breaks_later_entry`.
+- Which stocks a correction affects, and that it leaves an assembly's other parts alone. Random
+  factories are compared with the second model.
+- The limit of 366 days, and that each route refuses the query names that it doesn't take.
 - That a return changes no stock or report before its own date, and can't name a later sale.
 - That the upgrade gives earlier sales the same goods as posting them does, and that a return loads
   no more sales than it needs. Its speed after years of sales was only measured by hand.
@@ -214,4 +248,5 @@ holders of its layers. Arithmetic is checked for overflow.
   third, even close to the quota. Timing isn't compared, and NOTES.md has one exception, for
   freight.
 - That the quota keeps sums from overflowing, and retries and crashes.
-- The memory that a correction takes, by slow/wide_reposts.py, which has to be run by hand.
+- The memory and the time that a correction takes, by slow/wide_reposts.py and
+  slow/long_corrections.py, which have to be run by hand.
