@@ -1,7 +1,7 @@
 import keys
 import server/scenarios { TestClient }
 import ./helpers {
-  add_company, add_tax_team, assembly, goods, items_written, outcome, profit, with_server,
+  add_company, add_tax_team, assembly, goods, items_written, outcome, profit, total, with_server,
 }
 import ./layer { Money }
 
@@ -54,5 +54,30 @@ test "correcting an assembly leaves the layers of the parts that it takes as bef
     expect outcome(fr.put("/entries/7", with_spare)) == "204"
     expect fr.get("/entries/7/effect").json_at("goods_out.book_value") == "48.00"
     expect items_written() == ["P1", "RIG"]
+  })
+}
+
+test "a correction reaches through two assemblies, one of which names an unaffected part twice" {
+  with_server(() => {
+    (de, fr, tax) = (add_company("DE"), add_company("FR"), add_tax_team())
+    bolts = goods("internal_sale", "01-02", "BOLT", 3).put("to", "FR")
+    _ = de.post("/entries", goods("purchase", "01-01", "BOLT", 3).put("cost", 10).finish())
+    shipped = de.post("/entries", bolts.put("price", 20).finish()).int_at("id")
+    _ = fr.post("/entries", goods("purchase", "01-02", "CASE", 3).put("cost", 10).finish())
+    made = [
+      assembly("01-03", "PUMP", [("CASE", 1), ("BOLT", 1), ("CASE", 1)]),
+      assembly("01-04", "SKID", [("PUMP", 1), ("CASE", 1)]),
+    ].map(each => fr.post("/entries", each.finish()).int_at("id"))
+    expect tax.get("/entries/{made[1]}/effect").json_at("goods_out.book_value") == "16.67"
+    expect total(tax, "01-31") == "10.00"
+
+    expect outcome(de.put("/entries/{shipped}", bolts.put("price", 26).finish())) == "204"
+    for (id, book_value) in [(made[0], "15.34"), (made[1], "18.67")] {
+      effect = tax.get("/entries/{id}/effect")
+      expect effect.json_at("goods_out.book_value") == book_value
+      expect effect.json_at("goods_out.breakdown.markups") == `[{"booked_by":"DE","amount":5.34}]`
+    }
+
+    expect total(tax, "01-31") == "16.00"
   })
 }

@@ -129,6 +129,23 @@ test "a retry doesn't record an entry twice, even if a reply is lost" {
   })
 }
 
+test "an idempotency key belongs to one account, and to one request of theirs" {
+  with_server(() => {
+    de = add_company("DE").with_header("idempotency-key", "17")
+    fr = add_company("FR").with_header("idempotency-key", "17")
+    id = buy(de, "01-04", 1, 100).int_at("id")
+    again = buy(de, "01-04", 1, 100)
+    expect again.status() == 201 and again.int_at("id") == id
+    expect outcome(buy(de, "01-04", 1, 101)) == "key_reused"
+
+    dry_run = de.post("/entries?dry_run=1", helpers.purchase("01-04", 1, 100))
+    expect dry_run.status() == 400 and dry_run.text_at("code") == "unknown_name"
+
+    expect outcome(buy(fr, "01-04", 1, 100)) == "201"
+    for by in [de, fr] { expect by.get("/entries").int_at("items.size") == 1 }
+  })
+}
+
 test "an accountant reads their own entries, and those that send them goods" {
   with_server(() => {
     (de, fr, us, tax) = (add_company("DE"), add_company("FR"), add_company("US"), add_tax_team())

@@ -90,6 +90,11 @@ pub fn profit(tax: TestClient, day: Str) -> List<Text> {
     .map(line => "{line.booked_by} in {line.held_by}: {line.profit}")
 }
 
+// The report's total for a day of 2027.
+pub fn total(tax: TestClient, day: Str) -> Text {
+  tax.get("/profit-in-stock?period_end=2027-{day}").json_at("total")
+}
+
 data HeldLayer is json.Json { quantity: Int, book_value: Money }
 
 // An accountant's layers on a day of 2027, each like "2 for 50.00".

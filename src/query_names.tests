@@ -97,3 +97,15 @@ test "an unknown query name doesn't hide a wrong path, method or role" {
     expect tax.post("/entries?x=1", helpers.purchase("02-05", 1, 10)).status() == 403
   })
 }
+
+test "the lists that everyone shares refuse an unknown name, but a revoked token first" {
+  list = each("/companies", "/closed-periods")
+  with_server(() => {
+    de = add_company("DE")
+    expect de.get("{list}?limit=1").status() == 200
+    expect_unknown(de.get("{list}?x=1"), "x")
+
+    expect helpers.admin().delete("/accounts/2/token").status() == 204
+    expect de.get("{list}?x=1").status() == 401
+  })
+}

@@ -54,3 +54,16 @@ test "the report is for the tax team, and needs a date" {
     expect add_tax_team().get("/profit-in-stock").status() == 400
   })
 }
+
+test "half a cent of a cost or a loss is rounded away from zero, and the report has the rest" {
+  with_server(() => {
+    (de, fr, tax) = (add_company("DE"), add_company("FR"), add_tax_team())
+    _ = buy(de, "01-01", 2, 10.01)
+    _ = ship(de, "01-02", "FR", 2, 5)
+    sale = sell(fr, "01-03", 1).int_at("id")
+
+    expect tax.get("/entries/{sale}/effect").json_at("goods_out")
+      == `{"book_value":2.50,"breakdown":{"original_cost":5.01,"added_cost":0.00,"markups":[{"booked_by":"DE","amount":-2.51}]}}`
+    expect helpers.total(tax, "01-31") == "-2.50"
+  })
+}

@@ -265,3 +265,24 @@ test "when an exchange and a customer's return want the same sold unit, it comes
     expect held(de, "01-08") == ["1 for 100.00"] and held(fr, "01-08") == ["1 for 10.00"]
   })
 }
+
+test "a write-off that's corrected to a sale can be exchanged, and then can't be corrected back" {
+  with_server(() => {
+    (de, fr, tax) = (add_company("DE"), add_company("FR"), add_tax_team())
+    _ = buy(de, "01-01", 2, 200)
+    shipment = ship(de, "01-02", "FR", 2, 300).int_at("id")
+    write_off = pumps("write_off", "01-03", 2).finish()
+    path = "/entries/{fr.post("/entries", write_off).int_at("id")}"
+    _ = buy(fr, "01-04", 1, 80)
+    expect outcome(send_back(fr, "01-05", "DE", shipment, 1)) == "not_returnable"
+
+    expect outcome(fr.put(path, pumps("outside_sale", "01-03", 2).finish())) == "204"
+    id = send_back(fr, "01-05", "DE", shipment, 1).int_at("id")
+    expect reversed(tax, id) == "50.00" and goods(tax, id, "goods_exchanged") == "80.00 = 80.00"
+
+    refused = fr.put(path, write_off)
+    expect outcome(refused) == "breaks_later_entry"
+    expect refused.text_at("error")
+      == "entry {id} (internal_return, recorded by FR) would be left without its goods"
+  })
+}

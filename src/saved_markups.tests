@@ -75,3 +75,24 @@ test "a long list of markups comes back from a sale, even if an older build save
     expect tax.get("/stock?company=FR").int_at("items.1.breakdown.markups.10.shipment") == 12
   })
 }
+
+test "an assembly adds up a long list of markups by company, and follows a correction" {
+  with_server(() => {
+    (de, fr, tax) = (add_company("DE"), add_company("FR"), add_tax_team())
+    _ = buy(de, "01-01", 2, 20)
+    for _ in 0..6 {
+      _ = ship(de, "01-02", "FR", 2, 30)
+      _ = ship(fr, "01-02", "DE", 2, 24)
+    }
+
+    _ = de.post("/entries", helpers.assembly("01-03", "SKID", [("PUMP", 1)]).finish())
+    expect outcome(de.put("/entries/1", helpers.purchase("01-01", 2, 10))) == "204"
+
+    expect tax.get("/stock?item=PUMP").int_at("items.0.breakdown.markups.size") == 12
+    skid = tax.get("/stock?item=SKID")
+    expect skid.json_at("items.0.book_value") == "12.00"
+    expect skid.json_at("items.0.breakdown")
+      == `{"original_cost":5.00,"added_cost":0.00,"markups":[{"booked_by":"DE","amount":25.00},{"booked_by":"FR","amount":-18.00}]}`
+    expect helpers.total(tax, "01-31") == "14.00"
+  })
+}

@@ -1,3 +1,4 @@
+import json
 import keys
 import server/scenarios
 import ./helpers { add_company, add_tax_team, buy, held, sell, send_back, ship, with_server }
@@ -36,5 +37,26 @@ test "the stock can be listed for any date, in the order that it will be used" {
 
     next = de.get("/stock?limit=1").text_at("next")
     expect de.get("/stock?after={next}").json_at("items.0.book_value") == "120.00"
+  })
+}
+
+test "pages of stock keep layers of one age in the order that they came back" {
+  with_server(() => {
+    (de, fr) = (add_company("DE"), add_company("FR"))
+    first = buy(de, "01-01", 3, 300).int_at("id")
+    second = buy(de, "01-02", 1, 120).int_at("id")
+    shipment = ship(de, "01-03", "FR", 2, 300).int_at("id")
+    on_5th = send_back(fr, "01-05", "DE", shipment, 1).int_at("id")
+    on_4th = send_back(fr, "01-04", "DE", shipment, 1).int_at("id")
+
+    var path = "/stock?limit=1"
+    for (id, since) in [(first, "01"), (on_4th, "01"), (on_5th, "01"), (second, "02")] {
+      page = de.get(path)
+      expect page.int_at("items.size") == 1 and page.int_at("items.0.entry") == id
+      expect page.text_at("items.0.in_stock_since") == "2027-01-{since}"
+      next = json.parse(page.body).at("next").opt_text()
+      expect (next is none) == (id == second)
+      if next is some(after) { path = "/stock?limit=1&after={after}" }
+    }
   })
 }
