@@ -207,27 +207,8 @@ pub fn Books.post(edit self, entry: Entry) -> Effect {
   }
 }
 
-// Posts an entry that draws on `shelves` in place of the books' own for those stocks, which it
-// mustn't add to. What it does to them isn't among the changes to save.
-pub fn Books.post_using(edit self, entry: Entry, edit shelves: Map<Stock, Shelf>) -> Effect {
-  var lent = Set<Arrival>()
-  for _, shelf in shelves {
-    for each in shelf.layers { lent.add(each.arrival) }
-  }
-
-  @swap_shelves(edit shelves)
-  effect = @post(entry)
-  @swap_shelves(edit shelves)
-  @changes.retain(change => match change {
-    :added(_, new) => not lent.has(new.arrival)
-    :removed(gone) => not lent.has(gone)
-    :sold(_, _) | :recalled(_) => true
-  })
-
-  effect
-}
-
-fn Books.swap_shelves(edit self, edit others: Map<Stock, Shelf>) {
+// Puts `others` in place of the books' shelves for those stocks, and leaves the books' in `others`.
+pub fn Books.swap_shelves(edit self, edit others: Map<Stock, Shelf>) {
   for stock, edit other in others {
     swap(edit @shelves.get_or_insert(stock, Shelf()), edit other)
   }

@@ -59,8 +59,12 @@ fn unpack_all(packed: [Packed], list: [Markup]) -> List<Markup> {
   packed.map(each => each.unpack(list))
 }
 
+// An estimate of the memory that a Markup takes: its seller's Text, its amount, and an Origin of
+// four fields. It only affects how often rows are saved, so it needn't be exact.
+const bytes_per_markup = 64
+
 // Roughly how many plain markups would take as much memory.
-pub fn Markups.size(self) -> Int { @list.size + (@packed?.size else 0) / 64 }
+pub fn Markups.size(self) -> Int { @list.size + (@packed?.size else 0) / bytes_per_markup }
 
 fn pack(markup: Markup, list: [Markup]) -> Packed {
   claim 0 <= result.seller_at < list.size and result.unpack(list) == markup

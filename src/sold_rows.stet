@@ -5,7 +5,7 @@ import time { Date }
 import server/db { Tx }
 import ./access
 import ./books { Books }
-import ./layer_rows { LayerRow }
+import ./layer_rows { LayerRow, end_saved_row }
 import ./movement { Entry, Stock }
 import ./sold { Sale, Sold }
 
@@ -20,15 +20,13 @@ pub fn SoldRow.sold(self) -> Sold {
   Sold { sale: Sale { date: @sale_date, id: @sale }, layer: @goods.layer() }
 }
 
-// A row that's there already can only be ended.
 pub fn save(edit tx: Tx, rows: [SoldRow]) {
   if rows.is_empty() { return }
-  _ = tx.insert_all(access.sold_layers_for_posting(), rows, on_conflict: """
-    (arrival_entry, arrival_part, from_entry)
-    do update set until_date = excluded.until_date, until_entry = excluded.until_entry
-    """)
+  _ = tx.insert_all(access.sold_layers_for_posting(), rows, on_conflict: "{end_saved_row}")
 }
 
+// Unlike layers in stock, these need no limit to the affected stocks. Only an assembly is posted
+// again to just some of its stocks, and it never touches sold goods.
 pub fn unpost(edit tx: Tx, ids: [Int]) {
   layers = access.sold_layers_for_posting()
   tx.execute("delete from {layers} where from_entry = any({ids})")

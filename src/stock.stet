@@ -37,11 +37,7 @@ fn list_stock(
   if filter.company is some(company) { rows = rows.where("company = {company}") }
   if filter.item is some(item) { rows = rows.where("item = {item}") }
 
-  page = tx.page<LayerRow>(
-    rows,
-    "company, item, age_date, age_entry, age_part, arrival_date, arrival_entry, arrival_part",
-    paging.page(),
-  )
+  page = tx.page<LayerRow>(rows, layer_rows.stock_order, paging.page())
   Page { items: page.items.map(row => view(row, reader)), next: page.next }
 }
 
