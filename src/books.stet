@@ -9,7 +9,7 @@ import ./layer {
   Arrival, Layer, Measure, Money, Origin, Quantity, Trace, Value, cents_in, traced_in, units_in,
 }
 import ./movement {
-  Assembly, Entry, Goods, OutsideReturn, Purchase, Return, Shipment, Stock, units_of,
+  Assembly, Entry, Goods, OutsideReturn, Purchase, InternalReturn, Shipment, Stock, units_of,
 }
 import ./shelf { Draw, Shelf, Source, is_newest_part, keeps_its_share, units_from }
 import ./sold {
@@ -40,7 +40,7 @@ pub fn Books.post(edit self, entry: Entry) -> Effect {
   claim every measure: Measure {
     if succeeds {
       @cents(measure)
-        == old @cents(measure) + change(entry, result, measure) + regained(result, measure)
+        == old @cents(measure) + net_inflow(entry, result, measure) + regained(result, measure)
     }
   }
 
@@ -106,7 +106,7 @@ pub fn Books.post(edit self, entry: Entry) -> Effect {
     every measure: Measure {
       if succeeds {
         @cents_at(holder, measure)
-          == old @cents_at(holder, measure) + change_at(holder, entry, result, measure)
+          == old @cents_at(holder, measure) + net_inflow_at(holder, entry, result, measure)
       }
     }
   }
@@ -137,28 +137,28 @@ pub fn Books.post(edit self, entry: Entry) -> Effect {
 
   // An internal return is refused just if too few of its shipment's units are in stock or sold, or
   // the buyer holds too few in all.
-  claim if entry.movement is :internal_return(sent_back) {
-    fails == (returnable_units(old self, entry, sent_back) < sent_back.quantity)
+  claim if entry.movement is :internal_return(returned) {
+    fails == (returnable_units(old self, entry, returned) < returned.quantity)
   }
 
-  // A customer's return is refused just if too few are still sold by that sale of the company's.
+  // An outside return is refused just if too few are still sold by that sale of the company's.
   claim if entry.movement is :outside_return(returned) {
     fails == (still_with_customer(old self, entry, returned) < returned.quantity)
   }
 
   claim if succeeds
-      and entry.movement is :internal_return(sent_back)
-      and sent_back.to != entry.company {
-    is_returned(old self, self, entry, sent_back, result.markup_reversed)
+      and entry.movement is :internal_return(returned)
+      and returned.to != entry.company {
+    is_returned(old self, self, entry, returned, result.markup_reversed)
   }
 
   match entry.movement {
     :purchase(purchase) => @buy(entry, purchase)
     :internal_sale(shipment) => @ship(entry, shipment)
-    :internal_return(sent_back) => @take_back(entry, sent_back)
+    :internal_return(returned) => @internal_return(entry, returned)
     :assembly(assembly) => @assemble(entry, assembly)
     :outside_sale(goods) => @sell(entry, goods)
     :write_off(goods) => @write_off(entry, goods)
-    :outside_return(returned) => @restock(entry, returned)
+    :outside_return(returned) => @outside_return(entry, returned)
   }
 }

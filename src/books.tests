@@ -29,8 +29,19 @@ fn Journal.ship(
 }
 
 // Returns the markup that was reversed.
-fn Journal.send_back(edit self, from: Str, to: Code, shipment: Int, quantity: Quantity) -> Money {
-  @post(from, :internal_return(Return { shipment, to, item: "PUMP", quantity })).markup_reversed
+fn Journal.internal_return(
+  edit self,
+  from: Str,
+  to: Code,
+  shipment: Int,
+  quantity: Quantity,
+) -> Money {
+  @post(from, :internal_return(InternalReturn {
+    shipment,
+    to,
+    item: "PUMP",
+    quantity,
+  })).markup_reversed
 }
 
 fn Journal.sell(edit self, company: Str, item: Code, quantity: Quantity) -> Text {
@@ -127,7 +138,7 @@ test "a return reverses its own shipment's markup, and not the oldest" {
   journal.buy("DE", "PUMP", 4, 400)
   _ = journal.ship("DE", "FR", "PUMP", 2, 220)
   dearer = journal.ship("DE", "FR", "PUMP", 2, 300)
-  expect journal.send_back("FR", "DE", dearer, 1) == 50
+  expect journal.internal_return("FR", "DE", dearer, 1) == 50
   expect journal.held("DE", "PUMP") == ["1 for 100.00 = 100.00 + 0.00"]
   expect journal.held("FR", "PUMP")
     == ["2 for 220.00 = 200.00 + 0.00 + DE 20.00", "1 for 150.00 = 100.00 + 0.00 + DE 50.00"]
@@ -141,10 +152,10 @@ test "returns can go back up a chain, a step at a time, and the freight stays" {
   _ = journal.post("FR", :internal_sale(onward))
   second = journal.last_id
 
-  expect journal.send_back("US", "DE", first, 1) fails NotEnough { available: 0, .. }
-  expect journal.send_back("US", "DE", second, 1) fails NotEnough { available: 0, .. }
-  expect journal.send_back("US", "FR", second, 1) == 30
-  expect journal.send_back("FR", "DE", first, 1) == 50
+  expect journal.internal_return("US", "DE", first, 1) fails NotEnough { available: 0, .. }
+  expect journal.internal_return("US", "DE", second, 1) fails NotEnough { available: 0, .. }
+  expect journal.internal_return("US", "FR", second, 1) == 30
+  expect journal.internal_return("FR", "DE", first, 1) == 50
   expect journal.held("DE", "PUMP") == ["1 for 105.00 = 100.00 + 5.00"]
 }
 
@@ -153,7 +164,7 @@ test "returned goods get their old place in the queue" {
   journal.buy("DE", "PUMP", 1, 100)
   shipment = journal.ship("DE", "FR", "PUMP", 1, 150)
   journal.buy("DE", "PUMP", 1, 120)
-  _ = journal.send_back("FR", "DE", shipment, 1)
+  _ = journal.internal_return("FR", "DE", shipment, 1)
   expect journal.sell("DE", "PUMP", 1) == "100.00 = 100.00 + 0.00"
 }
 
@@ -166,8 +177,8 @@ test "goods that have been written off or assembled can't be returned, but sold 
   _ = journal.sell("FR", "PUMP", 1)
   rework = Assembly { item: "PUMP", quantity: 1, parts: [Goods { item: "PUMP", quantity: 1 }] }
   _ = journal.post("FR", :assembly(rework))
-  expect journal.send_back("FR", "DE", shipment, 3) fails NotEnough { available: 2, .. }
-  expect journal.send_back("FR", "DE", shipment, 2) == 100
+  expect journal.internal_return("FR", "DE", shipment, 3) fails NotEnough { available: 2, .. }
+  expect journal.internal_return("FR", "DE", shipment, 2) == 100
 }
 
 type Few = Int where 1 <= it <= 7
@@ -184,7 +195,10 @@ test "returning a shipment in pieces reverses all of its markup, to the cent" (
   shipment = journal.ship("DE", "FR", "PUMP", quantity, price)
 
   var reversed: Money = 0
-  for piece in pieces { reversed += journal.send_back("FR", "DE", shipment, piece) }
+  for piece in pieces {
+    reversed += journal.internal_return("FR", "DE", shipment, piece)
+  }
+
   cost = costs[0] + costs[1]
   expect reversed == price - cost
   expect journal.sell("DE", "PUMP", quantity) == "{cost} = {cost} + 0.00"
@@ -195,10 +209,10 @@ type Odd = Money where 0 <= it <= 0.11
 type Step =
   | buy(Few, Odd)
   | ship(Few, Odd, Odd)
-  | send_back(Few, Few)
+  | internal_return(Few, Few)
   | assemble(Few, Few)
   | sell(Few)
-  | take_back(Few, Few)
+  | outside_return(Few, Few)
 
 // A few cents over a few units is where rounding matters most.
 test "no layer is ever worth less than nothing" (steps: List<(Bool, Step)>) {
@@ -211,15 +225,16 @@ test "no layer is ever worth less than nothing" (steps: List<(Bool, Step)>) {
       :buy(quantity, cost) => :purchase(Purchase { item: "PUMP", quantity, cost })
       :ship(quantity, price, added_cost) =>
         :internal_sale(Shipment { to, item: "PUMP", quantity, price, added_cost })
-      :send_back(quantity, id) =>
-        :internal_return(Return { shipment: id, to, item: "PUMP", quantity })
+      :internal_return(quantity, id) =>
+        :internal_return(InternalReturn { shipment: id, to, item: "PUMP", quantity })
       :assemble(quantity, used) => :assembly(Assembly {
         item: "PUMP",
         quantity,
         parts: [Goods { item: "PUMP", quantity: used }],
       })
       :sell(quantity) => :outside_sale(Goods { item: "PUMP", quantity })
-      :take_back(quantity, sale) => :outside_return(OutsideReturn { sale, item: "PUMP", quantity })
+      :outside_return(quantity, sale) =>
+        :outside_return(OutsideReturn { sale, item: "PUMP", quantity })
     }
 
     _ = journal.post(company, movement) catch NotEnough(_) { continue }

@@ -169,7 +169,7 @@ fn effect_view(effect: Effect, company: Str, movement: Movement, reader: Reader)
 
   // A return is recorded by the buyer, but the markup that it reverses is the seller's.
   sees_reversed = match movement {
-    :internal_return(sent_back) => reader.sees_books_of(sent_back.to)
+    :internal_return(returned) => reader.sees_books_of(returned.to)
     else => true
   }
 

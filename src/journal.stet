@@ -154,9 +154,9 @@ fn breaks_later(later: Entry) -> error.Error {
 
 fn refusal(short: NotEnough, entry: Entry) -> error.Error {
   (needed, available) = (short.needed, short.available)
-  if entry.movement is :internal_return(sent_back) {
+  if entry.movement is :internal_return(returned) {
     return error.conflict(
-      "needs {needed}, with {available} on that date that can go back to that company against shipment {sent_back.shipment}",
+      "needs {needed}, with {available} on that date that can go back to that company against shipment {returned.shipment}",
       code: "not_returnable",
     )
   }

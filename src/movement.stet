@@ -28,7 +28,7 @@ pub type Parts = List<Goods> where not it.is_empty(), "can't be empty"
 
 // `shipment` is the id of the internal sale. `to` and `item` have to agree with it, which catches a
 // mistyped id.
-pub data Return { shipment: Int, to: Code, item: Code, quantity: Quantity }
+pub data InternalReturn { shipment: Int, to: Code, item: Code, quantity: Quantity }
 
 // `sale` is the id of the outside sale that a customer's goods come back from.
 pub data OutsideReturn { sale: Int, item: Code, quantity: Quantity }
@@ -36,7 +36,7 @@ pub data OutsideReturn { sale: Int, item: Code, quantity: Quantity }
 pub type Movement =
   | purchase(Purchase)
   | internal_sale(Shipment)
-  | internal_return(Return)
+  | internal_return(InternalReturn)
   | assembly(Assembly)
   | outside_sale(Goods)
   | write_off(Goods)
@@ -64,7 +64,7 @@ pub fn Movement.type_name(self) -> Text {
 pub fn Movement.counterparty(self) -> Text? {
   match self {
     :internal_sale(shipment) => shipment.to
-    :internal_return(sent_back) => sent_back.to
+    :internal_return(returned) => returned.to
     :purchase(_) | :assembly(_) | :outside_sale(_) | :write_off(_) | :outside_return(_) => none
   }
 }
@@ -84,7 +84,7 @@ pub fn Movement.goods_out(self) -> List<Goods> {
   match self {
     :purchase(_) | :outside_return(_) => []
     :internal_sale(shipment) => [Goods { item: shipment.item, quantity: shipment.quantity }]
-    :internal_return(sent_back) => [Goods { item: sent_back.item, quantity: sent_back.quantity }]
+    :internal_return(returned) => [Goods { item: returned.item, quantity: returned.quantity }]
     :assembly(assembly) => assembly.parts
     :outside_sale(goods) | :write_off(goods) => [goods]
   }
@@ -119,7 +119,7 @@ pub fn Entry.stocks(self) -> Set<Stock> {
   match @movement {
     :purchase(purchase) => stocks.add(Stock { company: @company, item: purchase.item })
     :internal_sale(shipment) => stocks.add(Stock { company: shipment.to, item: shipment.item })
-    :internal_return(sent_back) => stocks.add(Stock { company: sent_back.to, item: sent_back.item })
+    :internal_return(returned) => stocks.add(Stock { company: returned.to, item: returned.item })
     :assembly(assembly) => stocks.add(Stock { company: @company, item: assembly.item })
     :outside_return(returned) => stocks.add(Stock { company: @company, item: returned.item })
     :outside_sale(_) | :write_off(_) => {}
@@ -135,7 +135,7 @@ pub spec fn Entry.receiver(self) -> Str? {
   match @movement {
     :purchase(_) | :assembly(_) | :outside_return(_) => @company
     :internal_sale(shipment) => shipment.to
-    :internal_return(sent_back) => sent_back.to
+    :internal_return(returned) => returned.to
     :outside_sale(_) | :write_off(_) => none
   }
 }
@@ -145,7 +145,7 @@ pub spec fn Entry.units_received(self, stock: Stock) -> Int {
   match @movement {
     :purchase(purchase) => if purchase.item == stock.item { purchase.quantity } else { 0 }
     :internal_sale(shipment) => if shipment.item == stock.item { shipment.quantity } else { 0 }
-    :internal_return(sent_back) => if sent_back.item == stock.item { sent_back.quantity } else { 0 }
+    :internal_return(returned) => if returned.item == stock.item { returned.quantity } else { 0 }
     :assembly(assembly) => if assembly.item == stock.item { assembly.quantity } else { 0 }
     :outside_return(returned) => if returned.item == stock.item { returned.quantity } else { 0 }
     :outside_sale(_) | :write_off(_) => 0
@@ -157,7 +157,7 @@ pub spec fn Entry.units_given(self, stock: Stock) -> Int {
   match @movement {
     :purchase(_) | :outside_return(_) => 0
     :internal_sale(shipment) => if shipment.item == stock.item { shipment.quantity } else { 0 }
-    :internal_return(sent_back) => if sent_back.item == stock.item { sent_back.quantity } else { 0 }
+    :internal_return(returned) => if returned.item == stock.item { returned.quantity } else { 0 }
     :assembly(assembly) => units_of(stock.item, assembly.parts)
     :outside_sale(goods) | :write_off(goods) => if goods.item == stock.item {
       goods.quantity

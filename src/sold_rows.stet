@@ -84,9 +84,9 @@ pub fn last_of_shipments(edit tx: Tx, entries: [Entry], books: Books) -> List<So
 fn most_exchanged(entries: [Entry], books: Books) -> List<(Int, Int)> {
   var sent = Map<(Stock, Int, Text), Int>(), from_customers = Map<Stock, Int>()
   for entry in entries {
-    if entry.movement is :internal_return(sent_back) {
-      stock = Stock { company: entry.company, item: sent_back.item }
-      sent.get_or_insert((stock, sent_back.shipment, sent_back.to), 0) += sent_back.quantity
+    if entry.movement is :internal_return(returned) {
+      stock = Stock { company: entry.company, item: returned.item }
+      sent.get_or_insert((stock, returned.shipment, returned.to), 0) += returned.quantity
     } else if entry.movement is :outside_return(returned) {
       stock = Stock { company: entry.company, item: returned.item }
       from_customers.get_or_insert(stock, 0) += returned.quantity

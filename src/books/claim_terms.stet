@@ -46,7 +46,7 @@ spec fn gain_outside(before: Books, after: Books, company: Text, item: Text, tra
 // ## What an entry may do to the amounts
 
 // The rules: all that an entry may do to the group's totals, apart from what it regains from sales.
-spec fn change(entry: Entry, effect: Effect, measure: Measure) -> Int {
+spec fn net_inflow(entry: Entry, effect: Effect, measure: Measure) -> Int {
   match entry.movement {
     :purchase(purchase) => match measure {
       :original_cost => purchase.cost.units
@@ -60,10 +60,10 @@ spec fn change(entry: Entry, effect: Effect, measure: Measure) -> Int {
       :book_value => effect.markup_booked.units + shipment.added_cost.units
       :markup_by(company) => if company == entry.company { effect.markup_booked.units } else { 0 }
     }
-    :internal_return(sent_back) => match measure {
+    :internal_return(returned) => match measure {
       :original_cost | :added_cost => 0
       :book_value => -effect.markup_reversed.units
-      :markup_by(company) => if company == sent_back.to { -effect.markup_reversed.units } else { 0 }
+      :markup_by(company) => if company == returned.to { -effect.markup_reversed.units } else { 0 }
     }
     :assembly(assembly) => match measure {
       :added_cost | :book_value => assembly.added_cost.units
@@ -74,10 +74,10 @@ spec fn change(entry: Entry, effect: Effect, measure: Measure) -> Int {
   }
 }
 
-spec fn change_at(holder: Str, entry: Entry, effect: Effect, measure: Measure) -> Int {
+spec fn net_inflow_at(holder: Str, entry: Entry, effect: Effect, measure: Measure) -> Int {
   moved = effect.goods_out.cents(measure)
   given = if entry.company == holder { moved - regained(effect, measure) } else { 0 }
-  received = if entry.receiver() == holder { moved + change(entry, effect, measure) } else { 0 }
+  received = if entry.receiver() == holder { moved + net_inflow(entry, effect, measure) } else { 0 }
   received - given
 }
 
@@ -107,7 +107,7 @@ spec fn accounts_for_markup(
 
 spec fn is_seller(company: Str, entry: Entry) -> Bool {
   (entry.movement is :internal_sale(_) and company == entry.company)
-    or (entry.movement is :internal_return(sent_back) and company == sent_back.to)
+    or (entry.movement is :internal_return(returned) and company == returned.to)
 }
 
 // ## What an entry may do to the units

@@ -1,31 +1,35 @@
 // How an internal return gets the units that its buyer has already sold to outsiders.
 part of books
 
-// Takes goods back out of outside sales, and has each of those take as many from stock. Returns
-// what came back, and what went instead.
+// What came back out of outside sales, and what went to them instead.
+data Exchange { back: List<Layer>, exchanged: List<Layer> }
+
+// Takes goods back out of outside sales, and has each of those take as many from stock.
 fn Books.exchange(
   edit self,
   entry: Entry,
   item: Str,
   quantity: Quantity,
   wanted: Wanted,
-) -> (List<Layer>, List<Layer>) {
+) -> Exchange {
   spec own = Stock { company: entry.company, item }
   claim fails == (units_wanted(old @sold(own), wanted) < quantity)
-  claim if succeeds { units_in(result.0) == quantity }
+  claim if succeeds { units_in(result.back) == quantity }
   claim if succeeds and wanted is :shipment(id, seller) {
-    every back in result.0 { back.value.came_by(id, seller) }
+    every back in result.back { back.value.came_by(id, seller) }
   }
 
   claim every measure: Measure {
     if succeeds {
-      @cents(measure) == old @cents(measure) - cents_in(result.1, measure)
+      @cents(measure) == old @cents(measure) - cents_in(result.exchanged, measure)
         and @cents_outside(measure)
-          == old @cents_outside(measure) - cents_in(result.0, measure) + cents_in(result.1, measure)
+          == old @cents_outside(measure)
+            - cents_in(result.back, measure)
+            + cents_in(result.exchanged, measure)
         and every holder: Text {
           @cents_at(holder, measure)
             == old @cents_at(holder, measure)
-              - if holder == entry.company { cents_in(result.1, measure) } else { 0 }
+              - if holder == entry.company { cents_in(result.exchanged, measure) } else { 0 }
         }
     }
   }
@@ -48,11 +52,11 @@ fn Books.exchange(
 
   claim every trace: Trace {
     if succeeds {
-      @traced(own, trace) == old @traced(own, trace) - traced_in(result.1, trace)
+      @traced(own, trace) == old @traced(own, trace) - traced_in(result.exchanged, trace)
         and traced_sold(@sold(own), trace)
           == traced_sold(old @sold(own), trace)
-            - traced_in(result.0, trace)
-            + traced_in(result.1, trace)
+            - traced_in(result.back, trace)
+            + traced_in(result.exchanged, trace)
     }
   }
 
@@ -80,5 +84,5 @@ fn Books.exchange(
   }
 
   @hand_over(entry, item, instead)
-  (back.map(each => each.layer), instead.map(each => each.layer))
+  Exchange { back: back.map(each => each.layer), exchanged: instead.map(each => each.layer) }
 }

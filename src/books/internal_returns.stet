@@ -2,50 +2,54 @@
 // that have been sold to outsiders come back by an exchange, which is in exchanges.stet.
 part of books
 
-fn Books.take_back(edit self, entry: Entry, sent_back: Return) -> Effect {
-  proved require entry.movement == :internal_return(sent_back)
+fn Books.internal_return(edit self, entry: Entry, returned: InternalReturn) -> Effect {
+  proved require entry.movement == :internal_return(returned)
   claim if succeeds {
     moves_units(old self, self, entry) and moves_sold_units(old self, self, entry)
   }
 
-  claim fails == (returnable_units(old self, entry, sent_back) < sent_back.quantity)
-  claim if succeeds and sent_back.to != entry.company {
-    is_returned(old self, self, entry, sent_back, result.markup_reversed)
+  claim fails == (returnable_units(old self, entry, returned) < returned.quantity)
+  claim if succeeds and returned.to != entry.company {
+    is_returned(old self, self, entry, returned, result.markup_reversed)
   }
 
-  (goods, goods_back, goods_exchanged) = @gather(entry, sent_back)
-  (restored, markup_reversed) = restore(goods, entry, sent_back)
-  @put(sent_back.to, sent_back.item, restored)
+  Gathered { goods, goods_back, goods_exchanged } = @gather(entry, returned)
+  Restored { layers, markup_reversed } = restore(goods, entry, returned)
+  @put(returned.to, returned.item, layers)
   Effect { goods_out: layer.combine(goods), markup_reversed, goods_back, goods_exchanged }
 }
 
-// Takes a return's goods from stock, and any more by an exchange. It returns them all, and for an
-// exchange, the value of those that came out of sales and of what went instead.
-fn Books.gather(edit self, entry: Entry, sent_back: Return) -> (List<Layer>, Value?, Value?) {
-  spec own = Stock { company: entry.company, item: sent_back.item }
-  spec returnable = Trace.returnable_units(sent_back.shipment, sent_back.to)
-  spec from_stock = min(sent_back.quantity, (old @traced(own, returnable)))
-  claim fails == (returnable_units(old self, entry, sent_back) < sent_back.quantity)
+// `goods` is all that goes back to the seller. The values are as in an Effect, and are only there
+// after an exchange.
+data Gathered { goods: List<Layer>, goods_back: Value? = none, goods_exchanged: Value? = none }
+
+// Takes a return's goods from stock, and any more by an exchange.
+fn Books.gather(edit self, entry: Entry, returned: InternalReturn) -> Gathered {
+  spec own = Stock { company: entry.company, item: returned.item }
+  spec returnable = Trace.returnable_units(returned.shipment, returned.to)
+  spec from_stock = min(returned.quantity, (old @traced(own, returnable)))
+  claim fails == (returnable_units(old self, entry, returned) < returned.quantity)
   claim if succeeds {
-    units_in(result.0) == sent_back.quantity
-      and every held in result.0 { held.value.came_by(sent_back.shipment, sent_back.to) }
+    units_in(result.goods) == returned.quantity
+      and every held in result.goods { held.value.came_by(returned.shipment, returned.to) }
   }
 
   claim if succeeds {
-    (result.1 is none) == (from_stock == sent_back.quantity)
-      and (result.2 is none) == (from_stock == sent_back.quantity)
-      and (from_stock < sent_back.quantity or @sold(own) == old @sold(own))
+    (result.goods_back is none) == (from_stock == returned.quantity)
+      and (result.goods_exchanged is none) == (from_stock == returned.quantity)
+      and (from_stock < returned.quantity or @sold(own) == old @sold(own))
   }
 
   claim every measure: Measure {
     if succeeds {
-      net = (result.1?.cents(measure) else 0) - (result.2?.cents(measure) else 0)
-      @cents(measure) == old @cents(measure) - cents_in(result.0, measure) + net
+      net = (result.goods_back?.cents(measure) else 0)
+        - (result.goods_exchanged?.cents(measure) else 0)
+      @cents(measure) == old @cents(measure) - cents_in(result.goods, measure) + net
         and @cents_outside(measure) == old @cents_outside(measure) - net
         and every holder: Text {
           @cents_at(holder, measure)
             == old @cents_at(holder, measure)
-              - if holder == entry.company { cents_in(result.0, measure) - net } else { 0 }
+              - if holder == entry.company { cents_in(result.goods, measure) - net } else { 0 }
         }
     }
   }
@@ -56,7 +60,7 @@ fn Books.gather(edit self, entry: Entry, sent_back: Return) -> (List<Layer>, Val
     }
   }
 
-  claim if succeeds { @units(own) == old @units(own) - sent_back.quantity }
+  claim if succeeds { @units(own) == old @units(own) - returned.quantity }
   claim if succeeds {
     @traced(own, returnable) == old @traced(own, returnable) - from_stock
   }
@@ -69,22 +73,24 @@ fn Books.gather(edit self, entry: Entry, sent_back: Return) -> (List<Layer>, Val
 
   claim every trace: Trace {
     if succeeds {
-      @traced(own, trace) + traced_sold(@sold(own), trace) + traced_in(result.0, trace)
+      @traced(own, trace) + traced_sold(@sold(own), trace) + traced_in(result.goods, trace)
         == old @traced(own, trace) + traced_sold(old @sold(own), trace)
     }
   }
 
-  (item, quantity) = (sent_back.item, sent_back.quantity)
+  (item, quantity) = (returned.item, returned.quantity)
   stock = Stock { company: entry.company, item }
-  source = Source.shipment(sent_back.shipment, sent_back.to)
+  source = Source.shipment(returned.shipment, returned.to)
   in_stock = @available(stock, source)
   prove in_stock == @traced(own, returnable) and in_stock <= @units(own)
   prove traced_sold(@sold(own), returnable) >= 0
-  if in_stock >= quantity { return (@draw(entry, item, quantity, source), none, none) }
+  if in_stock >= quantity {
+    return Gathered { goods: @draw(entry, item, quantity, source) }
+  }
 
-  wanted = Wanted.shipment(sent_back.shipment, sent_back.to)
+  wanted = Wanted.shipment(returned.shipment, returned.to)
   available = min(in_stock + @still_sold(stock, wanted), @available(stock, :any_layer))
-  prove available == returnable_units(self, entry, sent_back)
+  prove available == returnable_units(self, entry, returned)
   if available < quantity {
     fail NotEnough { entry: entry.id, needed: quantity, available }
   }
@@ -92,10 +98,10 @@ fn Books.gather(edit self, entry: Entry, sent_back: Return) -> (List<Layer>, Val
   goods = if in_stock > 0 { @draw(entry, item, in_stock, source) } else { List<Layer>() }
   prove traced_in(goods, returnable) == in_stock
   prove @traced(own, returnable) == 0
-  (back, exchanged) = @exchange(entry, item, quantity - in_stock, wanted)
+  Exchange { back, exchanged } = @exchange(entry, item, quantity - in_stock, wanted)
   prove traced_in(exchanged, returnable) >= 0 and @traced(own, returnable) >= 0
   (goods_back, goods_exchanged) = (layer.combine(back), layer.combine(exchanged))
-  (goods + back, goods_back, goods_exchanged)
+  Gathered { goods: goods + back, goods_back, goods_exchanged }
 }
 
 fn Books.still_sold(self, stock: Stock, wanted: Wanted) -> Int {
@@ -105,25 +111,27 @@ fn Books.still_sold(self, stock: Stock, wanted: Wanted) -> Int {
   sold.available(goods, wanted)
 }
 
-// Returns the goods as the seller gets them back, and the markup that has come off them.
-fn restore(goods: [Layer], entry: Entry, sent_back: Return) -> (List<Layer>, Money) {
-  proved require every held in goods { held.value.came_by(sent_back.shipment, sent_back.to) }
-  claim result.0.size == goods.size
-  claim every at, held in goods { is_restored(result.0[at], held, sent_back.shipment) }
+// The goods as the seller gets them back, and the markup that has come off them.
+data Restored { layers: List<Layer>, markup_reversed: Money }
+
+fn restore(goods: [Layer], entry: Entry, returned: InternalReturn) -> Restored {
+  proved require every held in goods { held.value.came_by(returned.shipment, returned.to) }
+  claim result.layers.size == goods.size
+  claim every at, held in goods { is_restored(result.layers[at], held, returned.shipment) }
   claim every measure: Measure {
-    is_reversal(result.0, goods, measure, sent_back.to, result.1)
+    is_reversal(result.layers, goods, measure, returned.to, result.markup_reversed)
   }
 
-  claim is_traced_reversal(result.0, goods, sent_back, result.1)
+  claim is_traced_reversal(result.layers, goods, returned, result.markup_reversed)
 
   var restored = List<Layer>(), reversed: Money = 0
   for part, held in goods {
     invariant restored.size == part
     invariant every measure: Measure {
-      is_reversal(restored, goods[..part], measure, sent_back.to, reversed)
+      is_reversal(restored, goods[..part], measure, returned.to, reversed)
     }
 
-    invariant is_traced_reversal(restored, goods[..part], sent_back, reversed)
+    invariant is_traced_reversal(restored, goods[..part], returned, reversed)
 
     var value = held.value
     markup = value.reverse_markup()
@@ -132,21 +140,21 @@ fn restore(goods: [Layer], entry: Entry, sent_back: Return) -> (List<Layer>, Mon
     reversed += markup.amount
   }
 
-  (restored, reversed)
+  Restored { layers: restored, markup_reversed: reversed }
 }
 
 // ## For claims
 
-spec fn returnable_units(books: Books, entry: Entry, sent_back: Return) -> Int {
-  stock = Stock { company: entry.company, item: sent_back.item }
-  trace = Trace.returnable_units(sent_back.shipment, sent_back.to)
+spec fn returnable_units(books: Books, entry: Entry, returned: InternalReturn) -> Int {
+  stock = Stock { company: entry.company, item: returned.item }
+  trace = Trace.returnable_units(returned.shipment, returned.to)
   min(books.traced(stock, trace) + traced_sold(books.sold(stock), trace), books.units(stock))
 }
 
 spec fn needs_exchange(books: Books, entry: Entry) -> Bool {
-  :internal_return(sent_back) = entry.movement else return false
-  stock = Stock { company: entry.company, item: sent_back.item }
-  books.traced(stock, :returnable_units(sent_back.shipment, sent_back.to)) < sent_back.quantity
+  :internal_return(returned) = entry.movement else return false
+  stock = Stock { company: entry.company, item: returned.item }
+  books.traced(stock, :returnable_units(returned.shipment, returned.to)) < returned.quantity
 }
 
 // The units that leave are that shipment's, and `reversed` is all of its markup on them. It's gone
@@ -156,24 +164,24 @@ spec fn is_returned(
   before: Books,
   after: Books,
   entry: Entry,
-  sent_back: Return,
+  returned: InternalReturn,
   reversed: Money,
 ) -> Bool {
-  (seller, buyer, item) = (sent_back.to, entry.company, sent_back.item)
-  units = Trace.returnable_units(sent_back.shipment, seller)
-  markup = Trace.returnable_markup(sent_back.shipment, seller)
+  (seller, buyer, item) = (returned.to, entry.company, returned.item)
+  units = Trace.returnable_units(returned.shipment, seller)
+  markup = Trace.returnable_markup(returned.shipment, seller)
   stock = Stock { company: buyer, item }
-  from_stock = min(sent_back.quantity, before.traced(stock, units))
+  from_stock = min(returned.quantity, before.traced(stock, units))
   gain(before, after, buyer, item, units) == -from_stock
-    and gain_outside(before, after, buyer, item, units) == from_stock - sent_back.quantity
-    and (from_stock < sent_back.quantity or after.sold(stock) == before.sold(stock))
+    and gain_outside(before, after, buyer, item, units) == from_stock - returned.quantity
+    and (from_stock < returned.quantity or after.sold(stock) == before.sold(stock))
     and gain(before, after, buyer, item, markup) + gain_outside(before, after, buyer, item, markup)
       == -reversed.units
     and every id: Int {
       gain(before, after, seller, item, :markup_on(id))
           + gain(before, after, buyer, item, :markup_on(id))
           + gain_outside(before, after, buyer, item, :markup_on(id))
-        == if id == sent_back.shipment { -reversed.units } else { 0 }
+        == if id == returned.shipment { -reversed.units } else { 0 }
     }
 }
 
@@ -207,14 +215,14 @@ spec fn is_reversal(
 spec fn is_traced_reversal(
   restored: [Layer],
   held: [Layer],
-  sent_back: Return,
+  returned: InternalReturn,
   reversed: Money,
 ) -> Bool {
-  traced_in(held, :returnable_units(sent_back.shipment, sent_back.to)) == units_in(held)
-    and traced_in(held, :returnable_markup(sent_back.shipment, sent_back.to)) == reversed.units
+  traced_in(held, :returnable_units(returned.shipment, returned.to)) == units_in(held)
+    and traced_in(held, :returnable_markup(returned.shipment, returned.to)) == reversed.units
     and every id: Int {
       traced_in(restored, :markup_on(id))
         == traced_in(held, :markup_on(id))
-          - if id == sent_back.shipment { reversed.units } else { 0 }
+          - if id == returned.shipment { reversed.units } else { 0 }
     }
 }

@@ -1,7 +1,7 @@
 // An outside return brings goods back from a customer, out of the sale that took them.
 part of books
 
-fn Books.restock(edit self, entry: Entry, returned: OutsideReturn) -> Effect {
+fn Books.outside_return(edit self, entry: Entry, returned: OutsideReturn) -> Effect {
   proved require entry.movement == :outside_return(returned)
   claim if succeeds {
     moves_units(old self, self, entry)

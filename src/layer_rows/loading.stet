@@ -56,7 +56,7 @@ fn oldest_layers(edit tx: Tx, entries: [Entry], affected: Affected) -> List<Laye
 // A return takes its shipment's layers, wherever they are in the queue.
 fn returnable_layers(edit tx: Tx, entries: [Entry]) -> List<LayerRow> {
   shipments = entries.filter_map(entry => {
-    if entry.movement is :internal_return(sent_back) { sent_back.shipment } else { none }
+    if entry.movement is :internal_return(returned) { returned.shipment } else { none }
   })
 
   if shipments.is_empty() { return [] }
