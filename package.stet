@@ -5,6 +5,11 @@ limits src/main.stet
   may listen on ($HOST or 127.0.0.1):($PORT or 8080)
   may connect to $DATABASE_URL
 
+  // A handler takes one of src/access's callers, which check the query's names.
+  nobody may use http.SignedIn.admit, http.Staff.admit, http.MaybeStaff.admit, verbs.HasRole.admit
+  nobody may use http.Anyone.admit, http.IfSignedIn.admit, http.Visitor.admit
+  only src/access may use src/query_names.stet
+
   // One file says which rows a statement can reach. Plain SQL can reach any (stet doc POSTGRES).
   only src/access may use server/tables
   only src/journal may use src/access.journal_state, src/access.effects_for_posting

@@ -23,7 +23,8 @@ pub Role is Row
 // What a caller signed in with. ADMIN_TOKEN has no hash, since it isn't stored.
 pub type Credential { account: Int, token_hash: [u8; 32]? }
 
-// A query's names are checked as its caller is admitted, so that a 401 or a 403 comes first.
+// Every handler takes one of the callers below, and package.stet refuses the library's own. Each
+// checks the query's names as the last step of `admit`, so that a 401 or a 403 comes first.
 pub data Given { request: http.Request }
 
 pub check Admin { credential: Credential }
@@ -66,7 +67,19 @@ pub Accountant is verbs.Caller<Credential> {
   }
 }
 
-// Anyone who's signed in. An accountant is limited to their company, and the others aren't.
+// For a list that's the same for every account. It looks nothing up, so it's quicker than a Reader.
+pub check AnyAccount {}
+
+pub AnyAccount is verbs.Caller<Credential> {
+  checks = []
+
+  fn admit(take _by: SignedIn<Credential>, given: Given, edit _tx: verbs.NoDatabase) -> AnyAccount {
+    query_names.check_known(given.request)
+    AnyAccount {}
+  }
+}
+
+// For reading the companies' books. An accountant is limited to their own, and the others aren't.
 pub check Reader { pub readonly company: Text? }
 
 pub Reader is verbs.Caller<Credential> {

@@ -3,13 +3,12 @@ import error
 import json { Json }
 import sql { Row }
 import server/db { Page, Tx }
-import server/http { SignedIn }
+import server/http
 import server/owned
 import server/verbs { Verbs }
-import ./access { Admin, Credential }
+import ./access { Admin, AnyAccount, Credential }
 import ./code { Code }
 import ./journal
-import ./query_names
 import ./quota
 
 pub fn add_routes(edit router: http.Router<Credential>) {
@@ -35,12 +34,7 @@ fn put_company(admin: Admin, edit tx: Tx, company: Code, details: Details) {
 
 data Company is Json, Row { code: Text, name: Text }
 
-fn list_companies(
-  _: SignedIn<Credential>,
-  request: http.Request,
-  paging: owned.Wanted<100>,
-) -> Page<Company> {
-  query_names.check_known(request)
+fn list_companies(_: AnyAccount, paging: owned.Wanted<100>) -> Page<Company> {
   db.page<Company>(access.companies(), "code", paging.page())
 }
 

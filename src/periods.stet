@@ -4,14 +4,13 @@ import json { Json }
 import sql { Row }
 import time { Date }
 import server/db { Page, Tx }
-import server/http { SignedIn }
+import server/http
 import server/owned
 import server/verbs { Verbs }
-import ./access { Credential, TaxTeam }
+import ./access { AnyAccount, Credential, TaxTeam }
 import ./horizon
 import ./journal
 import ./movement { Day }
-import ./query_names
 
 pub fn add_routes(edit router: http.Router<Credential>) {
   router.read("GET /closed-periods", list_closed)
@@ -21,12 +20,7 @@ pub fn add_routes(edit router: http.Router<Credential>) {
 
 data ClosedPeriod is Json, Row { period_end: Date, closed_at: Moment }
 
-fn list_closed(
-  _: SignedIn<Credential>,
-  request: http.Request,
-  paging: owned.Wanted<100>,
-) -> Page<ClosedPeriod> {
-  query_names.check_known(request)
+fn list_closed(_: AnyAccount, paging: owned.Wanted<100>) -> Page<ClosedPeriod> {
   db.page<ClosedPeriod>(access.closed_periods(), "period_end desc", paging.page())
 }
 
