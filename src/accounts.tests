@@ -1,11 +1,8 @@
 import keys
 import tasks
 import server/scenarios { Reply }
-import server/test_db
 import ./access { Role }
-import ./database { Migrations }
 import ./helpers { add_admin, add_company, add_tax_team, admin, with_server, with_token }
-import ./main
 
 with scenarios
 with Keys, keys.KeyChecks = helpers.test_keys()
@@ -130,9 +127,8 @@ test "an account's token stops working just if the request to revoke or replace 
 }
 
 test "an upgrade removes a second token that the first admin was given" {
-  before = 22  // The steps before clear_admin_token.
   old_token: Sql = "update account set token_hash = sha256('spare')"
-  test_db.run(main.main, Migrations.steps[..before], inserts: [old_token], () => {
+  helpers.with_upgraded_server("update account set token_hash = null", old_token, () => {
     expect with_token("admin", "spare").get("/accounts").status() == 401
     expect admin().get("/accounts").status() == 200
   })

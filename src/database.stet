@@ -181,7 +181,7 @@ pub Migrations is db.Schema {
         """,
     ),
 
-    // This takes the place of journal_state.amount_recorded, which a later release can drop.
+    // This takes the place of journal_state.amount_recorded, which drop_amount_recorded removes.
     db.step(
       "create_company_total",
       """
@@ -251,5 +251,8 @@ pub Migrations is db.Schema {
       "pack_markups",
       "comment on column layer.markups is 'If this has packed, its list has totals, and then the latest markup.'",
     ).block_rollback(),
+
+    // No build that can still start on this database uses the column.
+    db.step("drop_amount_recorded", "alter table journal_state drop amount_recorded").ignorable(),
   ]
 }

@@ -19,6 +19,15 @@ pub fn test_keys() -> FakeKeys {
 
 pub fn with_server(scene: fn()) { test_db.run(main.main, database.Migrations.steps, scene) }
 
+// Starts the server on an older build's database, which has `old_rows`. It has had the migrations
+// before the one whose statement has `first_new` in it, since a step's name can't be read.
+pub fn with_upgraded_server(first_new: Str, old_rows: Sql, scene: fn()) {
+  steps = database.Migrations.steps
+  at = steps.find_where(step => step.statement().with_placeholders().contains(first_new))
+    else panic("no migration has that")
+  test_db.run(main.main, steps[..at], inserts: [old_rows], scene)
+}
+
 pub fn with_token(name: Str, token: Str) -> TestClient {
   as_user(name).with_header("authorization", "Bearer {token}")
 }

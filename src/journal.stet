@@ -144,9 +144,14 @@ pub fn lock(edit tx: Tx) {
 }
 
 // It may be another company's, so its date, goods and amounts aren't shown.
+//
+// The client gets only the sentence, which main.error_reply fills in. The shorter message is only
+// for the log, which can't have text such as a company's code.
 fn breaks_later(later: Entry) -> error.Error {
+  for_log =
+    error.conflict("entry {later.id} would be left without its goods", code: "breaks_later_entry")
   error.with_sentence(
-    error.conflict("entry {later.id} would be left without its goods", code: "breaks_later_entry"),
+    for_log,
     `entry {id} ({type}, recorded by {company}) would be left without its goods`,
     [("id", "{later.id}"), ("type", later.movement.type_name()), ("company", later.company)],
   )

@@ -250,3 +250,11 @@ test "a late entry that a return can't bear is told whose return it is, and ther
     expect held(fr, "01-31") == ["81 for 9720.00", "1 for 1230.00"]
   })
 }
+
+test "an upgrade drops the journal's unused total, and keeps the row that writers lock" {
+  old_total: Sql = "update journal_state set amount_recorded = 100"
+  helpers.with_upgraded_server("drop amount_recorded", old_total, () => {
+    expect test_db.rows("select * from journal_state") == [["t"]]
+    expect outcome(buy(add_company("DE"), "01-04", 1, 100)) == "201"
+  })
+}

@@ -66,7 +66,8 @@ fn add_routes(edit router: http.Router<Credential>) {
   router.health("/healthz", () => true)
 }
 
-// An error's own message is logged, so it can't have text such as a company's code. A sentence can.
+// If an error has a sentence, as journal.breaks_later's does, the client gets that in place of its
+// message.
 fn error_reply(request: http.Request, e: error.Error) -> http.Response {
   (sentence, values) = e.sentence() else return http.json_errors(request, e)
   var message = sentence

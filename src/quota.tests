@@ -2,9 +2,7 @@ import keys
 import tasks
 import server/scenarios
 import server/test_db
-import ./database { Migrations }
 import ./helpers { add_company, admin, buy, outcome, purchase, run_sql, with_server }
-import ./main
 
 with scenarios
 with Keys, keys.KeyChecks = helpers.test_keys()
@@ -68,8 +66,7 @@ const old_journal: Sql = """
   """
 
 test "an upgrade adds up each company's entries" {
-  before = 21  // The steps before create_company_total.
-  test_db.run(main.main, Migrations.steps[..before], inserts: [old_journal], () => {
+  helpers.with_upgraded_server("create table company_total", old_journal, () => {
     expect test_db.rows("select company || ' ' || amount from company_total order by 1")
       == [["DE 132.01"], ["FR 0.00"]]
   })

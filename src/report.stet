@@ -28,6 +28,8 @@ data Report is Json {
 }
 
 fn report(tax: TaxTeam, edit tx: Tx, period: Period) -> Report {
+  // If a layer's markups are packed, `list` has only totals and the latest one, as Markups says.
+  // That's proved to come to the same for each seller, but it wouldn't do for a sum by shipment.
   lines = tx.all<Line>("""
     select markup.seller as booked_by, layer.company as held_by, sum(markup.amount) as profit
     from {access.layers_held_by_anyone(tax, period.period_end)},
