@@ -34,8 +34,8 @@ test "an admin can't undo a revocation with a request that was begun before it" 
 
 // Each route that writes, with who may call it, and a path and a body that would succeed.
 const writes: List<(Role, Text, Text, Text, Text)> = [
-  (:accountant, "POST", "/entries", "/entries", helpers.purchase("02-01", 1, 1)),
-  (:accountant, "PUT", "/entries/:id", "/entries/1", helpers.purchase("02-01", 2, 2)),
+  (:accountant, "POST", "/entries", "/entries", helpers.purchase("02-01", 1, 1).finish()),
+  (:accountant, "PUT", "/entries/:id", "/entries/1", helpers.purchase("02-01", 2, 2).finish()),
   (:accountant, "DELETE", "/entries/:id", "/entries/1", `{}`),
   (:tax, "PUT", "/closed-periods/:period_end", "/closed-periods/2027-02-28", `{}`),
   (:tax, "DELETE", "/closed-periods/:period_end", "/closed-periods/2027-01-31", `{}`),

@@ -4,22 +4,20 @@ import json
 import keys
 import server/scenarios { TestClient, anonymous }
 import ./helpers {
-  add_company, add_tax_team, admin, buy, outcome, pumps, sell, send_back, ship, take_back,
-  with_server,
+  add_company, add_tax_team, admin, assembly, buy, entry, internal_return, outcome, outside_return,
+  post_entry, purchase, sell, ship, with_server,
 }
 import ./layer { Money }
 
 with scenarios
 with Keys, keys.KeyChecks = helpers.test_keys()
 
-fn first_purchase(cost: Money) -> Text {
-  pumps("purchase", "01-04", 10).put("cost", cost).put("added_cost", 50).finish()
-}
+fn first_purchase(cost: Money) -> json.Writer { purchase("01-04", 10, cost).put("added_cost", 50) }
 
 // Returns DE's accountant, once DE has made the purchases that every case begins with.
 fn stocked() -> TestClient {
   de = add_company("DE")
-  expect de.post("/entries", first_purchase(1000)).int_at("id") == 1
+  expect post_entry(de, first_purchase(1000)).int_at("id") == 1
   expect outcome(buy(de, "01-06", 10, 1300)) == "201"
   de
 }
@@ -47,7 +45,7 @@ test "an accountant gets the cost of a sale, and of what comes back out of it" {
     sale = sell(de, "01-10", 12).int_at("id")
     expect effect(de, sale) == taking_out(1310)
 
-    expect effect(de, take_back(de, "01-12", sale, 3).int_at("id"))
+    expect effect(de, post_entry(de, outside_return("01-12", sale, 3)).int_at("id"))
       == `{"goods_out":{"book_value":0.00},"markup_booked":0.00,"markup_reversed":0.00,"goods_back":{"book_value":365.00}}`
     expect effect(de, sale) == taking_out(1310)
   })
@@ -57,7 +55,7 @@ test "an effect follows a correction, and can be read once its period is closed"
   with_server(() => {
     de = stocked()
     sale = sell(de, "01-10", 12).int_at("id")
-    expect outcome(de.put("/entries/1", first_purchase(900))) == "204"
+    expect outcome(de.put("/entries/1", first_purchase(900).finish())) == "204"
     expect effect(de, sale) == taking_out(1210)
     expect outcome(add_tax_team().put("/closed-periods/2027-01-31", "")) == "204"
     expect effect(de, sale) == taking_out(1210)
@@ -73,22 +71,13 @@ test "an effect follows a late entry" {
   })
 }
 
-data Part is json.Json { item: Text, quantity: Int }
-
 test "an accountant gets the cost of an assembly's parts, and of a write-off until it's deleted" {
   with_server(() => {
     de = stocked()
-    assembly = json.object()
-      .put("type", "assembly")
-      .put("date", "2027-01-10")
-      .put("item", "SKID")
-      .put("quantity", 1)
-      .put("parts", [Part { item: "PUMP", quantity: 11 }])
-      .put("added_cost", 70)
-    expect effect(de, de.post("/entries", assembly.finish()).int_at("id")) == taking_out(1180)
+    skid = assembly("01-10", "SKID", [("PUMP", 11)]).put("added_cost", 70)
+    expect effect(de, post_entry(de, skid).int_at("id")) == taking_out(1180)
 
-    write_off = `{"type":"write_off","date":"2027-01-11","item":"SKID","quantity":1}`
-    id = de.post("/entries", write_off).int_at("id")
+    id = post_entry(de, entry("write_off", "01-11", 1, item: "SKID")).int_at("id")
     expect effect(de, id) == taking_out(1250)
     expect outcome(de.delete("/entries/{id}")) == "204"
     expect de.get("/entries/{id}/effect").status() == 404
@@ -103,7 +92,7 @@ test "the seller gets the markup that it booked and that was reversed, and the b
       == `{"goods_out":{"book_value":420.00},"markup_booked":180.00,"markup_reversed":0.00}`
     expect effect(fr, shipment) == `{"markup_reversed":0.00}`
 
-    sent_back = send_back(fr, "01-15", "DE", shipment, 1).int_at("id")
+    sent_back = post_entry(fr, internal_return("01-15", "DE", shipment, 1)).int_at("id")
     expect effect(de, sent_back)
       == `{"goods_out":{"book_value":150.00},"markup_booked":0.00,"markup_reversed":45.00}`
     expect effect(fr, sent_back) == `{"goods_out":{"book_value":150.00},"markup_booked":0.00}`
@@ -116,7 +105,7 @@ test "in an exchange, the seller doesn't get the cost of the buyer's other goods
     shipment = ship(de, "01-10", "FR", 4, 600).int_at("id")
     _ = buy(fr, "01-11", 5, 385)
     _ = sell(fr, "01-12", 3)
-    sent_back = send_back(fr, "01-15", "DE", shipment, 3).int_at("id")
+    sent_back = post_entry(fr, internal_return("01-15", "DE", shipment, 3)).int_at("id")
     expect effect(fr, sent_back)
       == `{"goods_out":{"book_value":450.00},"markup_booked":0.00,"goods_back":{"book_value":300.00},"goods_exchanged":{"book_value":154.00}}`
     expect effect(de, sent_back)
@@ -146,7 +135,8 @@ test "an entry that an accountant can't see has no effect for them, as if it did
     expect anonymous().get(path).status() == 401
     expect de.get("/profit-in-stock?period_end=2027-01-31").status() == 403
 
-    expect outcome(de.put("/entries/{shipment}", helpers.shipment("01-10", "US", 4, 600))) == "204"
+    expect outcome(de.put("/entries/{shipment}", helpers.shipment("01-10", "US", 4, 600).finish()))
+      == "204"
     expect fr.get(path).status() == 404 and us.get(path).status() == 200
   })
 }

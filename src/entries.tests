@@ -1,9 +1,9 @@
-import json
 import keys
 import tasks
 import server/scenarios { Reply, TestClient, anonymous, kill, start }
 import ./helpers {
-  add_company, add_tax_team, admin, buy, outcome, sell, send_back, ship, with_server,
+  add_company, add_tax_team, admin, assembly, buy, internal_return, outcome, post_entry, sell, ship,
+  with_server,
 }
 
 with scenarios
@@ -20,8 +20,8 @@ test "goods can be used once they're in stock, even after a restart, and only on
 
     expect sell(de, "01-06", 3).text_at("error") == "needs 3, with 2 in stock on that date"
     expect outcome(sell(fr, "01-06", 1)) == "201"
-    expect outcome(send_back(fr, "01-07", "DE", shipment, 3)) == "not_returnable"
-    expect outcome(send_back(fr, "01-07", "DE", shipment, 2)) == "201"
+    expect outcome(post_entry(fr, internal_return("01-07", "DE", shipment, 3))) == "not_returnable"
+    expect outcome(post_entry(fr, internal_return("01-07", "DE", shipment, 2))) == "201"
     expect outcome(sell(de, "01-08", 4)) == "201"
   })
 }
@@ -30,20 +30,15 @@ test "an assembly that lacks a part names it, and uses none of the others" {
   with_server(() => {
     de = add_company("DE")
     _ = buy(de, "01-04", 2, 200)
-    refused = de.post(
-      "/entries",
-      `{"type":"assembly","date":"2027-01-05","item":"RIG","quantity":1,"parts":[{"item":"PUMP","quantity":2},{"item":"HOSE","quantity":1}]}`,
-    )
+    refused = post_entry(de, assembly("01-05", "RIG", [("PUMP", 2), ("HOSE", 1)]))
     expect outcome(refused) == "not_enough_stock" and refused.text_at("field") == "parts[1]"
     expect outcome(sell(de, "01-05", 2)) == "201"
   })
 }
 
-data Part is json.Json { item: Text, quantity: Int }
-
 fn assemble_pumps(by: TestClient, quantities: [Int]) -> Reply {
-  parts = quantities.map(quantity => Part { item: "PUMP", quantity })
-  by.post("/entries", helpers.pumps("assembly", "01-05", 1).put("parts", parts).finish())
+  parts: List<(Text, Int)> = quantities.map(quantity => ("PUMP", quantity))
+  post_entry(by, assembly("01-05", "PUMP", parts))
 }
 
 test "an assembly that lists an item twice is told which line is short" {
@@ -112,7 +107,7 @@ test "when several entries want the same goods at once, only one gets them" {
     statuses = tasks.map_index(3, at => match at {
       0 => sell(fr, "01-05", 2).status()
       1 => ship(fr, "01-05", "DE", 2, 400).status()
-      else => send_back(fr, "01-05", "DE", shipment, 2).status()
+      else => post_entry(fr, internal_return("01-05", "DE", shipment, 2)).status()
     })
 
     expect statuses.sorted() == [201, 409, 409]
@@ -138,7 +133,7 @@ test "an idempotency key belongs to one account, and to one request of theirs" {
     expect again.status() == 201 and again.int_at("id") == id
     expect outcome(buy(de, "01-04", 1, 101)) == "key_reused"
 
-    dry_run = de.post("/entries?dry_run=1", helpers.purchase("01-04", 1, 100))
+    dry_run = de.post("/entries?dry_run=1", helpers.purchase("01-04", 1, 100).finish())
     expect dry_run.status() == 400 and dry_run.text_at("code") == "unknown_name"
 
     expect outcome(buy(fr, "01-04", 1, 100)) == "201"
@@ -170,7 +165,7 @@ test "the tax team sees the markup that each entry booked, reversed or released"
     (de, fr, tax) = (add_company("DE"), add_company("FR"), add_tax_team())
     _ = buy(de, "01-04", 3, 300)
     _ = ship(de, "01-05", "FR", 3, 390)
-    _ = send_back(fr, "01-06", "DE", 2, 1)
+    _ = post_entry(fr, internal_return("01-06", "DE", 2, 1))
     _ = sell(fr, "01-07", 2)
 
     expect tax.get("/entries/2/effect").json_at("markup_booked") == "90.00"

@@ -113,59 +113,72 @@ pub fn held(by: TestClient, day: Str) -> List<Text> {
 }
 
 // ## Entries
-// These are on a day of 2027 such as "01-31". Those that take no item are for PUMP.
+// These build a request's body, which a test may add fields to. `day` is a whole date, or a day of
+// 2027 such as "01-31".
 
-pub fn goods(kind: Str, day: Str, item: Str, quantity: Int) -> json.Writer {
-  json.object()
-    .put("type", kind)
-    .put("date", "2027-{day}")
-    .put("item", item)
-    .put("quantity", quantity)
+pub fn entry(kind: Str, day: Str, quantity: Int, item: Str = "PUMP") -> json.Writer {
+  date = if day.size == "01-31".size { "2027-{day}" } else { "{day}" }
+  json.object().put("type", kind).put("date", date).put("item", item).put("quantity", quantity)
 }
 
-pub fn pumps(kind: Str, day: Str, quantity: Int) -> json.Writer {
-  goods(kind, day, "PUMP", quantity)
+pub fn purchase(day: Str, quantity: Int, cost: Money, item: Str = "PUMP") -> json.Writer {
+  entry("purchase", day, quantity, item).put("cost", cost)
 }
 
-pub fn purchase(day: Str, quantity: Int, cost: Money) -> Text {
-  pumps("purchase", day, quantity).put("cost", cost).finish()
+pub fn shipment(day: Str, to: Str, quantity: Int, price: Money, item: Str = "PUMP") -> json.Writer {
+  entry("internal_sale", day, quantity, item).put("to", to).put("price", price)
 }
 
-pub fn shipment(day: Str, to: Str, quantity: Int, price: Money) -> Text {
-  pumps("internal_sale", day, quantity).put("to", to).put("price", price).finish()
+pub fn internal_return(day: Str, to: Str, shipment_id: Int, quantity: Int) -> json.Writer {
+  entry("internal_return", day, quantity).put("to", to).put("shipment", shipment_id)
 }
 
-pub fn buy(by: TestClient, day: Str, quantity: Int, cost: Money) -> Reply {
-  by.post("/entries", purchase(day, quantity, cost))
-}
-
-pub fn ship(by: TestClient, day: Str, to: Str, quantity: Int, price: Money) -> Reply {
-  by.post("/entries", shipment(day, to, quantity, price))
-}
-
-pub fn send_back(by: TestClient, day: Str, to: Str, id: Int, quantity: Int) -> Reply {
-  by.post(
-    "/entries",
-    pumps("internal_return", day, quantity).put("to", to).put("shipment", id).finish(),
-  )
-}
-
-pub fn customer_return(day: Str, sale: Int, quantity: Int) -> Text {
-  pumps("outside_return", day, quantity).put("sale", sale).finish()
-}
-
-pub fn take_back(by: TestClient, day: Str, sale: Int, quantity: Int) -> Reply {
-  by.post("/entries", customer_return(day, sale, quantity))
-}
-
-pub fn sell(by: TestClient, day: Str, quantity: Int) -> Reply {
-  by.post("/entries", pumps("outside_sale", day, quantity).finish())
+pub fn outside_return(day: Str, sale: Int, quantity: Int, item: Str = "PUMP") -> json.Writer {
+  entry("outside_return", day, quantity, item).put("sale", sale)
 }
 
 pub data Part is json.Json { item: Text, quantity: Int }
 
-// Makes one `item` out of these quantities of others.
-pub fn assembly(day: Str, item: Str, parts: [(Text, Int)]) -> json.Writer {
-  goods("assembly", day, item, 1)
+// Makes `item` out of these quantities of others.
+pub fn assembly(day: Str, item: Str, parts: [(Text, Int)], quantity: Int = 1) -> json.Writer {
+  entry("assembly", day, quantity, item)
     .put("parts", parts.map(part => Part { item: part.0, quantity: part.1 }))
+}
+
+// An entry of each kind, which DE can record after `prepare_for_one_of_each`.
+pub fn one_of_each(day: Str) -> List<json.Writer> {
+  [
+    purchase(day, 10, 100),
+    shipment(day, "FR", 10, 1),
+    internal_return(day, "FR", 2, 10),
+    assembly(day, "PUMP", [("PUMP", 1)], quantity: 10),
+    entry("outside_sale", day, 10),
+    entry("write_off", day, 10),
+    outside_return(day, 3, 10),
+  ]
+}
+
+// ## Recording them
+
+pub fn post_entry(by: TestClient, take body: json.Writer) -> Reply {
+  by.post("/entries", body.finish())
+}
+
+pub fn buy(by: TestClient, day: Str, quantity: Int, cost: Money) -> Reply {
+  post_entry(by, purchase(day, quantity, cost))
+}
+
+pub fn ship(by: TestClient, day: Str, to: Str, quantity: Int, price: Money) -> Reply {
+  post_entry(by, shipment(day, to, quantity, price))
+}
+
+pub fn sell(by: TestClient, day: Str, quantity: Int) -> Reply {
+  post_entry(by, entry("outside_sale", day, quantity))
+}
+
+// Records the shipment and the sale that the returns in `one_of_each` name.
+pub fn prepare_for_one_of_each(de: TestClient, fr: TestClient) {
+  _ = buy(fr, "01-04", 1000, 1000)
+  expect ship(fr, "01-04", "DE", 1000, 1000).int_at("id") == 2
+  expect sell(de, "01-04", 100).int_at("id") == 3
 }

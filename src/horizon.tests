@@ -1,18 +1,14 @@
 // How far ahead an entry or a closing may be dated.
-import json
 import keys
 import time
 import server/scenarios { Reply, move_clock }
-import ./helpers { Part, add_company, add_tax_team, buy, held, outcome, run_sql, with_server }
+import ./helpers {
+  add_company, add_tax_team, buy, entry, held, one_of_each, outcome, post_entry, purchase, run_sql,
+  with_server,
+}
 
 with scenarios
 with Keys, keys.KeyChecks = helpers.test_keys()
-
-fn dated(kind: Str, date: Str) -> json.Writer {
-  json.object().put("type", kind).put("date", date).put("item", "PUMP").put("quantity", 10)
-}
-
-fn purchase(date: Str) -> Text { dated("purchase", date).put("cost", 100).finish() }
 
 // The field that a 400 names, or else the status.
 fn verdict(reply: Reply) -> Text {
@@ -23,9 +19,9 @@ test "an entry, a correction or a closing with a mistyped year is refused" {
   with_server(() => {
     move_clock(24h * -51)  // to 2027-01-09
     (fr, tax) = (add_company("FR"), add_tax_team())
-    expect verdict(fr.post("/entries", purchase("2028-01-10"))) == "201"
-    expect verdict(fr.post("/entries", purchase("2028-01-11"))) == "date"
-    expect verdict(fr.put("/entries/1", purchase("9027-01-10"))) == "date"
+    expect verdict(post_entry(fr, purchase("2028-01-10", 10, 100))) == "201"
+    expect verdict(post_entry(fr, purchase("2028-01-11", 10, 100))) == "date"
+    expect verdict(fr.put("/entries/1", purchase("9027-01-10", 10, 100).finish())) == "date"
     expect fr.get("/entries").int_at("items.size") == 1
     expect fr.get("/entries/1").text_at("date") == "2028-01-10"
 
@@ -60,30 +56,17 @@ test "what's already dated too far ahead still counts, and can be put right" {
     expect verdict(buy(fr, "01-05", 1, 1)) == "period_closed"
     expect verdict(tax.delete("/closed-periods/9027-01-31")) == "204"
     expect verdict(helpers.sell(fr, "01-12", 1)) == "breaks_later_entry"
-    expect verdict(fr.put("/entries/1", helpers.purchase("01-04", 10, 120))) == "204"
+    expect verdict(fr.put("/entries/1", purchase("01-04", 10, 120).finish())) == "204"
     expect fr.get("/entries/2/effect").json_at("goods_out.book_value") == "120.00"
 
     if is_deleted {
       expect verdict(fr.delete("/entries/2")) == "204"
       expect fr.get("/stock").int_at("items.0.quantity") == 10
     } else {
-      expect verdict(fr.put("/entries/2", dated("outside_sale", "2027-01-10").finish())) == "204"
+      expect verdict(fr.put("/entries/2", entry("outside_sale", "01-10", 10).finish())) == "204"
       expect held(fr, "01-31").is_empty()
     }
   })
-}
-
-// DE's entries of each kind. Entry 2 is a shipment to DE, and entry 3 is DE's sale.
-fn one_of_each(date: Str) -> List<Text> {
-  [
-    purchase(date),
-    dated("internal_sale", date).put("to", "FR").put("price", 1).finish(),
-    dated("internal_return", date).put("to", "FR").put("shipment", 2).finish(),
-    dated("assembly", date).put("parts", [Part { item: "PUMP", quantity: 1 }]).finish(),
-    dated("outside_sale", date).finish(),
-    dated("write_off", date).finish(),
-    dated("outside_return", date).put("sale", 3).finish(),
-  ]
 }
 
 test "every write takes dates up to 366 days after today in UTC, and no later" {
@@ -96,15 +79,13 @@ test "every write takes dates up to 366 days after today in UTC, and no later" {
   )
   with_server(() => {
     (de, fr, tax) = (add_company("DE"), add_company("FR"), add_tax_team())
-    _ = buy(fr, "01-04", 1000, 1000)
-    _ = helpers.ship(fr, "01-04", "DE", 1000, 1000)
-    _ = helpers.sell(de, "01-04", 100)
+    helpers.prepare_for_one_of_each(de, fr)
     path = "/entries/{buy(de, "01-04", 1, 1).int_at("id")}"
     move_clock((time.parse(now) else panic("that's a time")) - Clock.now())
 
     for date in [too_late, "9999-12-31"] {
       before = tax.get("/entries").body
-      for body in one_of_each(date) {
+      for body in one_of_each(date).map(each => each.finish()) {
         expect verdict(de.post("/entries", body)) == "date"
           and verdict(de.put(path, body)) == "date"
       }
@@ -113,7 +94,7 @@ test "every write takes dates up to 366 days after today in UTC, and no later" {
       expect tax.get("/entries").body == before
     }
 
-    for body in one_of_each(last) {
+    for body in one_of_each(last).map(each => each.finish()) {
       expect verdict(de.post("/entries", body)) == "201" and verdict(de.put(path, body)) == "204"
     }
 

@@ -2,7 +2,8 @@ import keys
 import server/scenarios
 import server/test_db
 import ./helpers {
-  add_company, add_tax_team, buy, held, outcome, profit, sell, send_back, ship, with_server,
+  add_company, add_tax_team, buy, entry, held, internal_return, outcome, post_entry, profit,
+  purchase, sell, ship, with_server,
 }
 import ./layer { Money }
 
@@ -39,9 +40,9 @@ test "a late entry is refused if it takes the goods that a later one needs" {
     _ = buy(de, "01-04", 2, 200)
     first = ship(de, "01-05", "FR", 1, 150).int_at("id")
     _ = ship(de, "01-06", "FR", 1, 130)
-    _ = send_back(fr, "01-20", "DE", first, 1)
+    _ = post_entry(fr, internal_return("01-20", "DE", first, 1))
 
-    write_off = helpers.pumps("write_off", "01-10", 1).finish()
+    write_off = entry("write_off", "01-10", 1).finish()
     expect fr.post("/entries", write_off).text_at("error")
       == "entry 4 (internal_return, recorded by FR) would be left without its goods"
     expect outcome(sell(de, "01-04", 1)) == "breaks_later_entry"
@@ -62,10 +63,10 @@ test "correcting a price carries through to the goods that have moved on" {
     _ = buy(de, "01-04", 2, 200)
     _ = ship(de, "01-04", "FR", 2, 300)
     _ = ship(fr, "01-04", "US", 1, 180)
-    _ = send_back(fr, "01-04", "DE", 2, 1)
+    _ = post_entry(fr, internal_return("01-04", "DE", 2, 1))
 
-    expect outcome(de.put("/entries/2", helpers.shipment("01-04", "FR", 2, 320))) == "204"
-    expect outcome(de.put("/entries/1", helpers.purchase("01-04", 2, 220))) == "204"
+    expect outcome(de.put("/entries/2", helpers.shipment("01-04", "FR", 2, 320).finish())) == "204"
+    expect outcome(de.put("/entries/1", purchase("01-04", 2, 220).finish())) == "204"
     expect profit(tax, "01-31") == ["DE in US: 50.00", "FR in US: 20.00"]
     expect held(de, "01-31") == ["1 for 110.00"]
   })
@@ -80,7 +81,7 @@ test "moving or deleting a purchase gives its sale the next oldest goods" {
 
     _ = sell(de, "01-10", 1)
 
-    expect outcome(de.put("/entries/1", helpers.purchase("01-20", 1, 10))) == "204"
+    expect outcome(de.put("/entries/1", purchase("01-20", 1, 10).finish())) == "204"
     expect held(de, "01-31") == ["1 for 30.00", "1 for 10.00"]
     expect outcome(de.delete("/entries/2")) == "204"
     expect held(de, "01-31") == ["1 for 10.00"]
@@ -95,9 +96,12 @@ test "a shipment can't be taken away from under its return" {
     _ = add_company("US")
     _ = buy(de, "01-04", 2, 200)
     _ = ship(de, "01-05", "FR", 2, 300)
-    _ = send_back(fr, "01-06", "DE", 2, 1)
+    _ = post_entry(fr, internal_return("01-06", "DE", 2, 1))
 
-    for body in [helpers.shipment("01-07", "FR", 2, 300), helpers.shipment("01-05", "US", 2, 300)] {
+    for body in [
+      helpers.shipment("01-07", "FR", 2, 300).finish(),
+      helpers.shipment("01-05", "US", 2, 300).finish(),
+    ] {
       expect outcome(de.put("/entries/2", body)) == "breaks_later_entry"
     }
 
@@ -111,7 +115,7 @@ test "only the company that recorded an entry can change it" {
     (de, fr, tax) = (add_company("DE"), add_company("FR"), add_tax_team())
     _ = buy(de, "01-04", 2, 200)
     _ = ship(de, "01-05", "FR", 2, 300)
-    body = helpers.purchase("01-05", 1, 1)
+    body = purchase("01-05", 1, 1).finish()
     expect fr.put("/entries/2", body).status() == 404 and fr.delete("/entries/2").status() == 404
     expect tax.put("/entries/2", body).status() == 403 and tax.delete("/entries/2").status() == 403
   })
@@ -121,7 +125,7 @@ test "every version of an entry is kept, even once it's deleted" {
   with_server(() => {
     (de, fr, tax) = (add_company("DE"), add_company("FR"), add_tax_team())
     _ = buy(de, "01-04", 2, 200)
-    _ = de.put("/entries/1", helpers.purchase("01-04", 2, 220))
+    _ = de.put("/entries/1", purchase("01-04", 2, 220).finish())
     _ = de.delete("/entries/1")
 
     versions = tax.get("/entries/1/history")
@@ -181,7 +185,7 @@ test "correcting a purchase's reference posts nothing again" {
     _ = sell(de, "01-05", 1)
 
     before = postings()
-    body = helpers.pumps("purchase", "01-04", 2).put("cost", 200).put("reference", "R-17").finish()
+    body = purchase("01-04", 2, 200).put("reference", "R-17").finish()
     expect outcome(de.put("/entries/1", body)) == "204"
     expect postings() == before
     expect de.get("/entries/1").text_at("reference") == "R-17"
@@ -189,38 +193,22 @@ test "correcting a purchase's reference posts nothing again" {
   })
 }
 
-// An entry of each kind, in an order that can be recorded. Only the internal return is FR's.
-const one_of_each: List<Text> = [
-  `"type":"purchase","quantity":9,"cost":900`,
-  `"type":"internal_sale","quantity":2,"to":"FR","price":300`,
-  `"type":"internal_return","quantity":1,"to":"DE","shipment":2`,
-  `"type":"assembly","quantity":1,"parts":[{"item":"PUMP","quantity":2}]`,
-  `"type":"outside_sale","quantity":1`,
-  `"type":"write_off","quantity":1`,
-  `"type":"outside_return","quantity":1,"sale":5`,
-]
-
 test "no correction posts anything again if it leaves the date, the goods and the amounts alone" {
   with_server(() => {
     (de, fr) = (add_company("DE"), add_company("FR"))
-    for at, fields in one_of_each {
-      by = if at == 2 { fr } else { de }
-      expect by.post("/entries", with_reference(fields, "")).int_at("id") == at + 1
-    }
+    helpers.prepare_for_one_of_each(de, fr)
+    bodies = helpers.one_of_each("01-04")
+    ids = bodies.map(body => post_entry(de, body).int_at("id"))
 
     before = postings()
-    for at, fields in one_of_each {
-      by = if at == 2 { fr } else { de }
+    for at, body in bodies {
       for reference in ["", "R-17"] {
-        expect outcome(by.put("/entries/{at + 1}", with_reference(fields, reference))) == "204"
+        expect outcome(de.put("/entries/{ids[at]}", body.put("reference", reference).finish()))
+          == "204"
         expect postings() == before
       }
     }
   })
-}
-
-fn with_reference(fields: Str, reference: Str) -> Text {
-  "\{{fields},\"date\":\"2027-01-04\",\"item\":\"PUMP\",\"reference\":\"{reference}\"}"
 }
 
 // With one more pump ahead of them, the last of the returned ones would have been assembled.
@@ -231,8 +219,8 @@ test "a late entry that a return can't bear is told whose return it is, and ther
     _ = ship(de, "01-04", "FR", 10, 1500)
     _ = sell(fr, "01-06", 10)
     _ = buy(fr, "01-07", 100, 12_000)
-    _ = fr.post("/entries", helpers.assembly("01-08", "SKID", [("PUMP", 10)]).finish())
-    expect send_back(fr, "01-09", "DE", 2, 10).int_at("id") == 6
+    _ = post_entry(fr, helpers.assembly("01-08", "SKID", [("PUMP", 10)]))
+    expect post_entry(fr, internal_return("01-09", "DE", 2, 10)).int_at("id") == 6
     _ = buy(us, "01-01", 1, 90)
 
     for reply in [buy(fr, "01-02", 1, 110), ship(us, "01-02", "FR", 1, 95)] {
@@ -241,7 +229,7 @@ test "a late entry that a return can't bear is told whose return it is, and ther
         == "entry 6 (internal_return, recorded by FR) would be left without its goods"
     }
 
-    fewer = helpers.pumps("internal_return", "01-09", 9).put("to", "DE").put("shipment", 2)
+    fewer = internal_return("01-09", "DE", 2, 9)
     expect outcome(fr.put("/entries/6", fewer.finish())) == "204"
     expect outcome(buy(fr, "01-02", 1, 110)) == "201"
     expect outcome(ship(fr, "01-09", "DE", 1, 150)) == "201"

@@ -2,7 +2,10 @@ import json
 import keys
 import server/access_test { Customer }
 import server/scenarios { TestClient, anonymous }
-import ./helpers { add_company, add_tax_team, admin, pumps, with_server }
+import ./helpers {
+  add_company, add_tax_team, admin, assembly, entry, internal_return, outside_return, purchase,
+  shipment, with_server,
+}
 
 with scenarios
 with Keys, keys.KeyChecks = helpers.test_keys()
@@ -64,22 +67,21 @@ test "an accountant works for a company of the group, and nobody else has one" {
 fn set_up_pair(name: Str) -> Customer {
   (seller_code, buyer_code) = codes_of(name)
   (seller, buyer) = (add_company(seller_code), add_company(buyer_code))
-  first = sale(buyer_code, 1).put("reference", name).finish()
+  first = shipment("01-04", buyer_code, 1, 300).put("reference", name).finish()
   expect seller.post("/entries", first).status() == 201
 
   // Nothing depends on these late ones, so that they can be deleted.
-  spare = [0, 1].map(_ => record(seller, name, pumps("purchase", "02-01", 1).put("cost", 1)))
+  spare = [0, 1].map(_ => record_and_correct(seller, name, purchase("02-01", 1, 1)))
   expect seller.delete("/entries/{spare[1]}").status() == 204
 
-  sent = record(seller, name, sale(buyer_code, 20))
-  _ = record(buyer, name, sending_back(seller_code, sent))
-  received = record(buyer, name, sale(seller_code, 100))
-  _ = record(seller, name, sending_back(buyer_code, received))
-  _ = record(seller, name, pumps("assembly", "01-04", 1)
-    .put("parts", [Part { item: "PUMP", quantity: 1 }]))
-  _ = record(seller, name, pumps("write_off", "01-04", 1))
-  sold = record(seller, name, pumps("outside_sale", "01-04", 20))
-  _ = record(seller, name, pumps("outside_return", "01-04", 1).put("sale", sold))
+  sent = record_and_correct(seller, name, shipment("01-04", buyer_code, 20, 300))
+  _ = record_and_correct(buyer, name, internal_return("01-04", seller_code, sent, 1))
+  received = record_and_correct(buyer, name, shipment("01-04", seller_code, 100, 300))
+  _ = record_and_correct(seller, name, internal_return("01-04", buyer_code, received, 1))
+  _ = record_and_correct(seller, name, assembly("01-04", "PUMP", [("PUMP", 1)]))
+  _ = record_and_correct(seller, name, entry("write_off", "01-04", 1))
+  sold = record_and_correct(seller, name, entry("outside_sale", "01-04", 20))
+  _ = record_and_correct(seller, name, outside_return("01-04", sold, 1))
 
   // These show the test how to use the staff's routes, and the lists' later pages.
   tax = add_tax_team()
@@ -108,18 +110,8 @@ fn set_up_pair(name: Str) -> Customer {
 
 fn codes_of(name: Str) -> (Text, Text) { (name.upper_ascii(), "{name.upper_ascii()}-2") }
 
-fn sale(to: Str, quantity: Int) -> json.Writer {
-  pumps("internal_sale", "01-04", quantity).put("to", to).put("price", 300)
-}
-
-fn sending_back(to: Str, shipment: Int) -> json.Writer {
-  pumps("internal_return", "01-04", 1).put("to", to).put("shipment", shipment)
-}
-
-data Part is json.Json { item: Text, quantity: Int }
-
-fn record(by: TestClient, reference: Str, take entry: json.Writer) -> Int {
-  body = entry.put("reference", reference).finish()
+fn record_and_correct(by: TestClient, reference: Str, take fields: json.Writer) -> Int {
+  body = fields.put("reference", reference).finish()
   id = by.post("/entries", body).int_at("id")
   expect by.put("/entries/{id}", body).status() == 204
   id

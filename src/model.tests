@@ -6,7 +6,7 @@ import json
 import keys
 import random
 import server/scenarios { Reply, TestClient }
-import ./helpers { add_company, add_tax_team, outcome, with_server }
+import ./helpers { Part, add_company, add_tax_team, outcome, with_server }
 
 with scenarios
 with Keys, keys.KeyChecks = helpers.test_keys()
@@ -41,8 +41,6 @@ pub data Step {
   sale: Int,
   parts: List<Part>,
 }
-
-pub data Part is json.Json { item: Text, quantity: Int }
 
 pub type Place = (Int, Int, Int)  // A day, an entry, and a position in that entry.
 data Margin { seller: Text, amount: Int, shipment: Int?, age_before: Place }

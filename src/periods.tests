@@ -18,9 +18,9 @@ test "nothing can be put into a closed period, changed in it or moved out of it"
     expect outcome(tax.put("/closed-periods/2027-01-31", "")) == "204"
 
     expect outcome(sell(fr, "01-31", 1)) == "period_closed"
-    expect outcome(de.put("/entries/1", purchase("01-04", 2, 220))) == "period_closed"
-    expect outcome(de.put("/entries/2", purchase("02-04", 2, 220))) == "period_closed"
-    expect outcome(de.put("/entries/3", purchase("01-02", 1, 90))) == "period_closed"
+    expect outcome(de.put("/entries/1", purchase("01-04", 2, 220).finish())) == "period_closed"
+    expect outcome(de.put("/entries/2", purchase("02-04", 2, 220).finish())) == "period_closed"
+    expect outcome(de.put("/entries/3", purchase("01-02", 1, 90).finish())) == "period_closed"
     expect outcome(de.delete("/entries/2")) == "period_closed"
     expect outcome(sell(fr, "02-01", 1)) == "201"
 
@@ -146,7 +146,7 @@ test "wherever a closing falls in a write, the write is in the closed report or 
           return [
             outcome(match write {
               :record => ship(de, day, "FR", 1, 130)
-              :correct => de.put(path, helpers.shipment(day, "FR", 1, 160))
+              :correct => de.put(path, helpers.shipment(day, "FR", 1, 160).finish())
               :delete => de.delete(path)
             }),
           ]

@@ -1,11 +1,11 @@
 // Each test plays one scene twice, with a different amount in one entry, and fails if another
 // company's accountant is sent anything different, even in a refusal.
-import json
 import keys
 import server/scenarios { TestClient, anonymous }
 import server/two_worlds
 import ./helpers {
-  add_company, buy, held, outcome, pumps, sell, send_back, ship, take_back, with_server,
+  add_company, assembly, buy, held, internal_return, outcome, outside_return, post_entry, sell,
+  ship, with_server,
 }
 
 with scenarios
@@ -15,9 +15,9 @@ with Keys, keys.KeyChecks = helpers.test_keys()
 // rounded, and then each company makes a correction and is refused.
 fn pass_goods_on(de: TestClient, fr: TestClient, us: TestClient, first: Int, second: Int) {
   expect outcome(sell(us, "01-05", 1)) == "201"
-  expect outcome(send_back(us, "01-05", "FR", second, 2)) == "201"
-  expect outcome(send_back(fr, "01-05", "DE", first, 5)) == "201"
-  expect outcome(send_back(us, "01-05", "FR", second, 9)) == "not_returnable"
+  expect outcome(post_entry(us, internal_return("01-05", "FR", second, 2))) == "201"
+  expect outcome(post_entry(fr, internal_return("01-05", "DE", first, 5))) == "201"
+  expect outcome(post_entry(us, internal_return("01-05", "FR", second, 9))) == "not_returnable"
   expect outcome(fr.delete("/entries/{second}")) == "breaks_later_entry"
 
   for by in [de, fr, us] {
@@ -29,11 +29,7 @@ fn pass_goods_on(de: TestClient, fr: TestClient, us: TestClient, first: Int, sec
   }
 }
 
-fn rework(quantity: Int) -> Text {
-  pumps("assembly", "01-06", quantity).put("parts", [Part { item: "PUMP", quantity: 1 }]).finish()
-}
-
-data Part is json.Json { item: Text, quantity: Int }
+fn rework(quantity: Int) -> Text { assembly("01-06", "PUMP", [("PUMP", 1)], quantity).finish() }
 
 test "a buyer can't tell what the seller paid, or whether it made a profit" {
   set_time_limit(10m)
@@ -94,12 +90,12 @@ test "a buyer that takes back sold goods can't tell what the seller paid" {
     first = ship(de, "01-05", "FR", 7, 1000).int_at("id")
     _ = ship(de, "01-05", "FR", 6, 900.01)
     sale = sell(fr, "01-05", 9).int_at("id")
-    path = "/entries/{take_back(fr, "01-05", sale, 2).int_at("id")}"
-    expect outcome(fr.put(path, helpers.customer_return("01-05", sale, 3))) == "204"
-    expect outcome(send_back(fr, "01-05", "DE", first, 8)) == "not_returnable"
-    expect outcome(send_back(fr, "01-05", "DE", first, 3)) == "201"
-    expect outcome(take_back(fr, "01-05", sale, 7)) == "not_returnable"
-    expect outcome(take_back(fr, "01-05", sale, 3)) == "201"
+    path = "/entries/{post_entry(fr, outside_return("01-05", sale, 2)).int_at("id")}"
+    expect outcome(fr.put(path, outside_return("01-05", sale, 3).finish())) == "204"
+    expect outcome(post_entry(fr, internal_return("01-05", "DE", first, 8))) == "not_returnable"
+    expect outcome(post_entry(fr, internal_return("01-05", "DE", first, 3))) == "201"
+    expect outcome(post_entry(fr, outside_return("01-05", sale, 7))) == "not_returnable"
+    expect outcome(post_entry(fr, outside_return("01-05", sale, 3))) == "201"
     expect not held(fr, "01-05").is_empty()
   })
 }
@@ -117,7 +113,7 @@ test "a seller whose goods are exchanged can't tell what the buyer paid for the 
       () => buy(fr, "01-05", 11, 7777.77),
     )
     expect outcome(sell(fr, "01-05", 5)) == "201"
-    sent_back = send_back(fr, "01-05", "DE", first, 6).int_at("id")
+    sent_back = post_entry(fr, internal_return("01-05", "DE", first, 6)).int_at("id")
     expect de.get("/entries/{sent_back}/effect").contains("goods_back")
     expect outcome(de.delete("/entries/{sell(de, "01-06", 9).int_at("id")}")) == "204"
   })
@@ -135,7 +131,7 @@ test "a company that's close to its quota can't tell what another has recorded" 
       () => buy(de, "01-05", 1, 1000),
     )
     path = "/entries/{buy(fr, "01-05", 1, 900).int_at("id")}"
-    _ = fr.put(path, helpers.purchase("01-05", 1, 1000))
+    _ = fr.put(path, helpers.purchase("01-05", 1, 1000).finish())
     _ = buy(fr, "01-05", 1, 0.01)
   })
 }

@@ -19,7 +19,10 @@ test "a misnamed filter is refused, and so is a dry run" {
     expect anonymous().get("/stock?period_end=2027-01-31").status() == 401
     expect us.get("/stock?date=2027-01-31&limit=1").int_at("items.size") == 0
     expect_unknown(tax.get("/profit-in-stock?period_end=2027-01-31&company=US"), "company")
-    expect_unknown(us.post("/entries?dry_run=1", helpers.purchase("02-05", 1, 10)), "dry_run")
+    expect_unknown(
+      us.post("/entries?dry_run=1", helpers.purchase("02-05", 1, 10).finish()),
+      "dry_run",
+    )
     expect us.get("/entries").int_at("items.size") == 1
     expect anonymous().get("/healthz?x=1").status() == 200
   })
@@ -94,7 +97,7 @@ test "an unknown query name doesn't hide a wrong path, method or role" {
     (de, tax) = (add_company("DE"), add_tax_team())
     expect de.get("/stocks?x=1").status() == 404 and de.delete("/stock?x=1").status() == 405
     expect de.get("/accounts?x=1").status() == 403
-    expect tax.post("/entries?x=1", helpers.purchase("02-05", 1, 10)).status() == 403
+    expect tax.post("/entries?x=1", helpers.purchase("02-05", 1, 10).finish()).status() == 403
   })
 }
 

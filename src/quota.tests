@@ -13,8 +13,8 @@ test "the journal refuses amounts that it couldn't add up, until some are taken 
     run_sql("insert into company_total values ('DE', 1e16 - 100)")
     expect outcome(buy(de, "01-04", 1, 60)) == "201"
     expect outcome(buy(de, "01-04", 1, 40.01)) == "journal_full"
-    expect outcome(de.put("/entries/1", purchase("01-04", 1, 100.01))) == "journal_full"
-    expect outcome(de.put("/entries/1", purchase("01-04", 1, 100))) == "204"
+    expect outcome(de.put("/entries/1", purchase("01-04", 1, 100.01).finish())) == "journal_full"
+    expect outcome(de.put("/entries/1", purchase("01-04", 1, 100).finish())) == "204"
     expect outcome(de.delete("/entries/1")) == "204"
     expect outcome(buy(de, "01-04", 1, 100)) == "201"
   })
@@ -51,7 +51,7 @@ test "a company that was over its share before there were shares can still take 
     _ = buy(de, "01-04", 1, 100)
     run_sql("update company_total set amount = 9e15")
     expect outcome(buy(de, "01-04", 1, 0.01)) == "journal_full"
-    expect outcome(de.put("/entries/1", purchase("01-04", 1, 90))) == "204"
+    expect outcome(de.put("/entries/1", purchase("01-04", 1, 90).finish())) == "204"
     expect outcome(de.delete("/entries/1")) == "204"
   })
 }

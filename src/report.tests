@@ -1,6 +1,9 @@
 import keys
 import server/scenarios
-import ./helpers { add_company, add_tax_team, buy, profit, sell, send_back, ship, with_server }
+import ./helpers {
+  add_company, add_tax_team, buy, entry, internal_return, post_entry, profit, sell, ship,
+  with_server,
+}
 
 with scenarios
 with Keys, keys.KeyChecks = helpers.test_keys()
@@ -27,8 +30,8 @@ test "a report has the entries of its last day, and none that came later" {
     _ = buy(de, "01-04", 4, 400)
     shipment = ship(de, "01-31", "FR", 4, 600).int_at("id")
     _ = sell(fr, "02-01", 1)
-    _ = send_back(fr, "02-02", "DE", shipment, 2)
-    _ = fr.post("/entries", helpers.pumps("write_off", "02-03", 1).finish())
+    _ = post_entry(fr, internal_return("02-02", "DE", shipment, 2))
+    _ = post_entry(fr, entry("write_off", "02-03", 1))
 
     expect profit(tax, "01-30").is_empty()
     expect profit(tax, "01-31") == ["DE in FR: 200.00"]

@@ -4,8 +4,8 @@ import keys
 import tasks
 import server/scenarios { TestClient }
 import ./helpers {
-  add_company, add_tax_team, buy, customer_return, held, outcome, profit, pumps, sell, send_back,
-  ship, take_back, with_server,
+  add_company, add_tax_team, buy, entry, held, internal_return, outcome, outside_return, post_entry,
+  profit, purchase, sell, ship, with_server,
 }
 import ./layer { Money }
 
@@ -23,7 +23,7 @@ fn january(disposal: Str = "outside_sale") -> (TestClient, TestClient, TestClien
   _ = buy(de, "01-04", 20, 2000)
   _ = ship(de, "01-05", "FR", 10, 1500)
   _ = ship(de, "01-10", "FR", 10, 1800)
-  expect fr.post("/entries", pumps(disposal, "01-20", 12).finish()).int_at("id") == sale_s
+  expect post_entry(fr, entry(disposal, "01-20", 12)).int_at("id") == sale_s
   expect outcome(tax.put("/closed-periods/2027-01-31", "")) == "204"
   expect_totals(tax, 640, 640)
   (de, fr, tax)
@@ -35,7 +35,7 @@ fn expect_totals(tax: TestClient, in_january: Money, in_february: Money) {
 }
 
 // Goods in an entry's effect, like "150.00 = 100.00 + DE 50.00".
-fn goods(tax: TestClient, id: Int, field: Str) -> Text {
+fn goods_in_effect(tax: TestClient, id: Int, field: Str) -> Text {
   effect = json.parse(tax.get("/entries/{id}/effect").body)
   breakdown = effect.at(field).at("breakdown")
   expect breakdown.at("added_cost").decode<Money>() == 0
@@ -48,14 +48,14 @@ fn goods(tax: TestClient, id: Int, field: Str) -> Text {
   text
 }
 
-// ## A customer's return
+// ## An outside return
 
 test "the last units that a sale took come back first, to their old places" {
   with_server(() => {
     (_, fr, tax) = january()
-    id = take_back(fr, "02-03", sale_s, 3).int_at("id")
-    expect goods(tax, id, "goods_back") == "510.00 = 300.00 + DE 210.00"
-    expect goods(tax, id, "goods_out") == "0.00 = 0.00"
+    id = post_entry(fr, outside_return("02-03", sale_s, 3)).int_at("id")
+    expect goods_in_effect(tax, id, "goods_back") == "510.00 = 300.00 + DE 210.00"
+    expect goods_in_effect(tax, id, "goods_out") == "0.00 = 0.00"
     expect not tax.get("/entries/{id}/effect").contains("goods_exchanged")
     expect not tax.get("/entries/{sale_s}/effect").contains("goods_back")
 
@@ -68,10 +68,10 @@ test "the last units that a sale took come back first, to their old places" {
   })
 }
 
-test "a customer's return needs an earlier sale of the company's own, with enough still sold" {
+test "an outside return needs an earlier sale of the company's own, with enough still sold" {
   with_server(() => {
     (de, fr, tax) = january()
-    _ = take_back(fr, "02-03", sale_s, 3)
+    _ = post_entry(fr, outside_return("02-03", sale_s, 3))
     later = sell(fr, "02-05", 1).int_at("id")
     for (by, sale, quantity) in [
       (fr, sale_s, 10),
@@ -80,65 +80,64 @@ test "a customer's return needs an earlier sale of the company's own, with enoug
       (fr, 999, 1),
       (fr, later, 1),
     ] {
-      expect outcome(take_back(by, "02-04", sale, quantity)) == "not_returnable"
+      expect outcome(post_entry(by, outside_return("02-04", sale, quantity))) == "not_returnable"
     }
 
-    hoses = customer_return("02-04", sale_s, 1).replace("PUMP", "HOSE")
-    expect outcome(fr.post("/entries", hoses)) == "not_returnable"
-    expect take_back(de, "02-04", sale_s, 10).text_at("error")
+    hoses = outside_return("02-04", sale_s, 1, item: "HOSE")
+    expect outcome(post_entry(fr, hoses)) == "not_returnable"
+    expect post_entry(de, outside_return("02-04", sale_s, 10)).text_at("error")
       == "needs 10, with 0 of that item still sold on that date by this company's outside sale 4"
 
     expect outcome(fr.delete("/entries/{later}")) == "204"
-    expect outcome(take_back(fr, "02-04", sale_s, 9)) == "201"
+    expect outcome(post_entry(fr, outside_return("02-04", sale_s, 9))) == "201"
     expect_totals(tax, 640, 1300)
   })
 }
 
-test "a customer's return is worked out again when an earlier entry changes" {
+test "an outside return is worked out again when an earlier entry changes" {
   with_server(() => {
     (de, fr, tax) = january()
-    id = take_back(fr, "02-03", sale_s, 3).int_at("id")
+    id = post_entry(fr, outside_return("02-03", sale_s, 3)).int_at("id")
     expect outcome(tax.delete("/closed-periods/2027-01-31")) == "204"
 
-    smaller = pumps("outside_sale", "01-20", 2).finish()
+    smaller = entry("outside_sale", "01-20", 2).finish()
     expect outcome(fr.put("/entries/{sale_s}", smaller)) == "breaks_later_entry"
     expect outcome(fr.delete("/entries/{sale_s}")) == "breaks_later_entry"
-    dearer = helpers.shipment("01-10", "FR", 10, 2000)
+    dearer = helpers.shipment("01-10", "FR", 10, 2000).finish()
     expect outcome(de.put("/entries/{shipment_b}", dearer)) == "204"
     expect_totals(tax, 800, 1050)
-    expect goods(tax, id, "goods_back") == "550.00 = 300.00 + DE 250.00"
+    expect goods_in_effect(tax, id, "goods_back") == "550.00 = 300.00 + DE 250.00"
   })
 }
 
 test "goods that were written off don't come back" {
   with_server(() => {
     (_, fr, _) = january("write_off")
-    expect outcome(take_back(fr, "02-05", sale_s, 1)) == "not_returnable"
-    expect outcome(send_back(fr, "02-05", "DE", shipment_a, 3)) == "not_returnable"
+    expect outcome(post_entry(fr, outside_return("02-05", sale_s, 1))) == "not_returnable"
+    expect outcome(post_entry(fr, internal_return("02-05", "DE", shipment_a, 3)))
+      == "not_returnable"
   })
 }
 
 test "a layer that comes back a unit at a time keeps every cent" {
   with_server(() => {
     (de, fr, tax) = january()
-    _ = de.post("/entries", valves(helpers.purchase("02-01", 3, 10)))
-    _ = de.post("/entries", valves(helpers.shipment("02-01", "FR", 3, 20)))
-    sale = fr.post("/entries", valves(pumps("outside_sale", "02-01", 3).finish())).int_at("id")
+    _ = post_entry(de, purchase("02-01", 3, 10, item: "VALVE"))
+    _ = post_entry(de, helpers.shipment("02-01", "FR", 3, 20, item: "VALVE"))
+    sale = post_entry(fr, entry("outside_sale", "02-01", 3, item: "VALVE")).int_at("id")
     for expected in ["6.67 = 3.33 + DE 3.34", "6.67 = 3.34 + DE 3.33", "6.66 = 3.33 + DE 3.33"] {
-      id = fr.post("/entries", valves(customer_return("02-02", sale, 1))).int_at("id")
-      expect goods(tax, id, "goods_back") == expected
+      id = post_entry(fr, outside_return("02-02", sale, 1, item: "VALVE")).int_at("id")
+      expect goods_in_effect(tax, id, "goods_back") == expected
     }
 
     expect_totals(tax, 640, 650)
   })
 }
 
-fn valves(body: Str) -> Text { body.replace("PUMP", "VALVE") }
-
 test "when several returns want the same sold units at once, only one gets them" {
   with_server(() => {
     (_, fr, tax) = january()
-    outcomes = tasks.map_index(3, _ => outcome(take_back(fr, "02-03", sale_s, 7)))
+    outcomes = tasks.map_index(3, _ => outcome(post_entry(fr, outside_return("02-03", sale_s, 7))))
     expect outcomes.sorted() == ["201", "not_returnable", "not_returnable"]
     expect_totals(tax, 640, 1050)
   })
@@ -153,43 +152,45 @@ fn reversed(tax: TestClient, id: Int) -> Text {
 test "a return of units that have been sold exchanges them for the buyer's others" {
   with_server(() => {
     (de, fr, tax) = january()
-    refused = send_back(fr, "02-05", "DE", shipment_a, 9)
+    refused = post_entry(fr, internal_return("02-05", "DE", shipment_a, 9))
     expect outcome(refused) == "not_returnable"
     expect refused.text_at("error")
       == "needs 9, with 8 on that date that can go back to that company against shipment 2"
 
-    id = send_back(fr, "02-05", "DE", shipment_a, 3).int_at("id")
+    id = post_entry(fr, internal_return("02-05", "DE", shipment_a, 3)).int_at("id")
     expect reversed(tax, id) == "150.00"
-    expect goods(tax, id, "goods_out") == "450.00 = 300.00 + DE 150.00"
-    expect goods(tax, id, "goods_back") == "450.00 = 300.00 + DE 150.00"
-    expect goods(tax, id, "goods_exchanged") == "540.00 = 300.00 + DE 240.00"
+    expect goods_in_effect(tax, id, "goods_out") == "450.00 = 300.00 + DE 150.00"
+    expect goods_in_effect(tax, id, "goods_back") == "450.00 = 300.00 + DE 150.00"
+    expect goods_in_effect(tax, id, "goods_exchanged") == "540.00 = 300.00 + DE 240.00"
     expect held(de, "02-05") == ["3 for 300.00"] and held(fr, "02-05") == ["5 for 900.00"]
     expect_totals(tax, 640, 400)
-    expect goods(tax, sale_s, "goods_out") == "1860.00 = 1200.00 + DE 660.00"
+    expect goods_in_effect(tax, sale_s, "goods_out") == "1860.00 = 1200.00 + DE 660.00"
 
-    // The customer's return finds the sale as the exchange left it.
-    later = take_back(fr, "02-06", sale_s, 6).int_at("id")
-    expect goods(tax, later, "goods_back") == "1050.00 = 600.00 + DE 450.00"
+    // The outside return finds the sale as the exchange left it.
+    later = post_entry(fr, outside_return("02-06", sale_s, 6)).int_at("id")
+    expect goods_in_effect(tax, later, "goods_back") == "1050.00 = 600.00 + DE 450.00"
     expect_totals(tax, 640, 850)
 
     expect outcome(fr.delete("/entries/{id}")) == "204"
-    expect goods(tax, later, "goods_back") == "960.00 = 600.00 + DE 360.00"
+    expect goods_in_effect(tax, later, "goods_back") == "960.00 = 600.00 + DE 360.00"
   })
 }
 
 test "a return takes its shipment's units in stock before it exchanges any" {
   with_server(() => {
     (_, fr, tax) = january()
-    _ = take_back(fr, "02-03", sale_s, 3)
-    id = send_back(fr, "02-05", "DE", shipment_a, 4).int_at("id")
+    _ = post_entry(fr, outside_return("02-03", sale_s, 3))
+    id = post_entry(fr, internal_return("02-05", "DE", shipment_a, 4)).int_at("id")
     expect reversed(tax, id) == "200.00"
-    expect goods(tax, id, "goods_out") == "600.00 = 400.00 + DE 200.00"
-    expect goods(tax, id, "goods_back") == "450.00 = 300.00 + DE 150.00"
-    expect goods(tax, id, "goods_exchanged") == "540.00 = 300.00 + DE 240.00"
+    expect goods_in_effect(tax, id, "goods_out") == "600.00 = 400.00 + DE 200.00"
+    expect goods_in_effect(tax, id, "goods_back") == "450.00 = 300.00 + DE 150.00"
+    expect goods_in_effect(tax, id, "goods_exchanged") == "540.00 = 300.00 + DE 240.00"
     expect held(fr, "02-05") == ["5 for 900.00", "2 for 360.00"]
     expect_totals(tax, 640, 560)
 
-    plain = tax.get("/entries/{send_back(fr, "02-06", "DE", shipment_b, 1).int_at("id")}/effect")
+    plain = tax.get(
+      "/entries/{post_entry(fr, internal_return("02-06", "DE", shipment_b, 1)).int_at("id")}/effect"
+    )
     expect not plain.contains("goods_back") and not plain.contains("goods_exchanged")
   })
 }
@@ -202,9 +203,15 @@ test "the latest sale is exchanged first, and takes the oldest of the other unit
     sales = ["01-12", "01-10", "01-11"].map(day => sell(fr, day, 1).int_at("id"))
     _ = buy(fr, "01-13", 1, 10)
     _ = buy(fr, "01-14", 1, 20)
-    expect outcome(send_back(fr, "01-20", "DE", shipment, 2)) == "201"
+    expect outcome(post_entry(fr, internal_return("01-20", "DE", shipment, 2))) == "201"
 
-    back = sales.map(sale => goods(tax, take_back(fr, "01-21", sale, 1).int_at("id"), "goods_back"))
+    back = sales.map(
+      sale => goods_in_effect(
+        tax,
+        post_entry(fr, outside_return("01-21", sale, 1)).int_at("id"),
+        "goods_back",
+      )
+    )
     expect back == ["10.00 = 10.00", "150.00 = 100.00 + DE 50.00", "20.00 = 20.00"]
   })
 }
@@ -218,11 +225,11 @@ test "units that were sold on within the group aren't exchanged, whoever sold th
     _ = sell(us, "01-07", 1)
     for by in [fr, us] {
       _ = buy(by, "01-08", 1, 10)
-      expect outcome(send_back(by, "01-09", "DE", first, 1)) == "not_returnable"
+      expect outcome(post_entry(by, internal_return("01-09", "DE", first, 1))) == "not_returnable"
     }
 
-    expect outcome(send_back(us, "01-09", "FR", second, 1)) == "201"
-    expect outcome(send_back(fr, "01-09", "DE", first, 1)) == "201"
+    expect outcome(post_entry(us, internal_return("01-09", "FR", second, 1))) == "201"
+    expect outcome(post_entry(fr, internal_return("01-09", "DE", first, 1))) == "201"
     expect held(de, "01-09") == ["1 for 100.00"]
   })
 }
@@ -234,17 +241,17 @@ test "an exchange that's posted again reaches past the units that customers have
     _ = buy(de, "01-04", 3, 300)
     shipment = ship(de, "01-05", "FR", 3, 450).int_at("id")
     sales = ["01-10", "01-11", "01-12"].map(day => sell(fr, day, 1).int_at("id"))
-    _ = take_back(fr, "01-20", sales[2], 1)
-    _ = fr.post("/entries", pumps("write_off", "01-21", 1).finish())
+    _ = post_entry(fr, outside_return("01-20", sales[2], 1))
+    _ = post_entry(fr, entry("write_off", "01-21", 1))
     _ = buy(fr, "01-22", 1, 10)
-    id = send_back(fr, "01-23", "DE", shipment, 1).int_at("id")
+    id = post_entry(fr, internal_return("01-23", "DE", shipment, 1)).int_at("id")
 
     expect outcome(buy(fr, "01-19", 1, 20)) == "201"
-    expect goods(tax, id, "goods_exchanged") == "20.00 = 20.00"
+    expect goods_in_effect(tax, id, "goods_exchanged") == "20.00 = 20.00"
   })
 }
 
-test "when an exchange and a customer's return want the same sold unit, it comes back once" {
+test "when an exchange and an outside return want the same sold unit, it comes back once" {
   with_server(() => {
     (de, fr, tax) = (add_company("DE"), add_company("FR"), add_tax_team())
     _ = buy(de, "01-04", 1, 100)
@@ -254,9 +261,9 @@ test "when an exchange and a customer's return want the same sold unit, it comes
     outcomes = simulate(only: [], () => tasks.map_index(2, at => {
       outcome(
         if at == 0 {
-          take_back(fr, "01-08", sale, 1)
+          post_entry(fr, outside_return("01-08", sale, 1))
         } else {
-          send_back(fr, "01-08", "DE", shipment, 1)
+          post_entry(fr, internal_return("01-08", "DE", shipment, 1))
         }
       )
     }))
@@ -271,14 +278,15 @@ test "a write-off that's corrected to a sale can be exchanged, and then can't be
     (de, fr, tax) = (add_company("DE"), add_company("FR"), add_tax_team())
     _ = buy(de, "01-01", 2, 200)
     shipment = ship(de, "01-02", "FR", 2, 300).int_at("id")
-    write_off = pumps("write_off", "01-03", 2).finish()
+    write_off = entry("write_off", "01-03", 2).finish()
     path = "/entries/{fr.post("/entries", write_off).int_at("id")}"
     _ = buy(fr, "01-04", 1, 80)
-    expect outcome(send_back(fr, "01-05", "DE", shipment, 1)) == "not_returnable"
+    expect outcome(post_entry(fr, internal_return("01-05", "DE", shipment, 1))) == "not_returnable"
 
-    expect outcome(fr.put(path, pumps("outside_sale", "01-03", 2).finish())) == "204"
-    id = send_back(fr, "01-05", "DE", shipment, 1).int_at("id")
-    expect reversed(tax, id) == "50.00" and goods(tax, id, "goods_exchanged") == "80.00 = 80.00"
+    expect outcome(fr.put(path, entry("outside_sale", "01-03", 2).finish())) == "204"
+    id = post_entry(fr, internal_return("01-05", "DE", shipment, 1)).int_at("id")
+    expect reversed(tax, id) == "50.00"
+      and goods_in_effect(tax, id, "goods_exchanged") == "80.00 = 80.00"
 
     refused = fr.put(path, write_off)
     expect outcome(refused) == "breaks_later_entry"

@@ -3,7 +3,10 @@ import sql
 import server/db
 import server/scenarios
 import server/test_db
-import ./helpers { add_company, add_tax_team, buy, outcome, profit, send_back, ship, with_server }
+import ./helpers {
+  add_company, add_tax_team, buy, internal_return, outcome, outside_return, post_entry, profit,
+  ship, with_server,
+}
 
 with scenarios
 with Keys, keys.KeyChecks = helpers.test_keys()
@@ -17,14 +20,14 @@ test "a purchase is corrected under many sales back and forth, and each can stil
       _ = ship(fr, "01-02", "DE", 5, 60)
     }
 
-    expect outcome(de.put("/entries/1", helpers.purchase("01-01", 5, 40))) == "204"
+    expect outcome(de.put("/entries/1", helpers.purchase("01-01", 5, 40).finish())) == "204"
     expect profit(tax, "01-31") == ["DE in DE: 220.00", "FR in DE: -200.00"]
     expect tax.get("/stock").int_at("items.0.breakdown.markups.size") == 40
     expect helpers.most_markups_in_json() <= 10
 
     for trip in reverse 1..=20 {
-      expect outcome(send_back(de, "01-03", "FR", 2 * trip + 1, 5)) == "201"
-      expect outcome(send_back(fr, "01-03", "DE", 2 * trip, 5)) == "201"
+      expect outcome(post_entry(de, internal_return("01-03", "FR", 2 * trip + 1, 5))) == "201"
+      expect outcome(post_entry(fr, internal_return("01-03", "DE", 2 * trip, 5))) == "201"
     }
 
     expect helpers.held(de, "01-31") == ["5 for 40.00"]
@@ -66,8 +69,8 @@ test "a long list of markups comes back from a sale, even if an older build save
     expect helpers.most_markups_in_json() == if is_older { 12 } else { 10 }
     expect outcome(tax.put("/closed-periods/2027-01-03", "")) == "204"
 
-    expect outcome(send_back(de, "01-04", "FR", 13, 2)) == "201"
-    expect outcome(helpers.take_back(de, "01-04", sale, 2)) == "201"
+    expect outcome(post_entry(de, internal_return("01-04", "FR", 13, 2))) == "201"
+    expect outcome(post_entry(de, outside_return("01-04", sale, 2))) == "201"
     expect profit(tax, "01-03") == ["DE in DE: 14.00", "FR in DE: -12.00"]
     expect profit(tax, "01-04")
       == ["DE in DE: 14.00", "DE in FR: 28.00", "FR in DE: -12.00", "FR in FR: -20.00"]
@@ -85,8 +88,8 @@ test "an assembly adds up a long list of markups by company, and follows a corre
       _ = ship(fr, "01-02", "DE", 2, 24)
     }
 
-    _ = de.post("/entries", helpers.assembly("01-03", "SKID", [("PUMP", 1)]).finish())
-    expect outcome(de.put("/entries/1", helpers.purchase("01-01", 2, 10))) == "204"
+    _ = post_entry(de, helpers.assembly("01-03", "SKID", [("PUMP", 1)]))
+    expect outcome(de.put("/entries/1", helpers.purchase("01-01", 2, 10).finish())) == "204"
 
     expect tax.get("/stock?item=PUMP").int_at("items.0.breakdown.markups.size") == 12
     skid = tax.get("/stock?item=SKID")

@@ -2,7 +2,8 @@ import keys
 import server/scenarios { kill, start }
 import server/test_db
 import ./helpers {
-  add_company, buy, outcome, pumps, run_sql, sell, send_back, ship, take_back, with_server,
+  add_company, buy, entry, internal_return, outcome, outside_return, post_entry, run_sql, sell,
+  ship, with_server,
 }
 
 with scenarios
@@ -25,7 +26,7 @@ test "an outside sale keeps the layers that it took, in order, until it's correc
     _ = sell(fr, "01-20", 3)
     expect sold_layers() == ["4: 2 for 300.00", "4: 1 for 180.00"]
 
-    expect outcome(fr.post("/entries", pumps("write_off", "01-19", 1).finish())) == "201"
+    expect outcome(post_entry(fr, entry("write_off", "01-19", 1))) == "201"
     expect sold_layers() == ["4: 1 for 150.00", "4: 2 for 360.00"]
     expect outcome(fr.delete("/entries/4")) == "204" and sold_layers().is_empty()
   })
@@ -51,11 +52,11 @@ test "the migration gives earlier sales just the layers that posting them does" 
     for day in ["01-04", "01-05", "01-06"] {
       expect outcome(buy(de, day, 7, 10.01)) == "201" and outcome(buy(de, day, 7, 0.07)) == "201"
       first = ship(de, day, "FR", 12, 100.03).int_at("id")
-      onward = pumps("internal_sale", day, 8).put("to", "US").put("price", 5).put("added_cost", 1)
-      second = fr.post("/entries", onward.finish()).int_at("id")
-      expect outcome(send_back(us, day, "FR", second, 2)) == "201"
-      expect outcome(send_back(fr, day, "DE", first, 1)) == "201"
-      expect outcome(us.post("/entries", pumps("write_off", day, 1).finish())) == "201"
+      onward = helpers.shipment(day, "US", 8, 5).put("added_cost", 1)
+      second = post_entry(fr, onward).int_at("id")
+      expect outcome(post_entry(us, internal_return(day, "FR", second, 2))) == "201"
+      expect outcome(post_entry(fr, internal_return(day, "DE", first, 1))) == "201"
+      expect outcome(post_entry(us, entry("write_off", day, 1))) == "201"
       for (by, quantity) in [(de, 2), (fr, 4), (us, 1), (us, 3)] {
         expect outcome(sell(by, day, quantity)) == "201"
       }
@@ -77,12 +78,12 @@ test "a return loads none of the sales before those that it needs" {
     shipment = ship(de, "01-05", "FR", 9, 1350).int_at("id")
     older = sell(fr, "01-06", 3).int_at("id")
     run_sql("update sold_layer set markups = markups #- array['list', '0', 'seller']")
-    expect outcome(send_back(fr, "01-07", "DE", shipment, 3)) == "201"
+    expect outcome(post_entry(fr, internal_return("01-07", "DE", shipment, 3))) == "201"
 
     recent = sell(fr, "01-08", 3).int_at("id")
     _ = buy(fr, "01-09", 9, 90)
-    expect outcome(take_back(fr, "01-10", recent, 2)) == "201"
-    expect outcome(send_back(fr, "01-11", "DE", shipment, 3)) == "201"
-    expect take_back(fr, "01-12", older, 1).status() == 500
+    expect outcome(post_entry(fr, outside_return("01-10", recent, 2))) == "201"
+    expect outcome(post_entry(fr, internal_return("01-11", "DE", shipment, 3))) == "201"
+    expect post_entry(fr, outside_return("01-12", older, 1)).status() == 500
   })
 }

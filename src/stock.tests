@@ -1,7 +1,9 @@
 import json
 import keys
 import server/scenarios
-import ./helpers { add_company, add_tax_team, buy, held, sell, send_back, ship, with_server }
+import ./helpers {
+  add_company, add_tax_team, buy, held, internal_return, post_entry, sell, ship, with_server,
+}
 
 with scenarios
 with Keys, keys.KeyChecks = helpers.test_keys()
@@ -28,7 +30,7 @@ test "the stock can be listed for any date, in the order that it will be used" {
     _ = buy(de, "01-04", 3, 300)
     shipment = ship(de, "01-05", "FR", 3, 450).int_at("id")
     _ = buy(de, "01-06", 1, 120)
-    _ = send_back(fr, "01-07", "DE", shipment, 2)
+    _ = post_entry(fr, internal_return("01-07", "DE", shipment, 2))
     _ = sell(de, "01-08", 1)
 
     expect held(de, "01-05").is_empty()
@@ -46,8 +48,8 @@ test "pages of stock keep layers of one age in the order that they came back" {
     first = buy(de, "01-01", 3, 300).int_at("id")
     second = buy(de, "01-02", 1, 120).int_at("id")
     shipment = ship(de, "01-03", "FR", 2, 300).int_at("id")
-    on_5th = send_back(fr, "01-05", "DE", shipment, 1).int_at("id")
-    on_4th = send_back(fr, "01-04", "DE", shipment, 1).int_at("id")
+    on_5th = post_entry(fr, internal_return("01-05", "DE", shipment, 1)).int_at("id")
+    on_4th = post_entry(fr, internal_return("01-04", "DE", shipment, 1)).int_at("id")
 
     var path = "/stock?limit=1"
     for (id, since) in [(first, "01"), (on_4th, "01"), (on_5th, "01"), (second, "02")] {
