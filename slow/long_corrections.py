@@ -12,11 +12,7 @@ import time
 from decimal import Decimal
 
 sys.path.insert(0, str(pathlib.Path(__file__).parent.parent / "test"))
-from service import ADMIN, add_company, entry, ok, profit, server
-
-
-def record(token, body):
-    return ok(token, "POST", "/entries", body)["id"]
+from service import ADMIN, add_company, entry, ok, profit, record, server
 
 
 def correct(token, id, body, within):

@@ -92,10 +92,10 @@ test "the seller gets the markup that it booked and that was reversed, and the b
       == `{"goods_out":{"book_value":420.00},"markup_booked":180.00,"markup_reversed":0.00}`
     expect effect(fr, shipment) == `{"markup_reversed":0.00}`
 
-    sent_back = post_entry(fr, internal_return("01-15", "DE", shipment, 1)).int_at("id")
-    expect effect(de, sent_back)
+    return_id = post_entry(fr, internal_return("01-15", "DE", shipment, 1)).int_at("id")
+    expect effect(de, return_id)
       == `{"goods_out":{"book_value":150.00},"markup_booked":0.00,"markup_reversed":45.00}`
-    expect effect(fr, sent_back) == `{"goods_out":{"book_value":150.00},"markup_booked":0.00}`
+    expect effect(fr, return_id) == `{"goods_out":{"book_value":150.00},"markup_booked":0.00}`
   })
 }
 
@@ -105,14 +105,14 @@ test "in an exchange, the seller doesn't get the cost of the buyer's other goods
     shipment = ship(de, "01-10", "FR", 4, 600).int_at("id")
     _ = buy(fr, "01-11", 5, 385)
     _ = sell(fr, "01-12", 3)
-    sent_back = post_entry(fr, internal_return("01-15", "DE", shipment, 3)).int_at("id")
-    expect effect(fr, sent_back)
+    return_id = post_entry(fr, internal_return("01-15", "DE", shipment, 3)).int_at("id")
+    expect effect(fr, return_id)
       == `{"goods_out":{"book_value":450.00},"markup_booked":0.00,"goods_back":{"book_value":300.00},"goods_exchanged":{"book_value":154.00}}`
-    expect effect(de, sent_back)
+    expect effect(de, return_id)
       == `{"goods_out":{"book_value":450.00},"markup_booked":0.00,"markup_reversed":135.00,"goods_back":{"book_value":300.00}}`
 
     for staff in [add_tax_team(), admin()] {
-      expect effect(staff, sent_back)
+      expect effect(staff, return_id)
         == `{"goods_out":{"book_value":450.00,"breakdown":{"original_cost":300.00,"added_cost":15.00,"markups":[{"booked_by":"DE","amount":135.00}]}},`
           + `"markup_booked":0.00,"markup_reversed":135.00,`
           + `"goods_back":{"book_value":300.00,"breakdown":{"original_cost":200.00,"added_cost":10.00,"markups":[{"booked_by":"DE","amount":90.00}]}},`

@@ -113,8 +113,8 @@ test "a seller whose goods are exchanged can't tell what the buyer paid for the 
       () => buy(fr, "01-05", 11, 7777.77),
     )
     expect outcome(sell(fr, "01-05", 5)) == "201"
-    sent_back = post_entry(fr, internal_return("01-05", "DE", first, 6)).int_at("id")
-    expect de.get("/entries/{sent_back}/effect").contains("goods_back")
+    return_id = post_entry(fr, internal_return("01-05", "DE", first, 6)).int_at("id")
+    expect de.get("/entries/{return_id}/effect").contains("goods_back")
     expect outcome(de.delete("/entries/{sell(de, "01-06", 9).int_at("id")}")) == "204"
   })
 }

@@ -188,9 +188,8 @@ test "a return takes its shipment's units in stock before it exchanges any" {
     expect held(fr, "02-05") == ["5 for 900.00", "2 for 360.00"]
     expect_totals(tax, 640, 560)
 
-    plain = tax.get(
-      "/entries/{post_entry(fr, internal_return("02-06", "DE", shipment_b, 1)).int_at("id")}/effect"
-    )
+    from_stock = post_entry(fr, internal_return("02-06", "DE", shipment_b, 1)).int_at("id")
+    plain = tax.get("/entries/{from_stock}/effect")
     expect not plain.contains("goods_back") and not plain.contains("goods_exchanged")
   })
 }
@@ -205,13 +204,8 @@ test "the latest sale is exchanged first, and takes the oldest of the other unit
     _ = buy(fr, "01-14", 1, 20)
     expect outcome(post_entry(fr, internal_return("01-20", "DE", shipment, 2))) == "201"
 
-    back = sales.map(
-      sale => goods_in_effect(
-        tax,
-        post_entry(fr, outside_return("01-21", sale, 1)).int_at("id"),
-        "goods_back",
-      )
-    )
+    returns = sales.map(sale => post_entry(fr, outside_return("01-21", sale, 1)).int_at("id"))
+    back = returns.map(id => goods_in_effect(tax, id, "goods_back"))
     expect back == ["10.00 = 10.00", "150.00 = 100.00 + DE 50.00", "20.00 = 20.00"]
   })
 }

@@ -55,5 +55,10 @@ def entry(kind, date, quantity, item="PUMP", **more):
     return {"type": kind, "date": date, "item": item, "quantity": quantity, **more}
 
 
+def record(token, body):
+    """Returns the new entry's id."""
+    return ok(token, "POST", "/entries", body)["id"]
+
+
 def profit(date):
     return ok(ADMIN, "GET", f"/profit-in-stock?period_end={date}")["total"]

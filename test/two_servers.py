@@ -3,12 +3,12 @@
 from collections import Counter
 from concurrent.futures import ThreadPoolExecutor
 
-from service import ADMIN, PORT, add_company, call, entry, ok, profit, server
+from service import ADMIN, PORT, add_company, call, entry, ok, profit, record, server
 
 with server(PORT), server(PORT + 1):
     de, fr = add_company("DE"), add_company("FR")
-    ok(de, "POST", "/entries", entry("purchase", "2027-01-20", 30, cost=3000))
-    ok(de, "POST", "/entries", entry("internal_sale", "2027-01-21", 30, to="FR", price=4500))
+    record(de, entry("purchase", "2027-01-20", 30, cost=3000))
+    record(de, entry("internal_sale", "2027-01-21", 30, to="FR", price=4500))
 
     # FR tries to sell 40 of its 30 pumps, while DE records 20 older and cheaper ones.
     sale = (fr, entry("outside_sale", "2027-02-01", 1))
@@ -28,7 +28,7 @@ with server(PORT), server(PORT + 1):
     assert [(layer["quantity"], layer["book_value"]) for layer in ok(de, "GET", "/stock")["items"]] == [(20, 2000)]
 
     # One server closes a day, while both are sent shipments for it.
-    ok(de, "POST", "/entries", entry("purchase", "2027-02-28", 1000, item="HOSE", cost=1000))
+    record(de, entry("purchase", "2027-02-28", 1000, item="HOSE", cost=1000))
     shipped = 0
     for day in (f"2027-03-{number:02}" for number in range(1, 25)):
 
