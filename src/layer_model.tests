@@ -1,11 +1,12 @@
-// Compares the server with a second slow model, on amounts that don't divide evenly. This one
-// follows whole layers, since they're what gets rounded. It's written from the spec and NOTES.md,
-// and calls none of the code.
+// The second of two slow models that the server is compared with, for amounts that don't divide
+// evenly. It follows whole layers, since they're what gets rounded. It's written from the spec,
+// README.md and NOTES.md, and calls neither the code nor the model in unit_model.tests.
 import json { Json }
 import keys
 import server/scenarios
 import ./helpers { with_server }
-import ./model { Cents, Group, Place, Step, companies, last_day }
+import ./random_journals { Group }
+import ./steps { Cents, Place, Step, companies, last_day }
 
 with scenarios
 with Keys, keys.KeyChecks = helpers.test_keys()
@@ -103,7 +104,7 @@ fn World.make(edit self, step: Step, worth: Worth) {
   })
 }
 
-fn World.send_back(edit self, step: Step) -> Outcome {
+fn World.internal_return(edit self, step: Step) -> Outcome {
   in_stock = @lots.filter(lot => lot.shipment() == step.shipment).sum(lot => lot.quantity)
   goods = @take_oldest(step, step.item, min(in_stock, step.quantity), step.shipment)
   if in_stock >= step.quantity { return @send(step, goods) }
@@ -164,7 +165,7 @@ fn Lot.take_part(edit self, needed: Int) -> Lot {
   Lot { ..self, quantity: units, worth }
 }
 
-fn World.bring_back(edit self, step: Step) -> Outcome {
+fn World.outside_return(edit self, step: Step) -> Outcome {
   edit sale = @sales.first_where(each => each.id == step.sale) else panic("it was accepted")
   var back = List<Lot>(), needed = step.quantity
   while needed > 0 {
@@ -191,7 +192,7 @@ fn World.post(edit self, step: Step) -> Outcome {
       Outcome {}
     }
     :internal_sale => @send(step, @take_oldest(step, step.item, step.quantity))
-    :internal_return => @send_back(step)
+    :internal_return => @internal_return(step)
     :assembly => {
       var used = List<Lot>()
       for part in step.parts { used.append(@take_oldest(step, part.item, part.quantity)) }
@@ -203,7 +204,7 @@ fn World.post(edit self, step: Step) -> Outcome {
       if step.kind is :outside_sale { @sales.push(Sale { id: step.id, lots }) }
       Outcome { out: together(lots) }
     }
-    :outside_return => @bring_back(step)
+    :outside_return => @outside_return(step)
   }
 }
 
