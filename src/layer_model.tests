@@ -7,6 +7,7 @@ import server/scenarios
 import ./helpers { with_server }
 import ./random_journals { Group }
 import ./steps { Cents, Place, Step, companies, last_day }
+import ./trades
 
 with scenarios
 with Keys, keys.KeyChecks = helpers.test_keys()
@@ -371,7 +372,7 @@ test "odd cents come out as in the model, in every layer, effect and report" {
   set_time_limit(5m)
   seed = each(0..20)
   with_server(() => {
-    var group = Group(seed, :odd, if seed < 12 { :wide } else { :narrow })
+    var group = Group(seed, :odd, if seed < 12 { trades.wide } else { trades.narrow })
     for turn in 1..=180 {
       group.act()
       expect_same_books(group, 1 + turn % last_day)
@@ -412,7 +413,7 @@ test "in a factory, a write gives the model's books, and leaves alone the items 
   set_time_limit(5m)
   seed = each(0..12)
   with_server(() => {
-    var group = Group(seed, :odd, :factory)
+    var group = Group(seed, :odd, trades.factory)
     for turn in 1..=300 {
       before = copy group.steps
       group.act()
@@ -433,7 +434,7 @@ test "in a pool, every shipment's markup is the model's, and the database only a
   set_time_limit(5m)
   seed = each(0..6)
   with_server(() => {
-    var group = Group(seed, :odd, :pool), longest = 0
+    var group = Group(seed, :odd, trades.pool), longest = 0
     for turn in 1..=240 {
       group.act()
       expect helpers.most_markups_in_json() <= 10

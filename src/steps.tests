@@ -19,17 +19,17 @@ pub type Kind =
 // Amounts are in cents, for the whole quantity. Only an assembly has `parts`.
 pub data Step {
   id: Int,
-  day: Int,
+  day: Int = 1,
   kind: Kind,
   company: Text,
-  to: Text,
-  item: Text,
-  quantity: Int,
+  to: Text = "",
+  item: Text = "",
+  quantity: Int = 1,
   price: Int,
   added: Int,
-  shipment: Int,
-  sale: Int,
-  parts: List<Part>,
+  shipment: Int = 0,
+  sale: Int = 0,
+  parts: List<Part> = [],
 }
 
 pub type Place = (Int, Int, Int)  // A day, an entry, and a position in that entry.

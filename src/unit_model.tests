@@ -9,6 +9,7 @@ import server/scenarios { TestClient }
 import ./helpers { with_server }
 import ./random_journals { Group }
 import ./steps { Cents, Place, Step, companies, last_day }
+import ./trades
 
 with scenarios
 with Keys, keys.KeyChecks = helpers.test_keys()
@@ -200,13 +201,13 @@ fn without_amounts(steps: [Step]) -> List<Step> {
 }
 
 pub fn units_held(steps: [Step], company: Str, day: Int) -> Int {
-  (units, _) = books_on(day, without_amounts(steps))
+  (units, _) = books_on(day, without_amounts(steps)) catch _ { panic("they were accepted") }
   units.count(unit => unit.company == company)
 }
 
 // The shipments that have units with outside customers.
 pub fn shipments_sold(steps: [Step]) -> List<Int> {
-  (_, sales) = books_on(last_day, without_amounts(steps))
+  (_, sales) = books_on(last_day, without_amounts(steps)) catch _ { panic("they were accepted") }
   sales.flat_map(sale => sale.units).filter_map(unit => unit.margins.last()?.shipment)
 }
 
@@ -266,7 +267,7 @@ test "the server agrees with the model, whatever order entries are recorded, cor
   set_time_limit(5m)
   seed = each(0..24)
   with_server(() => {
-    var group = Group(seed, :even, if seed < 16 { :wide } else { :narrow })
+    var group = Group(seed, :even, if seed < 16 { trades.wide } else { trades.narrow })
     for turn in 0..150 {
       group.act()
       expect_same_books(group.tax, group.steps, 1 + turn % last_day)
