@@ -9,6 +9,7 @@ import time { Date }
 import server/auth
 import server/db { Tx }
 import server/http { SignedIn }
+import server/owned
 import server/tables
 import server/verbs
 import ./query_names
@@ -67,15 +68,21 @@ pub Accountant is verbs.Caller<Credential> {
   }
 }
 
-// For a list that's the same for every account. It looks nothing up, so it's quicker than a Reader.
-pub check AnyAccount {}
+// For a page of a list that's the same for every account. It looks nothing up, so it's quicker than
+// a Reader. It has the paging, since these lists refuse a bad `limit` before an unknown name.
+pub check ListReader { pub readonly paging: owned.Wanted<100> }
+pub data GivenPage { request: http.Request, paging: owned.Wanted<100> }
 
-pub AnyAccount is verbs.Caller<Credential> {
+pub ListReader is verbs.Caller<Credential> {
   checks = []
 
-  fn admit(take _by: SignedIn<Credential>, given: Given, edit _tx: verbs.NoDatabase) -> AnyAccount {
+  fn admit(
+    take _by: SignedIn<Credential>,
+    given: GivenPage,
+    edit _tx: verbs.NoDatabase,
+  ) -> ListReader {
     query_names.check_known(given.request)
-    AnyAccount {}
+    ListReader { paging: given.paging }
   }
 }
 

@@ -4,9 +4,8 @@ import json { Json }
 import sql { Row }
 import server/db { Page, Tx }
 import server/http
-import server/owned
 import server/verbs { Verbs }
-import ./access { Admin, AnyAccount, Credential }
+import ./access { Admin, Credential, ListReader }
 import ./code { Code }
 import ./journal
 import ./quota
@@ -34,8 +33,8 @@ fn put_company(admin: Admin, edit tx: Tx, company: Code, details: Details) {
 
 data Company is Json, Row { code: Text, name: Text }
 
-fn list_companies(_: AnyAccount, paging: owned.Wanted<100>) -> Page<Company> {
-  db.page<Company>(access.companies(), "code", paging.page())
+fn list_companies(reader: ListReader) -> Page<Company> {
+  db.page<Company>(access.companies(), "code", reader.paging.page())
 }
 
 // Refuses a request whose `field` names a company that the group doesn't have.

@@ -5,9 +5,8 @@ import sql { Row }
 import time { Date }
 import server/db { Page, Tx }
 import server/http
-import server/owned
 import server/verbs { Verbs }
-import ./access { AnyAccount, Credential, TaxTeam }
+import ./access { Credential, ListReader, TaxTeam }
 import ./horizon
 import ./journal
 import ./movement { Day }
@@ -20,8 +19,8 @@ pub fn add_routes(edit router: http.Router<Credential>) {
 
 data ClosedPeriod is Json, Row { period_end: Date, closed_at: Moment }
 
-fn list_closed(_: AnyAccount, paging: owned.Wanted<100>) -> Page<ClosedPeriod> {
-  db.page<ClosedPeriod>(access.closed_periods(), "period_end desc", paging.page())
+fn list_closed(reader: ListReader) -> Page<ClosedPeriod> {
+  db.page<ClosedPeriod>(access.closed_periods(), "period_end desc", reader.paging.page())
 }
 
 // This closes every earlier date too.

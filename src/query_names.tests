@@ -101,12 +101,13 @@ test "an unknown query name doesn't hide a wrong path, method or role" {
   })
 }
 
-test "the lists that everyone shares refuse an unknown name, but a revoked token first" {
+test "the lists that everyone shares refuse an unknown name, but a bad limit or a revoked token first" {
   list = each("/companies", "/closed-periods")
   with_server(() => {
     de = add_company("DE")
     expect de.get("{list}?limit=1").status() == 200
     expect_unknown(de.get("{list}?x=1"), "x")
+    expect de.get("{list}?limit=0&x=1").text_at("field") == "limit"
 
     expect helpers.admin().delete("/accounts/2/token").status() == 204
     expect de.get("{list}?x=1").status() == 401
